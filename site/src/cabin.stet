@@ -1,0 +1,83 @@
+// A cabin is the units that are bolted to the floor. The rules about where a unit may stand are
+// claims on these types, so they hold for any cabin, however it was made.
+import ./aircraft { Bay, Exit, Side, Station, bay_length, is_clear_of_exits, track_length }
+import ./catalog { Class, Fixture, Inches, SeatModel }
+
+pub data Row { number: Int, class: Class, model: SeatModel }
+
+pub type Item = seats(Row) | fixture(Fixture, Bay)
+
+pub fn Item.depth(self) -> Inches {
+  match self {
+    :seats(row) => row.model.depth
+    :fixture(_, _) => bay_length
+  }
+}
+
+pub type Unit { pub readonly item: Item, pub readonly side: Side, pub readonly station: Station }
+  claim @station + @item.depth() <= track_length
+  // No inch of an exit passage is under a unit.
+  claim every exit: Exit {
+    every inch in exit.start..exit.end { not (@station <= inch < @station + @item.depth()) }
+  }
+
+// Returns none if the unit would run off the track, or into an exit passage.
+pub fn Unit.at(item: Item, side: Side, station: Station) -> Unit? {
+  spec end = station + item.depth()
+  claim (result is none)
+    == (end > track_length or any exit: Exit { station < exit.end and exit.start < end })
+  claim if result is some(unit) {
+    unit.item == item and unit.side == side and unit.station == station
+  }
+
+  back = station + item.depth()
+  if back > track_length or not is_clear_of_exits(station, back) { return none }
+  Unit { item, side, station }
+}
+
+pub fn Unit.end(self) -> Station { @station + @item.depth() }
+
+pub fn Unit.row(self) -> Row? {
+  if @item is :seats(row) { row } else { none }
+}
+
+pub fn Unit.seats(self) -> Int {
+  if @item is :seats(row) { row.model.seats } else { 0 }
+}
+
+pub type Cabin { pub readonly units: List<Unit> }
+  // No two units stand on the same piece of floor.
+  claim every i, a in @units {
+    every j, b in @units {
+      i == j or a.side != b.side or a.end() <= b.station or b.end() <= a.station
+    }
+  }
+
+pub fn Cabin.new() -> Cabin { Cabin { units: [] } }
+
+// Whether the floor is free under this unit, and for `legroom` inches ahead of it.
+pub fn Cabin.has_room(self, unit: Unit, legroom: Size = 0) -> Bool {
+  @units.all(
+    other => other.side != unit.side
+      or other.end() <= unit.station - legroom
+      or unit.end() <= other.station
+  )
+}
+
+pub fn Cabin.install(edit self, unit: Unit) {
+  proved require @has_room(unit)
+  claim @units == old @units + [unit]
+
+  @units.push(unit)
+}
+
+pub fn Cabin.passengers(self) -> Int { @units.sum(unit => unit.seats()) }
+
+pub fn Cabin.seats_in(self, class: Class) -> Int {
+  @units.sum(unit => if unit.row()?.class == class { unit.seats() } else { 0 })
+}
+
+// A row that has seats on only one side still counts.
+pub fn Cabin.rows_in(self, class: Class) -> Int {
+  Set.of(@units.filter_map(unit => unit.row()).filter(row => row.class == class)).size
+}
