@@ -1,0 +1,17 @@
+// The hardware that a unit is, wherever it stands. Two units can stand in for each other if they're
+// the same part.
+import ./aircraft { Side }
+import ./cabin { Unit }
+import ./catalog { Fixture, SeatModel }
+
+// A seat unit is built for one side of the aisle. A fixture suits either.
+pub type Part = seats(SeatModel, Side) | fixture(Fixture)
+
+pub fn part_of(unit: Unit) -> Part {
+  match unit.item {
+    :seats(row) => :seats(row.model, unit.side)
+    :fixture(fixture, _) => :fixture(fixture)
+  }
+}
+
+pub fn is_same_place(a: Unit, b: Unit) -> Bool { a.side == b.side and a.station == b.station }

@@ -1,0 +1,133 @@
+// The jobs that turn the returned cabin into the proposed one.
+import ./cabin { Cabin, Unit }
+import ./pairing { Pairing, pair_up }
+import ./part { is_same_place, part_of }
+
+pub table Fate | label: Str {
+  kept         | "Kept"
+  moved        | "Moved"
+  removed      | "Removed"
+  bought       | "Bought"
+}
+
+// `from` is a position in the returned cabin's units, and `to` is one in the proposed cabin's.
+pub type Job =
+  | keep(from: Size, to: Size)
+  | move(from: Size, to: Size)
+  | remove(from: Size)
+  | buy(to: Size)
+
+pub fn Job.fate(self) -> Fate {
+  match self {
+    :keep(_, _) => :kept
+    :move(_, _) => :moved
+    :remove(_) => :removed
+    :buy(_) => :bought
+  }
+}
+
+pub fn Job.origin(self) -> Size? {
+  match self {
+    :keep(from, _) | :move(from, _) | :remove(from) => from
+    :buy(_) => none
+  }
+}
+
+pub fn Job.destination(self) -> Size? {
+  match self {
+    :keep(_, to) | :move(_, to) | :buy(to) => to
+    :remove(_) => none
+  }
+}
+
+// A kept unit is the same part in the same place, and a moved one is the same part somewhere else.
+spec fn is_sound(job: Job, before: [Unit], after: [Unit]) -> Bool {
+  match job {
+    :keep(from, to) | :move(from, to) => from < before.size
+      and to < after.size
+      and part_of(before[from]) == part_of(after[to])
+      and is_same_place(before[from], after[to]) == (job is :keep(_, _))
+    :remove(from) => from < before.size
+    :buy(to) => to < after.size
+  }
+}
+
+pub type Refit {
+  pub readonly before: Cabin,
+  pub readonly after: Cabin,
+  pub readonly jobs: List<Job>,
+}
+  // Every old unit is kept, moved or removed exactly once.
+  claim every from in 0..@before.units.size { @jobs.count(job => job.origin() == from) == 1 }
+  // Every new unit is kept, moved or bought exactly once.
+  claim every to in 0..@after.units.size { @jobs.count(job => job.destination() == to) == 1 }
+  claim every job in @jobs { is_sound(job, @before.units, @after.units) }
+  // Nobody pays for a part while one just like it is taken away.
+  claim every a in @jobs {
+    every b in @jobs {
+      if a is :remove(from) and b is :buy(to) {
+        part_of(@before.units[from]) != part_of(@after.units[to])
+      }
+    }
+  }
+
+// Only a unit that has no partner is removed or bought.
+spec fn follows(job: Job, pairing: Pairing) -> Bool {
+  match job {
+    :keep(_, _) | :move(_, _) => true
+    :remove(from) => from < pairing.destinations.size and pairing.destinations[from] is none
+    :buy(to) => to < pairing.origins.size and pairing.origins[to] is none
+  }
+}
+
+pub fn Refit.new(before: Cabin, after: Cabin) -> Refit {
+  claim result.before == before and result.after == after
+
+  pairing = pair_up(before.units, after.units)
+  var jobs = List<Job>()
+  for from, destination in pairing.destinations {
+    invariant every job in jobs { follows(job, pairing) }
+    invariant every to, origin in pairing.origins {
+      jobs.count(job => job.destination() == to)
+        == (if origin is some(at) and at < from { 1 } else { 0 })
+    }
+
+    jobs.push(match destination {
+      some(to) if is_same_place(before.units[from], after.units[to]) => :keep(from, to)
+      some(to) => :move(from, to)
+      none => :remove(from)
+    })
+  }
+
+  for to, origin in pairing.origins {
+    invariant every job in jobs { follows(job, pairing) }
+    invariant every at, source in pairing.origins {
+      jobs.count(job => job.destination() == at)
+        == (if source is not none or at < to { 1 } else { 0 })
+    }
+
+    if origin is none { jobs.push(:buy(to)) }
+  }
+
+  Refit { before, after, jobs }
+}
+
+pub fn Refit.old_unit(self, job: Job) -> Unit? { @before.units[try job.origin()] }
+
+pub fn Refit.new_unit(self, job: Job) -> Unit? { @after.units[try job.destination()] }
+
+// The unit that a job is about, where it ends up, or where it was if it's removed.
+pub fn Refit.unit(self, job: Job) -> Unit {
+  match job {
+    :keep(_, to) | :move(_, to) | :buy(to) => @after.units[to]
+    :remove(from) => @before.units[from]
+  }
+}
+
+pub fn Refit.seat_units(self, fate: Fate) -> Int {
+  @jobs.count(job => job.fate() == fate and @unit(job).item is :seats(_))
+}
+
+pub fn Refit.fixtures(self, fate: Fate) -> Int {
+  @jobs.count(job => job.fate() == fate and @unit(job).item is :fixture(_, _))
+}

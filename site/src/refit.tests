@@ -1,0 +1,62 @@
+import ./helpers { section }
+import ./planner { pack }
+import ./wishes { Wishes }
+
+fn between(before: Wishes, after: Wishes) -> Refit { Refit(pack(before), pack(after)) }
+
+// How many seat units are kept, moved, removed and bought.
+fn tally(refit: Refit) -> List<Int> { Fate.all.map(fate => refit.seat_units(fate)) }
+
+test "a row that lands on an old one stays, though an earlier row could have moved there" {
+  // The old rows are at 82, 112 and so on to 262, and the new ones at 87, 122 and so on to 262.
+  refit = between(
+    Wishes([(:economy, section(:linnet, 30, 7))], []),
+    Wishes([(:economy, section(:linnet, 35, 6))], []),
+  )
+  expect tally(refit) == [2, 10, 2, 0]
+}
+
+test "another model in the same place is bought" {
+  refit = between(
+    Wishes([(:economy, section(:linnet, 30, 1))], []),
+    Wishes([(:economy, section(:swift, 28, 2))], []),
+  )
+  expect tally(refit) == [0, 0, 2, 4]
+}
+
+test "a seat can stay and be sold as another class" {
+  refit = between(
+    Wishes([(:economy, section(:linnet, 30, 2))], []),
+    Wishes([(:business, section(:linnet, 30, 2))], []),
+  )
+  expect tally(refit) == [4, 0, 0, 0]
+}
+
+test "a lavatory can cross the aisle, but a seat unit can't" {
+  refit = between(
+    Wishes([(:economy, section(:linnet, 30, 3))], [(:forward, :left, :lavatory)]),
+    Wishes([(:economy, section(:linnet, 30, 3))], [(:forward, :right, :lavatory)]),
+  )
+  expect tally(refit) == [2, 0, 2, 2]
+  expect Fate.all.map(fate => refit.fixtures(fate)) == [0, 1, 0, 0]
+}
+
+test "an unchanged cabin keeps everything" (wishes: Wishes) {
+  expect between(wishes, wishes).jobs.all(job => job.fate() == :kept)
+}
+
+test "a unit is kept just when the new cabin has its part in its place" (
+  before: Wishes,
+  after: Wishes,
+) {
+  refit = between(before, after)
+  for job in refit.jobs {
+    unit = refit.old_unit(job) else continue
+    can_stay = refit.after.units.any(
+      other => other.station == unit.station
+        and other.side == unit.side
+        and part_of(other) == part_of(unit)
+    )
+    expect can_stay == (job.fate() == :kept)
+  }
+}
