@@ -15,3 +15,10 @@ pub fn part_of(unit: Unit) -> Part {
 }
 
 pub fn is_same_place(a: Unit, b: Unit) -> Bool { a.side == b.side and a.station == b.station }
+
+pub fn Part.price(self) -> Int {
+  match self {
+    :seats(model, _) => model.price
+    :fixture(fixture) => fixture.price
+  }
+}

@@ -1,0 +1,77 @@
+// What a refit costs, in whole dollars. Only this file can make a Quote.
+import ./aircraft { passenger_limit }
+import ./part { Part, part_of }
+import ./refit { Refit }
+import ./schedule { Phase }
+
+pub const cover_price = 380
+pub const hourly_rate = 110
+pub const layout_fee = 45_000
+pub const fixture_fee = 15_000
+pub const hangar_rate = 3_500
+
+pub table Charge   | label: Str {
+  seats            | "New seat units"
+  fixtures         | "New fixtures"
+  covers           | "New seat covers"
+  labor            | "Labor"
+  layout_approval  | "Layout certification"
+  fixture_approval | "Fixture engineering"
+  hangar           | "Hangar"
+}
+
+pub data Line { charge: Charge, quantity: Int, amount: Int }
+
+pub type Quote {
+  pub readonly passengers: Int,
+  pub readonly lines: List<Line>,
+  pub readonly phases: List<Phase>,
+}
+  claim @passengers <= passenger_limit
+
+// With `new_covers`, every seat that's reused is covered in the new airline's cloth.
+pub fn quote_for(refit: Refit, new_covers: Bool) -> Quote? {
+  claim (result is none) == (refit.after.passengers() > passenger_limit)
+  claim if result is some(quote) { quote.passengers == refit.after.passengers() }
+
+  passengers = refit.after.passengers()
+  if passengers > passenger_limit { return none }
+
+  covers = if new_covers { schedule.reused_seats(refit) } else { 0 }
+  phases = schedule.phases(refit, covers)
+  lines = [
+    purchase(:seats, refit),
+    purchase(:fixtures, refit),
+    at_rate(:covers, covers, cover_price),
+    at_rate(:labor, schedule.labor_hours(refit, covers), hourly_rate),
+    at_rate(:layout_approval, if schedule.changes_layout(refit) { 1 } else { 0 }, layout_fee),
+    at_rate(:fixture_approval, schedule.changed_fixtures(refit), fixture_fee),
+    at_rate(:hangar, phases.sum(phase => phase.days), hangar_rate),
+  ]
+  Quote { passengers, lines: lines.filter(line => line.quantity > 0), phases }
+}
+
+fn at_rate(charge: Charge, quantity: Int, rate: Int) -> Line {
+  Line { charge, quantity, amount: quantity * rate }
+}
+
+fn purchase(charge: Charge, refit: Refit) -> Line {
+  bought = refit.jobs.filter(job => job.fate() == :bought).map(job => part_of(refit.unit(job)))
+  parts = bought.filter(part => charge_for(part) == charge)
+  Line { charge, quantity: parts.size, amount: parts.sum(part => part.price()) }
+}
+
+table charge_for(part: Part) -> Charge {
+  :seats(_, _) => :seats
+  :fixture(_)  => :fixtures
+}
+
+pub fn Quote.total(self) -> Int { @lines.sum(line => line.amount) }
+
+pub fn Quote.days(self) -> Int { @phases.sum(phase => phase.days) }
+
+// What the parts that are kept or moved would cost to buy new.
+pub fn reused_value(refit: Refit) -> Int {
+  reused = refit.jobs.filter(job => job.fate() is :kept | :moved)
+  reused.sum(job => part_of(refit.unit(job)).price())
+}

@@ -1,0 +1,71 @@
+// How long a refit keeps the aircraft in the hangar.
+import ./refit { Refit }
+
+// Eight mechanics work one shift a day.
+const crew_hours_a_day = 64
+
+const hours_to_lift_seats = 3
+const hours_to_fit_seats = 4
+const hours_to_lift_fixture = 40
+const hours_to_fit_fixture = 80
+const hours_to_change_cover = 1
+
+pub table Stage | label: Str {
+  survey        | "Arrival and survey"
+  strip_out     | "Strip-out"
+  fixtures      | "Fitting fixtures"
+  seats         | "Fitting seats"
+  covers        | "Changing covers"
+  sign_off      | "Checks and sign-off"
+}
+
+// `start` is how many days have passed when the phase begins.
+pub data Phase { key stage: Stage, start: Int, days: Int }
+
+pub fn reused_seats(refit: Refit) -> Int {
+  refit.jobs.sum(job => if job.fate() is :kept | :moved { refit.unit(job).seats() } else { 0 })
+}
+
+pub fn changed_fixtures(refit: Refit) -> Int {
+  refit.fixtures(:moved) + refit.fixtures(:removed) + refit.fixtures(:bought)
+}
+
+pub fn changes_layout(refit: Refit) -> Bool { refit.jobs.any(job => job.fate() != :kept) }
+
+// A unit that moves is both lifted and fitted. Inspectors do the first and last stages.
+fn crew_hours(stage: Stage, refit: Refit, covers: Int) -> Int {
+  match stage {
+    :survey | :sign_off => 0
+    :strip_out => (refit.seat_units(:moved) + refit.seat_units(:removed)) * hours_to_lift_seats
+      + (refit.fixtures(:moved) + refit.fixtures(:removed)) * hours_to_lift_fixture
+    :fixtures => (refit.fixtures(:moved) + refit.fixtures(:bought)) * hours_to_fit_fixture
+    :seats => (refit.seat_units(:moved) + refit.seat_units(:bought)) * hours_to_fit_seats
+    :covers => covers * hours_to_change_cover
+  }
+}
+
+pub fn labor_hours(refit: Refit, covers: Int) -> Int {
+  Stage.all.sum(stage => crew_hours(stage, refit, covers))
+}
+
+fn days_for(stage: Stage, refit: Refit, covers: Int) -> Int {
+  if not changes_layout(refit) and covers == 0 { return 0 }
+  match stage {
+    :survey => 1
+    :sign_off => if changed_fixtures(refit) > 0 { 4 } else if changes_layout(refit) { 2 } else { 1 }
+    :strip_out | :fixtures | :seats | :covers =>
+      crew_hours(stage, refit, covers).ceil_div(crew_hours_a_day)
+  }
+}
+
+// The stages that have work to do, one after another. Each starts on a new day.
+pub fn phases(refit: Refit, covers: Int) -> List<Phase> {
+  var planned = List<Phase>(), start = 0
+  for stage in Stage.all {
+    days = days_for(stage, refit, covers)
+    if days > 0 { planned.push(Phase { stage, start, days }) }
+    start += days
+  }
+
+  planned
+}
