@@ -1,0 +1,14 @@
+// Everything that the deal team chooses. The rest of the page is worked out from this.
+import json { Json }
+import ./briefs { Brief }
+import ./fleet { Airframe }
+import ./wishes { Wishes }
+
+pub data Deal { customer: Text, airframe: Airframe, wishes: Wishes, new_covers: Bool = false }
+pub Deal is Json
+
+pub const opening_deal = Deal {
+  customer: "Northlight Air",
+  airframe: :meridian,
+  wishes: Brief.three_class.wishes(),
+}

@@ -1,0 +1,35 @@
+// A deal, worked out: the refit, and either its quote or the reasons why it has none.
+import ./aircraft { passenger_limit }
+import ./cabin { Cabin }
+import ./deal { Deal }
+import ./planner { Shortfall, pack, shortfalls }
+import ./quote { Quote, quote_for }
+import ./refit { Refit }
+import ./wishes { Wishes }
+
+pub type Problem = over_limit(seats: Int) | no_room(Shortfall) | no_seats
+
+pub type Proposal {
+  pub readonly refit: Refit,
+  pub readonly problems: List<Problem>,
+  pub readonly quote: Quote?,
+}
+  // A layout above the passenger limit can't be quoted.
+  claim if @refit.after.passengers() > passenger_limit { @quote is none }
+  // A quote is never withheld without a reason, or given despite one.
+  claim (@quote is not none) == @problems.is_empty()
+
+pub fn Proposal.new(deal: Deal) -> Proposal {
+  refit = Refit(deal.airframe.returned_cabin(), pack(deal.wishes))
+  problems = find_problems(deal.wishes, refit.after)
+  quote = if problems.is_empty() { quote_for(refit, deal.new_covers) } else { none }
+  Proposal { refit, problems, quote }
+}
+
+fn find_problems(wishes: Wishes, cabin: Cabin) -> List<Problem> {
+  var problems = shortfalls(wishes, cabin).map(shortfall => Problem.no_room(shortfall))
+  passengers = cabin.passengers()
+  if passengers > passenger_limit { problems.push(:over_limit(passengers - passenger_limit)) }
+  if passengers == 0 { problems.push(:no_seats) }
+  problems
+}
