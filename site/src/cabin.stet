@@ -81,3 +81,9 @@ pub fn Cabin.seats_in(self, class: Class) -> Int {
 pub fn Cabin.rows_in(self, class: Class) -> Int {
   Set.of(@units.filter_map(unit => unit.row()).filter(row => row.class == class)).size
 }
+
+// The stations from the front of a class's first row to the back of its last.
+pub fn Cabin.extent_of(self, class: Class) -> (Station, Station)? {
+  units = @units.filter(unit => unit.row()?.class == class)
+  (try units.map(unit => unit.station).min(), try units.map(unit => unit.end()).max())
+}

@@ -1,0 +1,17 @@
+.map {
+  --map-floor: #172b48;
+  --map-line: #5b769d;
+  padding: 0.75rem 1rem;
+  border-radius: 14px;
+  background: var(--night);
+  color: var(--foreground);
+}
+
+header { display: flex; flex-wrap: wrap; align-items: center; justify-content: space-between; gap: 0.5rem 1rem; margin-bottom: 0.5rem }
+
+svg { display: block; width: 100% }
+
+.ribbon { fill: none; stroke: var(--tone); stroke-width: 3; opacity: 0.4 }
+
+.legend { display: flex; flex-wrap: wrap; gap: 0.25rem 1.1rem; margin: 0; padding: 0; list-style: none }
+.legend li { display: flex; align-items: center; gap: 0.35rem; margin: 0 }

@@ -1,0 +1,49 @@
+import test_tabs { BrowserTab, css, open_tab }
+
+with test_tabs
+
+// The tones of the units that are drawn at a station, on the left and then on the right.
+fn tones_at(tab: BrowserTab, plan: Str, station: Int) -> List<Text> {
+  [11, -71].filter_map(y => {
+    unit = css(".plan-{plan} .unit[transform='translate({station} {y})']")
+    if tab.count(unit) == 0 { none } else { tab.attribute(unit, "data-tone") }
+  })
+}
+
+test "each cabin is drawn with its own seats" {
+  tab = open_tab("/")
+  expect tab.count(css(".plan-returned .seat")) == 151
+  expect tab.count(css(".plan-proposed .seat")) == 158
+  expect tab.texts(css(".plan-returned .band")) == ["Business 16", "Economy 135"]
+  expect tab.texts(css(".plan-proposed .band")) == ["Business 8", "Premium 24", "Economy 126"]
+  expect tab.texts(css(".caption"))
+    == ["Returned Meridian Airways · 151 seats", "Proposed Northlight Air · 158 seats"]
+  expect tab.texts(css(".plan-proposed .row-number")) == List.filled_by(27, i => "{i + 1}")
+}
+
+test "units are drawn at their stations, in the color of their fate" {
+  tab = open_tab("/")
+  expect tones_at(tab, "returned", 124) == ["kept", "kept"]
+  expect tones_at(tab, "returned", 200) == ["removed", "removed"]
+  expect tones_at(tab, "returned", 275) == ["moved", "moved"]
+  expect tones_at(tab, "proposed", 76) == ["kept", "bought"]
+  expect tones_at(tab, "proposed", 201) == ["bought", "bought"]
+  expect tab.texts(css(".legend li"))
+    == ["Seat units", "Kept 10", "Moved 36", "Removed 7", "Bought 8"]
+}
+
+test "a ribbon joins each reused unit to its new place" {
+  tab = open_tab("/")
+  expect tab.count(css(".ribbon")) == 10 + 36 + 7
+
+  // The first row of economy goes from station 275 to 338, and its middle is 12 inches further on.
+  expect tab.count(css(".ribbon[d^='M287 '][d$=' 350 319']")) == 2
+}
+
+test "the map can be colored by class" {
+  tab = open_tab("/")
+  tab.click("Classes")
+  expect tones_at(tab, "returned", 200) == ["business", "business"]
+  expect tones_at(tab, "proposed", 201) == ["premium", "premium"]
+  expect tab.texts(css(".legend li"))[1..] == ["First 0", "Business 8", "Premium 24", "Economy 126"]
+}

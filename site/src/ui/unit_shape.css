@@ -1,0 +1,13 @@
+.body { fill: var(--tone) }
+.detail { fill: var(--night); opacity: 0.4 }
+.symbol { color: var(--night); font-size: 24px }
+.outline { fill: transparent }
+
+[data-tone="removed"] .body { fill-opacity: 0.16; stroke: var(--tone); stroke-width: 1.2 }
+[data-tone="removed"] .detail { fill: var(--tone) }
+[data-tone="removed"] .symbol { color: var(--tone) }
+
+@media (prefers-reduced-motion: no-preference) {
+  .unit { transition: transform 0.25s ease-out }
+  .body { transition: fill 0.25s }
+}

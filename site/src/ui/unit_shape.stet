@@ -1,0 +1,51 @@
+// One seat unit or fixture, seen from above.
+import icons { Icon }
+import ../cabin { Unit }
+import ../catalog { Fixture, SeatModel }
+
+const half_aisle = 11
+const unit_width = 60
+
+pub view UnitShape(unit: Unit, ...g) {
+  y = if unit.side == :left { half_aisle } else { -half_aisle - unit_width }
+  <g class="unit" transform="translate({unit.station} {y})" ...>
+    match unit.item {
+      :seats(row) => <Seats model={row.model}/>
+      :fixture(fixture, _) => {
+        <rect
+          class="body"
+          x="1"
+          y="1"
+          width={unit.item.depth() - 2}
+          height={unit_width - 2}
+          rx="4"
+        />
+        <g class="symbol" transform="translate(8 18)"><FixtureIcon fixture={fixture}/></g>
+      }
+    }
+    <rect class="outline" width={unit.item.depth()} height={unit_width} rx="5"/>
+  </g>
+}
+
+view Seats(model: SeatModel) {
+  width = unit_width / model.seats
+
+  for seat in 0..model.seats {
+    y = seat * width
+    <rect class="body seat" y={y + 1} width={model.depth} height={width - 2} rx="4"/>
+    <rect class="detail" x={model.depth - 7} y={y + 4} width="4" height={width - 8} rx="2"/>
+    if model is :albatross | :condor {
+      <rect class="detail" x="4" y={y + width / 4} width="10" height={width / 2} rx="2"/>
+    }
+  }
+}
+
+pub view FixtureIcon(fixture: Fixture) {
+  match fixture {
+    :hot_galley => <Icon name={icons.utensils}/>
+    :snack_galley => <Icon name={icons.coffee}/>
+    :lavatory => <Icon name={icons.toilet}/>
+    :accessible_lavatory => <Icon name={icons.accessibility}/>
+    :wardrobe => <Icon name={icons.shirt}/>
+  }
+}
