@@ -1,0 +1,73 @@
+// Each way in which the deal team can change a deal.
+import ./aircraft { Bay, Side }
+import ./briefs { Brief }
+import ./catalog { Class, Fixture, Inches, SeatModel }
+import ./deal { Deal }
+import ./fleet { Airframe }
+import ./planner { pack }
+import ./wishes { RowCount, Section, Wishes }
+
+pub type Change =
+  | customer(Text)
+  | airframe(Airframe)
+  | start_from(Brief)
+  | start_as_returned
+  | offer(Class)
+  | withdraw(Class)
+  | model(Class, SeatModel)
+  | pitch(Class, Inches)
+  | rows(Class, RowCount)
+  | fill_cabin(Bool)
+  | fixture(Bay, Side, Fixture?)
+  | new_covers(Bool)
+
+table usual_section(class: Class) -> Section {
+  :first    => Section { model: :condor, pitch: 76, rows: 1 }
+  :business => Section { model: :heron, pitch: 38, rows: 3 }
+  :premium  => Section { model: :plover, pitch: 35, rows: 4 }
+  :economy  => Section { model: :linnet, pitch: 30, rows: 10 }
+}
+
+// A change to a class that isn't offered does nothing, and nor does a pitch that its seat can't
+// have.
+pub fn changed(take deal: Deal, change: Change) -> Deal {
+  match change {
+    :customer(name) => deal.customer = name
+    :airframe(airframe) => deal.airframe = airframe
+    :start_from(brief) => deal.wishes = brief.wishes()
+    :start_as_returned => deal.wishes = deal.airframe.layout()
+    :offer(class) => _ = deal.wishes.sections.get_or_insert(class, usual_section(class))
+    :withdraw(class) => _ = deal.wishes.sections.swap_remove(class)
+    :model(class, model) => revise(edit deal.wishes, class, section => section.with_model(model))
+    :pitch(class, pitch) => revise(edit deal.wishes, class, section => section.with_pitch(pitch))
+    :rows(class, rows) => set_rows(edit deal.wishes, class, rows)
+    :fill_cabin(true) => deal.wishes.fills_cabin = true
+    :fill_cabin(false) => stop_filling(edit deal.wishes)
+    :fixture(bay, side, some(fixture)) => deal.wishes.fixtures[(bay, side)] = fixture
+    :fixture(bay, side, none) => _ = deal.wishes.fixtures.swap_remove((bay, side))
+    :new_covers(is_wanted) => deal.new_covers = is_wanted
+  }
+
+  deal
+}
+
+fn revise(edit wishes: Wishes, class: Class, revision: fn(Section) -> Section?) {
+  section = wishes.sections.get(class) else return
+  wishes.sections[class] = revision(section) else return
+}
+
+// A class that's given a number of rows no longer fills the cabin.
+fn set_rows(edit wishes: Wishes, class: Class, rows: RowCount) {
+  if wishes.is_rearmost(class) { wishes.fills_cabin = false }
+  revise(edit wishes, class, section => Section { ..section, rows })
+}
+
+// The class that was filling the cabin keeps the rows that it had, so the map doesn't jump.
+fn stop_filling(edit wishes: Wishes) {
+  if Class.all.first_where(class => wishes.fills(class)) is some(class)
+      and RowCount.of(pack(wishes).rows_in(class)) is some(rows) {
+    set_rows(edit wishes, class, rows)
+  }
+
+  wishes.fills_cabin = false
+}

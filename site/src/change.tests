@@ -1,0 +1,41 @@
+import ./deal { opening_deal }
+
+fn after(changes: [Change]) -> Wishes {
+  var deal = opening_deal
+  for change in changes { deal = changed(deal, change) }
+  deal.wishes
+}
+
+test "a new seat model keeps the pitch if it can, and otherwise takes the nearest" {
+  expect after([:model(:economy, :swift)]).sections[:economy].pitch == 30
+  expect after([:model(:economy, :plover)]).sections[:economy].pitch == 32
+  expect after([:model(:premium, :swift)]).sections[:premium].pitch == 34
+}
+
+test "a change that doesn't apply does nothing" {
+  expect after([:pitch(:economy, 28), :rows(:first, 3), :offer(:business)]) == opening_deal.wishes
+}
+
+test "only the rearmost class stops the filling by having its rows set" {
+  expect after([:rows(:business, 3)]).fills_cabin
+  expect not after([:rows(:economy, 3)]).fills_cabin
+}
+
+test "a class that stops filling keeps the rows that it had" {
+  wishes = after([:withdraw(:premium), :fill_cabin(false)])
+  expect not wishes.fills_cabin and wishes.sections[:economy].rows == 9 + 1 + 16
+}
+
+test "a fixture can be added, replaced and taken out" {
+  wishes = after([
+    :fixture(:middle, :left, :wardrobe), :fixture(:nose, :right, :snack_galley),
+    :fixture(:nose, :left, none),
+  ])
+  expect wishes.fixtures.get((:middle, :left)) == :wardrobe
+  expect wishes.fixtures.get((:nose, :right)) == :snack_galley
+  expect wishes.fixtures.get((:nose, :left)) is none
+}
+
+test "starting as returned copies the aircraft that's chosen" {
+  expect after([:airframe(:zest), :start_as_returned]) == Airframe.zest.layout()
+}
