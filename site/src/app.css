@@ -11,3 +11,18 @@
 h1 { display: flex; align-items: center; gap: 0.5rem; margin: 0; font-size: 1.15rem; white-space: nowrap }
 
 main { display: flex; flex-direction: column; gap: 1rem; min-width: 0; padding: 1rem 1.25rem }
+
+.wishes { background: var(--sidebar) }
+
+/* On a wide screen the wishes scroll by themselves, so the map stays in sight. */
+@media screen and (min-width: 62rem) {
+  .app {
+    display: grid;
+    grid-template: auto minmax(0, 1fr) / 23.5rem minmax(0, 1fr);
+    height: 100dvh;
+  }
+
+  .top { grid-column: 1 / -1 }
+  .wishes { border-right: 1px solid var(--border) }
+  .wishes, main { position: relative; overflow-y: auto }
+}

@@ -1,6 +1,7 @@
 import icons { Icon }
 import ./aircraft { model_name, passenger_limit }
 import ./ui/seat_map { SeatMap }
+import ./ui/wish_panel { WishPanel }
 
 view Page() {
   <div class="app">
@@ -8,6 +9,7 @@ view Page() {
       <h1><Icon name={icons.plane}/>"Cabin Refit"</h1>
       <p class="muted wide-only">"{model_name} · up to {passenger_limit} passengers"</p>
     </header>
+    <div class="wishes"><WishPanel/></div>
     <main>
       <SeatMap/>
     </main>

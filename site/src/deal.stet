@@ -12,3 +12,7 @@ pub const opening_deal = Deal {
   airframe: :meridian,
   wishes: Brief.three_class.wishes(),
 }
+
+pub fn Deal.customer_name(self) -> Text {
+  if @customer.is_blank() { "the next airline" } else { @customer.trim() }
+}

@@ -40,7 +40,7 @@ pub view SeatMap() {
         <CabinPlan
           plan={:proposed}
           refit={@refit}
-          airline={desk.deal.customer}
+          airline={desk.deal.customer_name()}
           coloring={@coloring}
         />
       </svg>

@@ -1,0 +1,64 @@
+// Everything that the deal team can choose.
+import icons { Icon }
+import widgets/menus
+import ../briefs { Brief }
+import ../catalog { Class }
+import ../desk
+import ../fleet { Airframe }
+import ./bay_grid { BayGrid }
+import ./class_card { ClassCard }
+
+pub view WishPanel() {
+  <aside aria-label="The airline's wishes">
+    <section>
+      <label>
+        "Returned aircraft"
+        <select value={desk.deal.airframe} on.change={desk.apply(:airframe(value))}>
+          for airframe in Airframe.all {
+            <option value={airframe.name}>"{airframe.serial}, from {airframe.airline}"</option>
+          }
+        </select>
+      </label>
+      <label>
+        "Next airline"
+        <input maxlength="40" value={desk.deal.customer} on.input={desk.apply(:customer(value))}/>
+      </label>
+    </section>
+    <section>
+      <header><h2>"Classes"</h2><BriefMenu/></header>
+      <Classes/>
+    </section>
+    <section>
+      <h2>"Galleys and lavatories"</h2>
+      <BayGrid/>
+    </section>
+  </aside>
+}
+
+view BriefMenu() {
+  <menus.Menu class="small">
+    view label() { "Start from"<Icon name={icons.chevron_down}/> }
+    <menus.MenuItem on.click={desk.apply(:start_as_returned)}>
+      "The cabin as returned"
+    </menus.MenuItem>
+    for brief in Brief.all {
+      <menus.MenuItem on.click={desk.apply(:start_from(brief))}>{brief.label}</menus.MenuItem>
+    }
+  </menus.Menu>
+}
+
+view Classes() {
+  <div class="classes" tabindex="-1">
+    for (class, section) in desk.deal.wishes.in_order() key class {
+      <ClassCard cabin_class={class} section={section}/>
+    }
+    <div class="offers">
+      for class in Class.all {
+        if desk.deal.wishes.sections.has(class) { continue }
+        <button class="small" on.click={desk.apply(:offer(class))}>
+          <Icon name={icons.plus}/>"Add {class.label}"
+        </button>
+      }
+    </div>
+  </div>
+}

@@ -1,0 +1,61 @@
+import test_tabs { BrowserTab, css, open_tab }
+
+with test_tabs
+
+fn bands(tab: BrowserTab) -> List<Text> { tab.texts(css(".plan-proposed .band")) }
+
+test "each class shows its pitch, rows and seats" {
+  tab = open_tab("/")
+  expect tab.texts(css(".pitch")) == ["38 in", "35 in", "30 in"]
+  expect tab.texts(css(".class-card .rows")) == ["2", "4", "21"]
+  expect tab.texts(css(".seat-count")) == ["8 seats", "24 seats", "126 seats"]
+}
+
+test "a wider pitch or a deeper seat redraws the map with fewer rows" {
+  tab = open_tab("/")
+  tab.type("Economy seat", "Plover comfort, 3+3")
+  expect tab.value("Economy pitch") == "32"
+  expect bands(tab)[2] == "Economy {(4 + 1 + 15) * 6}"
+  tab.type("Economy pitch", "38")
+  expect bands(tab)[2] == "Economy {(3 + 1 + 13) * 6}"
+}
+
+test "stepping the rows of the filling class starts from the rows that it has" {
+  tab = open_tab("/")
+  tab.click("Fewer Economy rows")
+  expect bands(tab)[2] == "Economy 120" and not tab.is_checked("Fill the cabin")
+  tab.click("Fill the cabin")
+  expect bands(tab)[2] == "Economy 126"
+}
+
+test "classes can be added and removed, and stay in order" {
+  tab = open_tab("/")
+  tab.click("Add First")
+  expect tab.is_disabled("Fewer First rows")
+  tab.click("More First rows")
+  tab.click("Remove Premium")
+  expect bands(tab) == ["First 4", "Business 8", "Economy 126"]
+}
+
+test "a lavatory takes seats away, and an emptied bay gives them back" {
+  tab = open_tab("/")
+  tab.type("Middle bay, left", "Lavatory")
+  expect bands(tab)[2] == "Economy 123"
+  expect tab.count(css(".plan-proposed .unit[transform='translate(424 11)']")) == 1
+  tab.type("Middle bay, left", "Empty")
+  expect bands(tab)[2] == "Economy 126"
+}
+
+test "a deal can start from a brief, or from the aircraft's own cabin" {
+  tab = open_tab("/")
+  tab.type("Returned aircraft", "MSN 1587, from Zest Air")
+  tab.type("Next airline", " ")
+  tab.click("Start from")
+  tab.click("The cabin as returned")
+  expect tab.texts(css(".caption"))
+    == ["Returned Zest Air · 180 seats", "Proposed the next airline · 180 seats"]
+
+  tab.click("Start from")
+  tab.click("Boutique, all beds")
+  expect bands(tab) == ["First 8", "Business 32"]
+}
