@@ -1,5 +1,6 @@
 import icons { Icon }
 import ./aircraft { model_name, passenger_limit }
+import ./ui/headline { Headline, Notices }
 import ./ui/seat_map { SeatMap }
 import ./ui/wish_panel { WishPanel }
 
@@ -11,7 +12,9 @@ view Page() {
     </header>
     <div class="wishes"><WishPanel/></div>
     <main>
+      <Headline/>
       <SeatMap/>
+      <Notices/>
     </main>
   </div>
 }

@@ -78,9 +78,9 @@ pub fn Cabin.seats_in(self, class: Class) -> Int {
 }
 
 // A row that has seats on only one side still counts.
-pub fn Cabin.rows_in(self, class: Class) -> Int {
-  Set.of(@units.filter_map(unit => unit.row()).filter(row => row.class == class)).size
-}
+pub fn Cabin.rows(self) -> Set<Row> { Set.of(@units.filter_map(unit => unit.row())) }
+
+pub fn Cabin.rows_in(self, class: Class) -> Int { @rows().count(row => row.class == class) }
 
 // The stations from the front of a class's first row to the back of its last.
 pub fn Cabin.extent_of(self, class: Class) -> (Station, Station)? {

@@ -131,3 +131,11 @@ pub fn Refit.seat_units(self, fate: Fate) -> Int {
 pub fn Refit.fixtures(self, fate: Fate) -> Int {
   @jobs.count(job => job.fate() == fate and @unit(job).item is :fixture(_, _))
 }
+
+pub fn Refit.units(self, fate: Fate) -> Int { @jobs.count(job => job.fate() == fate) }
+
+// This rounds down, so it's 100 only if nothing is removed.
+pub fn Refit.percent_reused(self) -> Int {
+  if @before.units.is_empty() { return 100 }
+  (@units(:kept) + @units(:moved)) * 100 / @before.units.size
+}

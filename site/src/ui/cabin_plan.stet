@@ -3,6 +3,7 @@ import ../aircraft { Bay, Side }
 import ../cabin { Cabin, Unit }
 import ../catalog { Class }
 import ../refit { Job, Refit }
+import ../wording
 import ./fuselage { Fuselage }
 import ./unit_shape { UnitShape }
 
@@ -32,7 +33,7 @@ pub view CabinPlan(plan: Plan, refit: Refit, airline: Str, coloring: Coloring) {
     <ClassBands cabin={cabin} outward={plan.outward}/>
     <text class="caption" x="-108" y={plan.outward * 138}>
       <tspan class="name">{plan.label}</tspan>
-      " {airline} · {cabin.passengers().with_noun("seat", "seats")}"
+      " {airline} · {wording.seats(cabin.passengers())}"
     </text>
   </g>
 }

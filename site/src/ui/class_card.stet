@@ -3,6 +3,7 @@ import icons { Icon }
 import ../catalog { Class, models_for }
 import ../desk
 import ../wishes { RowCount, Section, max_rows }
+import ../wording
 
 pub view ClassCard(cabin_class: Class, section: Section) {
   live name = cabin_class.label
@@ -11,7 +12,7 @@ pub view ClassCard(cabin_class: Class, section: Section) {
   <div class="class-card" data-tone={cabin_class.name}>
     <header>
       <h3><span class="swatch"></span>{@name}</h3>
-      <span class="muted seat-count">{@seats.with_noun("seat", "seats")}</span>
+      <span class="muted seat-count">{wording.seats(@seats)}</span>
       <button
         class="ghost icon small"
         aria-label="Remove {@name}"

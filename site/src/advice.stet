@@ -1,0 +1,56 @@
+// What to do about a layout that can't be quoted, or that passengers wouldn't like.
+import ./aircraft { passenger_limit }
+import ./cabin { Cabin }
+import ./catalog { Class, Purpose }
+import ./change { Change }
+import ./proposal { Problem }
+import ./wishes { RowCount }
+
+// A change that ends the problem, or at least makes it smaller.
+pub fn remedy(problem: Problem, cabin: Cabin) -> Change {
+  match problem {
+    :no_seats => :offer(:economy)
+    :no_room(shortfall) => cut_to(shortfall.class, cabin.rows_in(shortfall.class))
+    :over_limit(_) => {
+      class = Class.all.last_where(it => cabin.seats_in(it) > 0) else panic("it has no seats")
+      cut_to(class, rows_within_limit(class, cabin))
+    }
+  }
+}
+
+fn cut_to(class: Class, rows: Int) -> Change {
+  if RowCount.of(rows) is some(count) { :rows(class, count) } else { :withdraw(class) }
+}
+
+fn rows_within_limit(class: Class, cabin: Cabin) -> Int {
+  cabin.rows()
+    .count(row => row.class == class and seats_up_to(row.number, cabin) <= passenger_limit)
+}
+
+fn seats_up_to(number: Int, cabin: Cabin) -> Int {
+  cabin.units.sum(unit => if unit.row() is some(row) and row.number <= number {
+    unit.seats()
+  } else {
+    0
+  })
+}
+
+// The galleys or the lavatories serve fewer people than there are seats. This doesn't stop a quote.
+pub data Strain { key purpose: Purpose, served: Int }
+
+pub fn strains(cabin: Cabin) -> List<Strain> {
+  all = [Purpose.galley, Purpose.lavatory].map(purpose => Strain {
+    purpose,
+    served: served(purpose, cabin),
+  })
+
+  all.filter(strain => strain.served < cabin.passengers())
+}
+
+fn served(purpose: Purpose, cabin: Cabin) -> Int {
+  cabin.units.sum(unit => if unit.item is :fixture(fixture, _) and fixture.purpose == purpose {
+    fixture.serves
+  } else {
+    0
+  })
+}

@@ -1,0 +1,59 @@
+import test_tabs { BrowserTab, css, open_tab }
+
+with test_tabs
+
+fn figures(tab: BrowserTab) -> List<Text> { tab.texts(css(".figure")) }
+
+test "the opening deal's figures" {
+  tab = open_tab("/")
+  expect figures(tab) == ["158", "88%", "$431,950", "16 days"]
+
+  // The reused parts are 4 recliners, 42 triples, 3 lavatories, 2 hot galleys and 2 wardrobes.
+  expect tab.texts(css(".figures .note"))[..3] == [
+    "Was 151, limit 186",
+    "15 of 60 pieces stay in place",
+    "Reuses parts that cost $1,327,800 new",
+  ]
+  expect tab.count(css(".notice")) == 0
+}
+
+test "a layout above the limit has no quote until its remedy is taken" {
+  tab = open_tab("/")
+  tab.click("Start from")
+  tab.click("Low-cost shuttle")
+  tab.type("Aft bay, right", "Empty")
+  expect figures(tab)[0] == "192" and figures(tab)[2..] == ["No quote", "No quote"]
+  expect tab.texts(css(".problem p"))
+    == ["Can't be quoted. This layout is 6 seats over the Halcyon 200's limit of 186."]
+
+  tab.click("Give Economy 31 rows")
+  expect figures(tab)[0] == "186" and figures(tab)[2].starts_with("$")
+  expect tab.count(css(".problem")) == 0
+}
+
+test "a row that doesn't fit is named" {
+  tab = open_tab("/")
+  tab.click("More Economy rows")
+  expect tab.texts(css(".problem p")) == ["Can't be quoted. There's no room for 1 row of Economy."]
+  tab.click("Give Economy 21 rows")
+  expect figures(tab)[2] == "$431,950"
+}
+
+test "a cabin with no classes says so" {
+  tab = open_tab("/")
+  for class in ["Business", "Premium", "Economy"] { tab.click("Remove {class}") }
+  expect figures(tab) == ["0", "11%", "No quote", "No quote"]
+  tab.click("Offer Economy")
+  expect figures(tab)[0] == "{(11 + 1 + 16) * 6}"
+}
+
+test "too few lavatories is a warning, and doesn't stop the quote" {
+  tab = open_tab("/")
+  tab.type("Aft bay, left", "Wardrobe")
+  expect tab.texts(css(".strain"))
+    == ["There's lavatory capacity for only 130 of the 158 passengers."]
+  tab.type("Aft bay, right", "Wardrobe")
+  tab.type("Nose bay, left", "Empty")
+  expect tab.texts(css(".strain")) == ["There's no lavatory on board."]
+  expect figures(tab)[2].starts_with("$")
+}
