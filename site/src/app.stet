@@ -1,6 +1,7 @@
 import icons { Icon }
 import ./aircraft { model_name, passenger_limit }
 import ./ui/headline { Headline, Notices }
+import ./ui/proposal_sheet { ProposalSheet }
 import ./ui/seat_map { SeatMap }
 import ./ui/wish_panel { WishPanel }
 
@@ -15,6 +16,7 @@ view Page() {
       <Headline/>
       <SeatMap/>
       <Notices/>
+      <ProposalSheet/>
     </main>
   </div>
 }

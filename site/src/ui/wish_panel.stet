@@ -32,6 +32,10 @@ pub view WishPanel() {
       <h2>"Galleys and lavatories"</h2>
       <BayGrid/>
     </section>
+    <section>
+      <h2>"The old seats"</h2>
+      <ReuseOptions/>
+    </section>
   </aside>
 }
 
@@ -61,4 +65,16 @@ view Classes() {
       }
     </div>
   </div>
+}
+
+view ReuseOptions() {
+  <label>
+    <input
+      type="checkbox"
+      role="switch"
+      checked={desk.deal.new_covers}
+      on.change={desk.apply(:new_covers(checked))}
+    />
+    "New covers in the airline's colors"
+  </label>
 }

@@ -1,0 +1,59 @@
+import test_tabs { BrowserTab, css, open_tab }
+import ./page_helpers { start_from, table_rows }
+
+with test_tabs
+
+test "seats are counted by class, before and after" {
+  tab = open_tab("/")
+  expect table_rows(tab, ".seating") == [
+    "Business | 2 rows of Heron recliner at 38 in | 16 | 8 | −8",
+    "Premium | 4 rows of Plover comfort at 35 in | 0 | 24 | +24",
+    "Economy | 21 rows of Linnet standard at 30 in | 135 | 126 | −9",
+    "Total |  | 151 | 158 | +7",
+  ]
+  tab.click("Remove Business")
+  expect table_rows(tab, ".seating")[0] == "Business | Not offered | 16 | 0 | −16"
+}
+
+test "the cost is itemized" {
+  tab = open_tab("/")
+  expect table_rows(tab, ".cost") == [
+    "New seat units | 8 at list price | $139,200",
+    "New fixtures | 1 at list price | $78,000",
+    "Labor | 625 hours at $110 | $68,750",
+    "Layout certification | Flat fee | $45,000",
+    "Fixture engineering | 3 at $15,000 | $45,000",
+    "Hangar | 16 days at $3,500 | $56,000",
+    "Total |  | $431,950",
+  ]
+  tab.click("New covers in the airline's colors")
+  expect table_rows(tab, ".cost")[2] == "New seat covers | 134 at $380 | $50,920"
+}
+
+fn busy_days(tab: BrowserTab, stage: Str) -> List<Int> {
+  List
+    .filled_by(20, i => i + 1)
+    .filter(day => tab.count(css("[data-stage={stage}] .busy:nth-child({day})")) == 1)
+}
+
+test "the phases follow one another" {
+  tab = open_tab("/")
+  expect tab.texts(css(".dates")) == ["Day 1", "Days 2–5", "Days 6–9", "Days 10–12", "Days 13–16"]
+  expect busy_days(tab, "seats") == [10, 11, 12]
+  expect tab.is_visible("Back in service after 16 days")
+}
+
+test "a layout that can't be quoted shows no price anywhere" {
+  tab = open_tab("/")
+  start_from(tab, "Low-cost shuttle")
+  expect tab.screen().contains("$")
+  tab.type("Aft bay, right", "Empty")
+  expect not tab.screen().contains("$") and tab.count(css(".phase")) == 0
+}
+
+test "the cabin as returned has nothing to pay" {
+  tab = open_tab("/")
+  start_from(tab, "The cabin as returned")
+  expect tab.is_visible("This is the cabin as it was returned, so there's nothing to do or to pay.")
+  expect tab.texts(css(".figure")) == ["151", "100%", "$0", "0 days"]
+}
