@@ -1,7 +1,7 @@
 import icons { Icon }
 import ./aircraft { model_name, passenger_limit }
 import ./ui/headline { Headline, Notices }
-import ./ui/proposal_sheet { ProposalSheet }
+import ./ui/details { Details }
 import ./ui/seat_map { SeatMap }
 import ./ui/wish_panel { WishPanel }
 
@@ -16,7 +16,7 @@ view Page() {
       <Headline/>
       <SeatMap/>
       <Notices/>
-      <ProposalSheet/>
+      <Details/>
     </main>
   </div>
 }

@@ -22,3 +22,10 @@ pub fn Part.price(self) -> Int {
     :fixture(fixture) => fixture.price
   }
 }
+
+pub fn Part.label(self) -> Text {
+  match self {
+    :seats(model, _) => model.label
+    :fixture(fixture) => fixture.label
+  }
+}

@@ -1,0 +1,31 @@
+// The tabs below the map.
+import widgets/tabs
+import ./proposal_sheet { ProposalSheet }
+import ./work_list { WorkList }
+
+table Topic | label: Str {
+  proposal  | "Proposal"
+  work_list | "Work list"
+}
+
+pub view Details() {
+  var topic = Topic.proposal
+
+  <div class="details">
+    <tabs.Tabs
+      id="details"
+      aria-label="Details"
+      items={Topic.all}
+      selected={@topic}
+      on.select={@topic = value}
+    >
+      view label(tab) { {tab.label} }
+    </tabs.Tabs>
+    <tabs.Panel id="details">
+      match @topic {
+        :proposal => <ProposalSheet/>
+        :work_list => <WorkList/>
+      }
+    </tabs.Panel>
+  </div>
+}

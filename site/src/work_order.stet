@@ -1,0 +1,62 @@
+// A refit's jobs, as the hangar reads them.
+import csv
+import fields
+import ./cabin { Unit }
+import ./part { part_of }
+import ./refit { Job, Refit }
+
+pub data WorkOrder { number: Int, outcome: Text, part: Text, from: Text, to: Text, travel: Text }
+pub WorkOrder is fields.Fields
+
+// The jobs are numbered from the nose to the tail.
+pub fn work_orders(refit: Refit) -> List<WorkOrder> {
+  jobs = refit.jobs.sorted_by(job => (refit.unit(job).station, Int(refit.unit(job).side)))
+  List.filled_by(jobs.size, i => order_for(jobs[i], i + 1, refit))
+}
+
+fn order_for(job: Job, number: Int, refit: Refit) -> WorkOrder {
+  (before, after) = (refit.old_unit(job), refit.new_unit(job))
+  WorkOrder {
+    number,
+    outcome: job.fate().label,
+    part: part_of(refit.unit(job)).label(),
+    from: before.map(place) else "",
+    to: after.map(place) else "",
+    travel: if before is some(from) and after is some(to) { travel(from, to) } else { "" },
+  }
+}
+
+pub fn place(unit: Unit) -> Text {
+  name = match unit.item {
+    :seats(row) => "Row {row.number}"
+    :fixture(_, bay) => "{bay.label} bay"
+  }
+
+  "{name} {unit.side.name}, station {unit.station}"
+}
+
+// This is empty for a unit that stays where it is.
+pub fn travel(from: Unit, to: Unit) -> Text {
+  var steps = List<Text>()
+  if to.station > from.station { steps.push("{to.station - from.station} in aft") }
+  if to.station < from.station { steps.push("{from.station - to.station} in forward") }
+  if to.side != from.side { steps.push("across the aisle") }
+  steps.join(" and ")
+}
+
+pub fn to_csv(orders: [WorkOrder]) -> Text {
+  var writer = csv.Writer.for_people(',')
+  writer.write_row(["No.", "Outcome", "Part", "From", "To", "Travel"])
+  for order in orders {
+    writer.write_row([
+      "{order.number}",
+      order.outcome,
+      order.part,
+      order.from,
+      order.to,
+      order.travel,
+    ])
+  }
+
+  writer.take_text()
+}
