@@ -26,7 +26,19 @@ fn order_for(job: Job, number: Int, refit: Refit) -> WorkOrder {
   }
 }
 
-pub fn place(unit: Unit) -> Text {
+pub fn describe_job(job: Job, refit: Refit) -> Text {
+  unit = refit.unit(job)
+  outcome = match job {
+    :keep(_, _) => "stays, as {place(unit)}"
+    :move(from, _) => "moves {travel(refit.before.units[from], unit)}, to {place(unit)}"
+    :remove(_) => "is removed from {place(unit)}"
+    :buy(_) => "is bought for {place(unit)}"
+  }
+
+  "{part_of(unit).label()} {outcome}."
+}
+
+fn place(unit: Unit) -> Text {
   name = match unit.item {
     :seats(row) => "Row {row.number}"
     :fixture(_, bay) => "{bay.label} bay"
@@ -36,7 +48,7 @@ pub fn place(unit: Unit) -> Text {
 }
 
 // This is empty for a unit that stays where it is.
-pub fn travel(from: Unit, to: Unit) -> Text {
+fn travel(from: Unit, to: Unit) -> Text {
   var steps = List<Text>()
   if to.station > from.station { steps.push("{to.station - from.station} in aft") }
   if to.station < from.station { steps.push("{from.station - to.station} in forward") }

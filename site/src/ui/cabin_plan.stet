@@ -5,6 +5,7 @@ import ../catalog { Class }
 import ../refit { Job, Refit }
 import ../wording
 import ./fuselage { Fuselage }
+import ./tracing
 import ./unit_shape { UnitShape }
 
 pub table Coloring | label: Str {
@@ -27,7 +28,13 @@ pub view CabinPlan(plan: Plan, refit: Refit, airline: Str, coloring: Coloring) {
   <g class="plan-{plan.name}" transform="translate(0 {plan.y})">
     <Fuselage/>
     for (job, unit) in shown key key_of(unit) {
-      <UnitShape unit={unit} data-tone={tone(unit, job, coloring)}/>
+      <UnitShape
+        unit={unit}
+        data-tone={tone(unit, job, coloring)}
+        class.traced={tracing.job == job}
+        on.pointerenter={tracing.start(job)}
+        on.pointerleave={if not event.touch { tracing.stop() }}
+      />
     }
     <RowNumbers cabin={cabin}/>
     <ClassBands cabin={cabin} outward={plan.outward}/>

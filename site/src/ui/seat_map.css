@@ -15,3 +15,7 @@ svg { display: block; width: 100% }
 
 .legend { display: flex; flex-wrap: wrap; gap: 0.25rem 1.1rem; margin: 0; padding: 0; list-style: none }
 .legend li { display: flex; align-items: center; gap: 0.35rem; margin: 0 }
+
+.ribbon.traced { stroke: white; opacity: 1 }
+
+.story { margin: 0.25rem 0 0; font-size: 0.9rem; text-align: center }

@@ -3,7 +3,9 @@ import extra/zoomable { Zoomable }
 import ../catalog { Class }
 import ../desk
 import ../refit { Fate, Refit }
+import ../work_order { describe_job }
 import ./cabin_plan { CabinPlan, Coloring, Plan }
+import ./tracing
 
 // The ribbons run between the two hulls.
 const ribbon_top = Plan.returned.y + 81
@@ -45,6 +47,11 @@ pub view SeatMap() {
         />
       </svg>
     </Zoomable>
+    if tracing.job is some(job) {
+      <p class="story">{describe_job(job, @refit)}</p>
+    } else {
+      <p class="story muted">"Point at a seat or a galley to see what becomes of it."</p>
+    }
   </section>
 }
 
@@ -57,6 +64,7 @@ view Ribbons(refit: Refit) {
     (from, to) = ((before.station + before.end()) / 2, (after.station + after.end()) / 2)
     <path
       class="ribbon"
+      class.traced={tracing.job == job}
       data-tone={job.fate().name}
       d="M{from} {ribbon_top} C{from} {middle} {to} {middle} {to} {ribbon_bottom}"
     />

@@ -47,3 +47,23 @@ test "the map can be colored by class" {
   expect tones_at(tab, "proposed", 201) == ["premium", "premium"]
   expect tab.texts(css(".legend li"))[1..] == ["First 0", "Business 8", "Premium 24", "Economy 126"]
 }
+
+test "pointing at a unit marks it in both cabins, and tells its story" {
+  tab = open_tab("/")
+  tab.hover(css(".plan-returned .unit[transform='translate(275 11)']"))
+  expect tab.texts(css(".story"))
+    == ["Linnet standard moves 63 in aft, to Row 7 left, station 338."]
+  expect tab.attribute(css(".plan-proposed .traced"), "transform") == "translate(338 11)"
+  expect tab.count(css(".ribbon.traced")) == 1
+
+  tab.hover(css(".plan-proposed .unit[transform='translate(76 -71)']"))
+  expect tab.texts(css(".story")) == ["Snack galley is bought for Forward bay right, station 76."]
+}
+
+test "a change of layout ends the story, since its unit may be gone" {
+  tab = open_tab("/")
+  tab.hover(css(".plan-proposed .unit[transform='translate(980 11)']"))
+  expect tab.count(css(".story.muted")) == 0
+  tab.press_in("Remove Economy", "enter")
+  expect tab.count(css(".story.muted")) == 1
+}

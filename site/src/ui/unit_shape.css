@@ -2,6 +2,7 @@
 .detail { fill: var(--night); opacity: 0.4 }
 .symbol { color: var(--night); font-size: 24px }
 .outline { fill: transparent }
+.traced .outline { stroke: white; stroke-width: 3 }
 
 [data-tone="removed"] .body { fill-opacity: 0.16; stroke: var(--tone); stroke-width: 1.2 }
 [data-tone="removed"] .detail { fill: var(--tone) }
