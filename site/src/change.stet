@@ -19,6 +19,7 @@ pub type Change =
   | rows(Class, RowCount)
   | fill_cabin(Bool)
   | fixture(Bay, Side, Fixture?)
+  | align_rows(Bool)
   | new_covers(Bool)
 
 table usual_section(class: Class) -> Section {
@@ -45,6 +46,7 @@ pub fn changed(take deal: Deal, change: Change) -> Deal {
     :fill_cabin(false) => stop_filling(edit deal.wishes)
     :fixture(bay, side, some(fixture)) => deal.wishes.fixtures[(bay, side)] = fixture
     :fixture(bay, side, none) => _ = deal.wishes.fixtures.swap_remove((bay, side))
+    :align_rows(is_wanted) => deal.aligns_rows = is_wanted
     :new_covers(is_wanted) => deal.new_covers = is_wanted
   }
 

@@ -4,7 +4,14 @@ import ./briefs { Brief }
 import ./fleet { Airframe }
 import ./wishes { Wishes }
 
-pub data Deal { customer: Text, airframe: Airframe, wishes: Wishes, new_covers: Bool = false }
+pub data Deal {
+  customer: Text,
+  airframe: Airframe,
+  wishes: Wishes,
+  aligns_rows: Bool = false,
+  new_covers: Bool = false,
+}
+
 pub Deal is Json
 
 pub const opening_deal = Deal {

@@ -1,5 +1,4 @@
-import ./aircraft { Side }
-import ./helpers { section, stations }
+import ./helpers { expect_legroom, section, stations }
 
 test "rows keep their pitch, and each class starts behind the one before" {
   // The classes are given out of order.
@@ -57,19 +56,4 @@ test "any wishes get their fixtures, and at least the pitch that they ask for" (
   }
 
   expect_legroom(wishes, cabin)
-}
-
-fn expect_legroom(wishes: Wishes, cabin: Cabin) {
-  for side in Side.all {
-    var free_from = 76
-    for unit in cabin.units.filter(unit => unit.side == side).sorted_by(unit => unit.station) {
-      if unit.row() is some(row) {
-        expect row.model == wishes.sections[row.class].model
-        expect unit.end() - free_from >= wishes.sections[row.class].pitch
-        expect unit.end() <= 1056
-      }
-
-      free_from = max(free_from, unit.end())
-    }
-  }
 }

@@ -1,5 +1,6 @@
 // A deal, worked out: the refit, and either its quote or the reasons why it has none.
 import ./aircraft { passenger_limit }
+import ./alignment { align }
 import ./cabin { Cabin }
 import ./deal { Deal }
 import ./planner { Shortfall, pack, shortfalls }
@@ -20,7 +21,9 @@ pub type Proposal {
   claim (@quote is not none) == @problems.is_empty()
 
 pub fn Proposal.new(deal: Deal) -> Proposal {
-  refit = Refit(deal.airframe.returned_cabin(), pack(deal.wishes))
+  returned = deal.airframe.returned_cabin()
+  proposed = if deal.aligns_rows { align(deal.wishes, returned) } else { pack(deal.wishes) }
+  refit = Refit(returned, proposed)
   problems = find_problems(deal.wishes, refit.after)
   quote = if problems.is_empty() { quote_for(refit, deal.new_covers) } else { none }
   Proposal { refit, problems, quote }

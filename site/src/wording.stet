@@ -45,6 +45,8 @@ pub fn describe_change(change: Change) -> Text {
     :fill_cabin(false) => "Stop filling the cabin"
     :fixture(bay, side, some(fixture)) => "{fixture.label} in the {side.name} {bay.name} bay"
     :fixture(bay, side, none) => "Leave the {side.name} {bay.name} bay empty"
+    :align_rows(true) => "Line rows up with the old ones"
+    :align_rows(false) => "Pack the rows forward"
     :new_covers(true) => "Put new covers on reused seats"
     :new_covers(false) => "Keep the old seat covers"
   }

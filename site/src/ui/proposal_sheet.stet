@@ -34,12 +34,14 @@ fn seat_line(name: Str, seat: Str, returned: Int, proposed: Int) -> SeatLine {
 
 fn seat_lines() -> List<SeatLine> {
   (before, after) = (desk.proposal.refit.before, desk.proposal.refit.after)
+  slack = if desk.deal.aligns_rows { " or more" } else { "" }
   var lines = List<SeatLine>()
   for class in Class.all {
     section = desk.deal.wishes.sections.get(class)
     if section is none and before.seats_in(class) == 0 { continue }
     rows = wording.rows(after.rows_in(class))
-    seat = section.map(it => "{rows} of {it.model.label} at {it.pitch} in") else "Not offered"
+    seat =
+      section.map(it => "{rows} of {it.model.label} at {it.pitch} in{slack}") else "Not offered"
     lines.push(seat_line(class.label, seat, before.seats_in(class), after.seats_in(class)))
   }
 

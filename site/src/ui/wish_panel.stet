@@ -1,6 +1,7 @@
 // Everything that the deal team can choose.
 import icons { Icon }
 import widgets/menus
+import ../alignment { max_slide }
 import ../briefs { Brief }
 import ../catalog { Class }
 import ../desk
@@ -68,6 +69,18 @@ view Classes() {
 }
 
 view ReuseOptions() {
+  <label>
+    <input
+      type="checkbox"
+      role="switch"
+      checked={desk.deal.aligns_rows}
+      on.change={desk.apply(:align_rows(checked))}
+    />
+    "Line rows up with the old ones"
+  </label>
+  <small class="muted">
+    "A row may get up to {max_slide} in more legroom, if that lets old seats stay put. It never costs a seat."
+  </small>
   <label>
     <input
       type="checkbox"

@@ -59,3 +59,13 @@ test "a deal can start from a brief, or from the aircraft's own cabin" {
   tab.click("Boutique, all beds")
   expect bands(tab) == ["First 8", "Business 32"]
 }
+
+test "lining rows up keeps more of them, with the same seats" {
+  tab = open_tab("/")
+  tab.click("Line rows up with the old ones")
+
+  // Two more rows stay ahead of the wing. Behind it, 12 spare inches let 12 rows slide by one each.
+  expect tab.texts(css(".legend li"))[1..3] == ["Kept {10 + 4 + 24}", "Moved 8"]
+  expect bands(tab) == ["Business 8", "Premium 24", "Economy 126"]
+  expect tab.is_visible("21 rows of Linnet standard at 30 in or more")
+}

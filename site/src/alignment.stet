@@ -1,0 +1,81 @@
+// Spends a cabin's spare inches on leaving old seats where they are.
+//
+// A row that would land just ahead of an old row of the same model can slide back onto it. That
+// pushes back the rows behind, so one slide may rule out a better one, or lose a row. The search
+// therefore follows every choice, and merges those that have the same future.
+import ./cabin { Cabin }
+import ./catalog { Class, SeatModel }
+import ./draft { Draft }
+import ./part { is_same_place, part_of }
+import ./planner { pack }
+import ./wishes { Section, Wishes }
+
+// A longer slide would leave a gap that looks like a missing row.
+pub const max_slide = 8
+
+data Candidate { draft: Draft, kept: Int }
+
+// Like `pack`, with the same rows and seats in each class, but keeps as many of the returned
+// cabin's seat units in place as sliding can.
+pub fn align(wishes: Wishes, returned: Cabin) -> Cabin {
+  packed = pack(wishes)
+  var candidates: List<Candidate> = [Candidate { draft: Draft(wishes), kept: 0 }]
+  for (class, section) in wishes.in_order() {
+    for _ in 0..packed.rows_in(class) {
+      candidates = merged(candidates.flat_map(it => with_next_row(it, class, section, returned)))
+    }
+
+    candidates.retain(it => it.draft.cabin.seats_in(class) == packed.seats_in(class))
+  }
+
+  best = candidates.min_by(it => (-it.kept, it.draft.back)) else panic("the packed cabin was lost")
+  best.draft.cabin
+}
+
+// The next row goes as far forward as it can, or on an old row that's a short slide from there.
+fn with_next_row(
+  from: Candidate,
+  class: Class,
+  section: Section,
+  returned: Cabin,
+) -> List<Candidate> {
+  var tight = from.draft
+  if not tight.add_row(class, section) { return [] }
+
+  earliest = tight.back - section.model.depth
+  var drafts: List<Draft> = [tight]
+  if old_row_behind(earliest, section.model, returned) is some(station) {
+    var slid = from.draft
+    if slid.add_row_at(class, section, station) { drafts.push(slid) }
+  }
+
+  drafts.map(draft => Candidate { draft, kept: from.kept + kept_in_last_row(draft, returned) })
+}
+
+fn old_row_behind(station: Int, model: SeatModel, returned: Cabin) -> Int? {
+  unit = try returned.units.first_where(
+    it => station < it.station <= station + max_slide and it.row()?.model == model
+  )
+  unit.station
+}
+
+fn kept_in_last_row(draft: Draft, returned: Cabin) -> Int {
+  draft.cabin.units.count(
+    unit => unit.end() == draft.back
+      and unit.seats() > 0
+      and returned.units.any(it => is_same_place(it, unit) and part_of(it) == part_of(unit))
+  )
+}
+
+// Drafts that end at the same station with the same number of seats can go on in the same ways, so
+// only the one that has kept the most is needed.
+fn merged(take candidates: List<Candidate>) -> List<Candidate> {
+  var best = Map<(Int, Int), Candidate>()
+  for candidate in take candidates {
+    future = (Int(candidate.draft.back), candidate.draft.cabin.passengers())
+    if best.get(future) is some(rival) and rival.kept >= candidate.kept { continue }
+    best[future] = candidate
+  }
+
+  best.values()
+}
