@@ -3,6 +3,7 @@ import ./advice { Strain }
 import ./aircraft { model_name, passenger_limit }
 import ./change { Change }
 import ./proposal { Problem }
+import ./wishes { Wishes }
 
 pub fn dollars(amount: Int) -> Text { "${amount.with_commas()}" }
 
@@ -50,4 +51,20 @@ pub fn describe_change(change: Change) -> Text {
     :new_covers(true) => "Put new covers on reused seats"
     :new_covers(false) => "Keep the old seat covers"
   }
+}
+
+// Like `describe_change`, but also says what else the airline would be giving up.
+pub fn describe_concession(change: Change, wishes: Wishes) -> Text {
+  if change is :model(class, model) and wishes.sections.get(class) is some(section) {
+    return "{describe_change(change)}, at {section.with_model(model).pitch} in"
+  }
+
+  if change is :fixture(bay, side, fixture) and wishes.fixtures.get((bay, side)) is some(wanted) {
+    current = "the {side.name} {bay.name} {wanted.label.lower_ascii()}"
+    other = fixture else return "Do without {current}"
+    article = if other == :accessible_lavatory { "an" } else { "a" }
+    return "Make {current} {article} {other.label.lower_ascii()}"
+  }
+
+  describe_change(change)
 }

@@ -1,10 +1,12 @@
 // The tabs below the map.
 import widgets/tabs
 import ./proposal_sheet { ProposalSheet }
+import ./saving_list { SavingList }
 import ./work_list { WorkList }
 
 table Topic | label: Str {
   proposal  | "Proposal"
+  savings   | "Ways to save"
   work_list | "Work list"
 }
 
@@ -24,6 +26,7 @@ pub view Details() {
     <tabs.Panel id="details">
       match @topic {
         :proposal => <ProposalSheet/>
+        :savings => <SavingList/>
         :work_list => <WorkList/>
       }
     </tabs.Panel>

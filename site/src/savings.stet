@@ -1,0 +1,70 @@
+// Finds small concessions that would make a refit cheaper, by quoting each one in full.
+import ./advice { strains }
+import ./aircraft { Bay, Side }
+import ./cabin { Cabin }
+import ./catalog { Class, Inches, models_for }
+import ./change { Change, changed }
+import ./deal { Deal }
+import ./proposal { Proposal }
+import ./wishes { Section }
+
+// A change that goes further than these is a different cabin, and not a concession.
+const max_pitch_change = 2
+const max_seats_lost = 6
+
+pub data Saving { key change: Change, dollars: Int, days: Int, seats_gained: Int }
+  where dollars > 0 and seats_gained >= -max_seats_lost
+
+// The largest comes first. A deal that can't be quoted has none.
+pub fn savings(deal: Deal) -> List<Saving> {
+  current = Proposal(deal)
+  found = alternatives(deal).filter_map(changes => {
+    changes.filter_map(change => saving(change, deal, current)).max_by(it => it.dollars)
+  })
+
+  found.sorted_by(it => -it.dollars)
+}
+
+fn saving(change: Change, deal: Deal, current: Proposal) -> Saving? {
+  before = try current.quote
+  other = Proposal(changed(deal, change))
+  after = try other.quote
+  dollars = before.total() - after.total()
+  seats_gained = after.passengers - before.passengers
+  if dollars <= 0 or seats_gained < -max_seats_lost { return none }
+  if unserved(other.refit.after) > unserved(current.refit.after) { return none }
+  Saving { change, dollars, days: before.days() - after.days(), seats_gained }
+}
+
+fn unserved(cabin: Cabin) -> Int {
+  strains(cabin).sum(strain => cabin.passengers() - strain.served)
+}
+
+// The changes in one list all set the same thing, so only the best of them is worth showing.
+fn alternatives(deal: Deal) -> List<List<Change>> {
+  returned = deal.airframe.layout()
+  var lists: List<List<Change>> = [[:align_rows(true)], [:new_covers(false)]]
+  for (class, section) in deal.wishes.in_order() {
+    on_board =
+      models_for(class).filter(model => returned.sections.any((_, it) => it.model == model))
+    lists.push(on_board.map(model => Change.model(class, model)))
+    lists.push(nearby_pitches(class, section))
+  }
+
+  for bay in Bay.all {
+    for side in Side.all {
+      lists.push([:fixture(bay, side, returned.fixtures.get((bay, side)))])
+    }
+  }
+
+  lists.map(changes => changes.filter(change => changed(deal, change) != deal))
+}
+
+fn nearby_pitches(class: Class, section: Section) -> List<Change> {
+  var changes = List<Change>()
+  for step in -max_pitch_change..=max_pitch_change {
+    if Inches.of(section.pitch + step) is some(pitch) { changes.push(:pitch(class, pitch)) }
+  }
+
+  changes
+}
