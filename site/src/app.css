@@ -9,6 +9,7 @@
 }
 
 h1 { display: flex; align-items: center; gap: 0.5rem; margin: 0; font-size: 1.15rem; white-space: nowrap }
+.actions { display: flex; gap: 0.4rem; margin-left: auto }
 
 main { display: flex; flex-direction: column; gap: 1rem; min-width: 0; padding: 1rem 1.25rem }
 

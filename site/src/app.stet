@@ -1,16 +1,32 @@
 import icons { Icon }
+import widgets/shortcuts { Command }
+import widgets/tooltips
 import ./aircraft { model_name, passenger_limit }
-import ./ui/headline { Headline, Notices }
+import ./desk
 import ./ui/details { Details }
+import ./ui/headline { Headline, Notices }
 import ./ui/seat_map { SeatMap }
 import ./ui/wish_panel { WishPanel }
 
+type Shortcut = undo | redo
+
+const commands = [
+  Command { id: Shortcut.undo, label: "Undo", keys: "mod+z" },
+  Command { id: Shortcut.redo, label: "Redo", keys: "mod+shift+z" },
+]
+
 view Page() {
-  <div class="app">
-    <header class="top dark">
-      <h1><Icon name={icons.plane}/>"Cabin Refit"</h1>
-      <p class="muted wide-only">"{model_name} · up to {passenger_limit} passengers"</p>
-    </header>
+  var listener = shortcuts.Listener()
+
+  <div
+    class="app"
+    on.keydown={match @listener.press(event, commands) {
+      some(:undo) => desk.step_back()
+      some(:redo) => desk.step_forward()
+      none => {}
+    }}
+  >
+    <TopBar/>
     <div class="wishes"><WishPanel/></div>
     <main>
       <Headline/>
@@ -18,5 +34,33 @@ view Page() {
       <Notices/>
       <Details/>
     </main>
+    <tooltips.Tooltips/>
   </div>
+}
+
+view TopBar() {
+  <header class="top dark">
+    <h1><Icon name={icons.plane}/>"Cabin Refit"</h1>
+    <p class="muted wide-only">"{model_name} · up to {passenger_limit} passengers"</p>
+    <div class="actions">
+      <button
+        class="ghost icon"
+        aria-label="Undo"
+        data-tip="Undo"
+        disabled={not desk.can_undo}
+        on.click={desk.step_back()}
+      >
+        <Icon name={icons.undo_2}/>
+      </button>
+      <button
+        class="ghost icon"
+        aria-label="Redo"
+        data-tip="Redo"
+        disabled={not desk.can_redo}
+        on.click={desk.step_forward()}
+      >
+        <Icon name={icons.redo_2}/>
+      </button>
+    </div>
+  </header>
 }

@@ -1,6 +1,95 @@
-import test_tabs { css, open_tab }
+import test_tabs { BrowserTab, css, open_tab, wait }
 
-test "the page names the aircraft and its limit" with test_tabs {
+with test_tabs
+
+fn seats(tab: BrowserTab) -> Text { tab.texts(css(".figure"))[0] }
+
+// Drags the slider, which runs from 29 to 36, through these pitches, and doesn't let go.
+fn slide_pitch(tab: BrowserTab, pitches: [Int]) {
+  tab.resize(1440, 1000)
+  box = tab.bounding_box("Economy pitch")
+  for i, pitch in pitches {
+    tab.point_at("Economy pitch", box.width * F64(pitch - 29) / 7.0, box.height / 2.0)
+    if i == 0 { tab.pointer_down() }
+  }
+}
+
+test "the page names the aircraft and its limit" {
   tab = open_tab("/")
   expect tab.texts(css(".top p")) == ["Halcyon 200 · up to 186 passengers"]
+}
+
+test "a change can be undone and redone, by button or by key" {
+  tab = open_tab("/")
+  expect tab.is_disabled("Undo") and tab.is_disabled("Redo")
+  tab.click("Fewer Economy rows")
+  tab.click("Fewer Economy rows")
+  tab.click("Undo")
+  expect seats(tab) == "152"
+  tab.press("ctrl+z")
+  expect seats(tab) == "158" and tab.is_disabled("Undo")
+  tab.click("Redo")
+  tab.press("ctrl+shift+z")
+  expect seats(tab) == "146" and tab.is_disabled("Redo")
+}
+
+test "each drag of a slider is one step, even if it's interrupted" {
+  tab = open_tab("/")
+  slide_pitch(tab, [31, 32])
+  tab.pointer_up()
+  slide_pitch(tab, [33, 34])
+  tab.press_in("Remove Premium", "enter")
+  tab.pointer_up()
+
+  for pitch in ["34", "32", "30"] {
+    tab.click("Undo")
+    expect tab.value("Economy pitch") == pitch
+  }
+
+  expect tab.is_disabled("Undo")
+}
+
+test "a drag that ends where it began isn't a step" {
+  tab = open_tab("/")
+  slide_pitch(tab, [31, 30])
+  tab.pointer_up()
+  expect tab.is_disabled("Undo")
+}
+
+test "the deal outlasts a reload" {
+  tab = open_tab("/")
+  tab.type("Next airline", "Fjord Air")
+  tab.type("Middle bay, left", "Lavatory")
+  tab.reload()
+  expect tab.value("Next airline") == "Fjord Air" and seats(tab) == "155"
+}
+
+test "undo can't erase another tab's work" {
+  (first, second) = (open_tab("/"), open_tab("/"))
+  first.click("Fewer Economy rows")
+  wait(1s)
+  second.click("Fewer Economy rows")
+  wait(1s)
+  expect seats(first) == "146" and first.is_disabled("Undo")
+}
+
+test "a saved deal with an impossible pitch gives way to the opening one" {
+  tab = open_tab("/")
+  tab.click("Fewer Economy rows")
+  text = tab.stored(:local, "deal") else panic("nothing was saved")
+  tab.store(:local, "deal", text.replace(`"pitch":30`, `"pitch":3`))
+  tab.reload()
+  expect seats(tab) == "158"
+}
+
+test "the page still works when nothing can be saved" {
+  tab = open_tab("/")
+  tab.set_storage_full(true)
+  tab.click("Fewer Economy rows")
+  expect seats(tab) == "152"
+}
+
+test "random use never panics" {
+  set_time_limit(120s)
+  open_tab("/").run_random_steps(60)
 }

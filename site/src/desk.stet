@@ -1,9 +1,58 @@
-// The deal that's being worked on.
+// The deal that's being worked on, which is saved in the browser, and its history.
+import storage
+import extra/undo { History }
 import ./change { Change, changed }
-import ./deal { opening_deal }
+import ./deal { Deal, opening_deal }
 import ./proposal { Proposal }
 
-pub var deal = opening_deal
+// Undo mustn't erase another tab's work.
+live saved = storage.slot("deal", opening_deal, on.outside_change: forget_history())
+
+var history = History<Deal>.new()
+
+// The deal as it was before the drag or the typing that's under way.
+var before_gesture: Deal? = none
+
+pub live deal = @saved.value
 pub live proposal = Proposal(@deal)
 
-pub fn apply(change: Change) { @deal = changed(@deal, change) }
+live is_mid_gesture = @before_gesture is some(before) and before != @deal
+pub live can_undo = @is_mid_gesture or @history.can_undo()
+pub live can_redo = not @is_mid_gesture and @history.can_redo()
+
+// Makes a change as one step of the history.
+pub fn apply(change: Change) { open(changed(@deal, change)) }
+
+pub fn open(next: Deal) {
+  end_gesture()
+  if next == @deal { return }
+  @history.record(@deal)
+  @saved.set(next)
+}
+
+// Makes a change at once, but as one step with all the others until `end_gesture`.
+pub fn continue_gesture(change: Change) {
+  if @before_gesture is none { @before_gesture = @deal }
+  @saved.set(changed(@deal, change))
+}
+
+pub fn end_gesture() {
+  if @before_gesture.take() is some(before) and before != @deal { @history.record(before) }
+}
+
+pub fn step_back() {
+  end_gesture()
+  var shown = copy @deal
+  if @history.undo(edit shown) { @saved.set(shown) }
+}
+
+pub fn step_forward() {
+  end_gesture()
+  var shown = copy @deal
+  if @history.redo(edit shown) { @saved.set(shown) }
+}
+
+fn forget_history() {
+  @history.clear()
+  @before_gesture = none
+}

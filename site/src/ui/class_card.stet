@@ -48,7 +48,8 @@ view PitchSlider(cabin_class: Class, section: Section) {
       min={section.model.min_pitch}
       max={section.model.max_pitch}
       value={section.pitch}
-      on.input={desk.apply(:pitch(cabin_class, value))}
+      on.input={desk.continue_gesture(:pitch(cabin_class, value))}
+      on.change={desk.end_gesture()}
     />
     <b class="pitch">"{section.pitch} in"</b>
   </div>

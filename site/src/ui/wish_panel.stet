@@ -22,7 +22,12 @@ pub view WishPanel() {
       </label>
       <label>
         "Next airline"
-        <input maxlength="40" value={desk.deal.customer} on.input={desk.apply(:customer(value))}/>
+        <input
+          maxlength="40"
+          value={desk.deal.customer}
+          on.input={desk.continue_gesture(:customer(value))}
+          on.change={desk.end_gesture()}
+        />
       </label>
     </section>
     <section>
