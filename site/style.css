@@ -33,3 +33,8 @@
   background: var(--tone);
   print-color-adjust: exact;
 }
+
+/* On a phone such a button shows only its icon, and keeps its words for screen readers. */
+@media (max-width: 44rem) {
+  .wide-label { position: absolute; width: 1px; height: 1px; overflow: hidden; clip-path: inset(50%) }
+}

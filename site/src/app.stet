@@ -1,11 +1,13 @@
 import icons { Icon }
 import widgets/shortcuts { Command }
+import widgets/toasts
 import widgets/tooltips
 import ./aircraft { model_name, passenger_limit }
 import ./desk
 import ./ui/details { Details }
 import ./ui/headline { Headline, Notices }
 import ./ui/seat_map { SeatMap }
+import ./ui/shortlist_table { ShortlistButton }
 import ./ui/wish_panel { WishPanel }
 
 type Shortcut = undo | redo
@@ -34,6 +36,7 @@ view Page() {
       <Notices/>
       <Details/>
     </main>
+    <toasts.ToastList/>
     <tooltips.Tooltips/>
   </div>
 }
@@ -61,6 +64,7 @@ view TopBar() {
       >
         <Icon name={icons.redo_2}/>
       </button>
+      <ShortlistButton/>
     </div>
   </header>
 }

@@ -2,12 +2,14 @@
 import widgets/tabs
 import ./proposal_sheet { ProposalSheet }
 import ./saving_list { SavingList }
+import ./shortlist_table { ShortlistTable }
 import ./work_list { WorkList }
 
 table Topic | label: Str {
   proposal  | "Proposal"
   savings   | "Ways to save"
   work_list | "Work list"
+  shortlist | "Shortlist"
 }
 
 pub view Details() {
@@ -28,6 +30,7 @@ pub view Details() {
         :proposal => <ProposalSheet/>
         :savings => <SavingList/>
         :work_list => <WorkList/>
+        :shortlist => <ShortlistTable/>
       }
     </tabs.Panel>
   </div>

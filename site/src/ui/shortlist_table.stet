@@ -1,0 +1,114 @@
+// The shortlist, which is saved in the browser, and the views that show and change it.
+import fields
+import icons { Icon }
+import storage
+import extra/data_table { column }
+import widgets/toasts
+import ../desk
+import ../proposal { Proposal }
+import ../shortlist { Entry, Shortlist }
+import ../wording { dollars }
+
+live saved = storage.slot("shortlist", Shortlist {})
+
+pub view ShortlistButton() {
+  live is_listed = @saved.value.has(desk.deal)
+
+  <button class="ghost" disabled={@is_listed or desk.proposal.quote is none} on.click={add_deal()}>
+    if @is_listed {
+      <Icon name={icons.bookmark_check}/>
+    } else {
+      <Icon name={icons.bookmark_plus}/>
+    }
+    <span class="wide-label">
+      if @is_listed { "On the shortlist" } else { "Add to shortlist" }
+    </span>
+  </button>
+}
+
+fn add_deal() {
+  deal = desk.deal
+  @saved.change(it => it.add(deal))
+  toasts.show("Added to the shortlist", kind: :success)
+}
+
+action remove(entry: Entry) {
+  overlap if running
+
+  @saved.change(it => it.remove(entry.number))
+  if await toasts.show_with_button("Removed option {entry.number}", "Put back") {
+    @saved.change(it => it.put_back(entry))
+  }
+}
+
+data Summary { number: Int, parties: Text, layout: Text, seats: Int, cost: Int?, days: Int? }
+pub Summary is fields.Fields
+
+fn summarize(entry: Entry) -> Summary {
+  proposal = Proposal(entry.deal)
+  cabin = proposal.refit.after
+  var classes = List<Text>()
+  for (class, section) in entry.deal.wishes.in_order() {
+    classes.push("{cabin.seats_in(class)} {class.label} at {section.pitch} in")
+  }
+
+  Summary {
+    number: entry.number,
+    parties: "{entry.deal.airframe.serial} for {entry.deal.customer_name()}",
+    layout: classes.join(", "),
+    seats: cabin.passengers(),
+    cost: proposal.quote?.total(),
+    days: proposal.quote?.days(),
+  }
+}
+
+pub view ShortlistTable() {
+  live entries = @saved.value.entries
+  live columns = [
+    column("number", "Option"),
+    column("parties", "Deal", cell_class: "wrap"),
+    column("layout", "Layout", sortable: false, cell_class: "wrap"),
+    column("seats", "Seats"),
+    column("cost", "Cost"),
+    column("days", "Days"),
+    data_table.actions_column("Actions", width: 120),
+  ]
+  live table = data_table.table(@entries.map(summarize), it => "{it.number}", @columns)
+
+  if @entries.is_empty() {
+    <p class="empty">
+      "Add a few layouts to the shortlist from the top bar, and compare them here."
+    </p>
+  } else {
+    <data_table.Table table={@table} label="Shortlisted options" class="shortlist">
+      view cell(summary, field) {
+        match field {
+          "cost" => "{summary.cost.map(dollars) else "No quote"}"
+          "actions" => if @entries.first_where(it => it.number == summary.number) is some(entry) {
+            <EntryButtons entry={entry}/>
+          }
+          else => "{@table.cell_text(summary, field)}"
+        }
+      }
+    </data_table.Table>
+    if @table.page_count > 1 { <data_table.Footer table={@table}/> }
+  }
+}
+
+view EntryButtons(entry: Entry) {
+  <button
+    class="small"
+    aria-label="Open option {entry.number}"
+    disabled={entry.deal == desk.deal}
+    on.click={desk.open(entry.deal)}
+  >
+    "Open"
+  </button>
+  <button
+    class="ghost icon small"
+    aria-label="Remove option {entry.number}"
+    on.click={remove(entry)}
+  >
+    <Icon name={icons.x}/>
+  </button>
+}

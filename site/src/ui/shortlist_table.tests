@@ -1,0 +1,49 @@
+import test_tabs { BrowserTab, css, open_tab, role }
+import ./page_helpers { table_rows }
+
+with test_tabs
+
+fn open_with_two_options() -> BrowserTab {
+  tab = open_tab("/")
+  tab.click("Add to shortlist")
+  tab.click("Line rows up with the old ones")
+  tab.click("Add to shortlist")
+  tab.reload()
+  tab.click(role(:tab, "Shortlist"))
+  tab
+}
+
+fn numbers(tab: BrowserTab) -> List<Text> { tab.texts(css(".shortlist tbody tr > :first-child")) }
+
+test "each option has its own figures, and can be opened again" {
+  tab = open_with_two_options()
+  same =
+    "MSN 1412 for Northlight Air | 8 Business at 38 in, 24 Premium at 35 in, 126 Economy at 30 in"
+  expect table_rows(tab, ".shortlist")
+    == ["1 | {same} | 158 | $431,950 | 16 | Open", "2 | {same} | 158 | $396,390 | 12 | Open"]
+
+  tab.click("Open option 1")
+  expect tab.texts(css(".figure"))[2] == "$431,950"
+  tab.click("Undo")
+  expect tab.texts(css(".figure"))[2] == "$396,390"
+}
+
+test "a deal can't be listed twice, or without a quote" {
+  tab = open_with_two_options()
+  expect tab.is_disabled("On the shortlist")
+  tab.click("More Economy rows")
+  expect tab.is_disabled("Add to shortlist")
+}
+
+test "a removed option can be put back, unless it has been added again" {
+  tab = open_with_two_options()
+  tab.click("Remove option 1")
+  expect numbers(tab) == ["2"]
+  tab.click("Put back")
+  expect numbers(tab) == ["1", "2"]
+
+  tab.click("Remove option 2")
+  tab.click("Add to shortlist")
+  tab.click("Put back")
+  expect numbers(tab) == ["1", "3"]
+}
