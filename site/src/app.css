@@ -27,3 +27,13 @@ main { display: flex; flex-direction: column; gap: 1rem; min-width: 0; padding: 
   .wishes { border-right: 1px solid var(--border) }
   .wishes, main { position: relative; overflow-y: auto }
 }
+
+@media screen {
+  .letterhead { display: none }
+}
+
+@media print {
+  .top, .wishes, main :global([role="tablist"]) { display: none }
+  main { padding: 0; zoom: 0.68 }
+  h1 { font-size: 1.8rem; white-space: normal }
+}

@@ -17,6 +17,15 @@ const commands = [
   Command { id: Shortcut.redo, label: "Redo", keys: "mod+shift+z" },
 ]
 
+action print_proposal() {
+  skip if running
+
+  details.show_proposal()
+  seat_map.zoom_out()
+  await next_draw()
+  Window.print()
+}
+
 view Page() {
   var listener = shortcuts.Listener()
 
@@ -31,6 +40,7 @@ view Page() {
     <TopBar/>
     <div class="wishes"><WishPanel/></div>
     <main>
+      <Letterhead/>
       <Headline/>
       <SeatMap/>
       <Notices/>
@@ -65,6 +75,17 @@ view TopBar() {
         <Icon name={icons.redo_2}/>
       </button>
       <ShortlistButton/>
+      <button class="primary" disabled={desk.proposal.quote is none} on.click={print_proposal()}>
+        <Icon name={icons.printer}/><span class="wide-label">"Print proposal"</span>
+      </button>
     </div>
   </header>
+}
+
+// This shows only on paper, where it stands in for the top bar and the wishes.
+view Letterhead() {
+  <hgroup class="letterhead">
+    <h1>"Cabin refit proposal for {desk.deal.customer_name()}"</h1>
+    <p>"{model_name}, {desk.deal.airframe.serial}, returned by {desk.deal.airframe.airline}"</p>
+  </hgroup>
 }

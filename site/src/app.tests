@@ -89,6 +89,22 @@ test "the page still works when nothing can be saved" {
   expect seats(tab) == "152"
 }
 
+test "the printout is the proposal, whichever tab was showing" {
+  tab = open_tab("/")
+  tab.click("Work list")
+  tab.click("Print proposal")
+  expect not tab.is_visible("Cabin refit proposal for Northlight Air")
+  tab.set_printing(true)
+  expect tab.is_visible("Cabin refit proposal for Northlight Air")
+  expect tab.is_visible("Back in service after 16 days") and not tab.is_visible("Economy pitch")
+}
+
+test "there's no proposal to print without a quote" {
+  tab = open_tab("/")
+  tab.click("More Economy rows")
+  expect tab.is_disabled("Print proposal")
+}
+
 test "random use never panics" {
   set_time_limit(120s)
   open_tab("/").run_random_steps(60)

@@ -12,9 +12,11 @@ table Topic | label: Str {
   shortlist | "Shortlist"
 }
 
-pub view Details() {
-  var topic = Topic.proposal
+var topic = Topic.proposal
 
+pub fn show_proposal() { @topic = :proposal }
+
+pub view Details() {
   <div class="details">
     <tabs.Tabs
       id="details"

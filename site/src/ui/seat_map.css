@@ -19,3 +19,15 @@ svg { display: block; width: 100% }
 .ribbon.traced { stroke: white; opacity: 1 }
 
 .story { margin: 0.25rem 0 0; font-size: 0.9rem; text-align: center }
+
+@media print {
+  .map {
+    --map-floor: #f1f5fa;
+    --foreground: var(--night);
+    --muted-foreground: #4b5b73;
+    border: 1px solid #d5dce6;
+    background: none;
+  }
+
+  .story, .segmented, .map :global(button) { display: none }
+}
