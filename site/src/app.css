@@ -8,6 +8,7 @@
   color: var(--foreground);
 }
 
+.top p { margin: 0 }
 h1 { display: flex; align-items: center; gap: 0.5rem; margin: 0; font-size: 1.15rem; white-space: nowrap }
 .actions { display: flex; gap: 0.4rem; margin-left: auto }
 
@@ -26,6 +27,16 @@ main { display: flex; flex-direction: column; gap: 1rem; min-width: 0; padding: 
   .top { grid-column: 1 / -1 }
   .wishes { border-right: 1px solid var(--border) }
   .wishes, main { position: relative; overflow-y: auto }
+}
+
+/* On a narrower one the wishes come between the map and the details. */
+@media screen and (width < 62rem) {
+  .app { display: flex; flex-direction: column; gap: 1rem; padding: 0 0.75rem 1rem }
+  .top, .wishes { margin-inline: -0.75rem }
+  .top { padding-inline: 0.75rem }
+  main { display: contents }
+  .wishes { order: 1; border-block: 1px solid var(--border) }
+  main > :global(.details) { order: 2 }
 }
 
 @media screen {

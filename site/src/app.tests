@@ -1,4 +1,4 @@
-import test_tabs { BrowserTab, css, open_tab, wait }
+import test_tabs { BrowserTab, css, open_blank_tab, open_tab, wait }
 
 with test_tabs
 
@@ -103,6 +103,17 @@ test "there's no proposal to print without a quote" {
   tab = open_tab("/")
   tab.click("More Economy rows")
   expect tab.is_disabled("Print proposal")
+}
+
+test "a phone shows the map before the wishes, and a tap traces a unit" {
+  tab = open_blank_tab()
+  tab.add_touch_screen()
+  tab.resize(390, 800)
+  tab.visit("/")
+  expect tab.bounding_box(css(".map")).y < tab.bounding_box(css(".wishes")).y
+  expect not tab.overflows_horizontally(css("html"))
+  tab.tap(css(".plan-proposed .unit[transform='translate(0 11)']"))
+  expect tab.texts(css(".story")) == ["Lavatory stays, as Nose bay left, station 0."]
 }
 
 test "random use never panics" {

@@ -6,3 +6,7 @@ text { fill: var(--muted-foreground); dominant-baseline: central }
 
 .band line { stroke: var(--tone); stroke-width: 3; stroke-linecap: round }
 .band text { fill: var(--foreground); font-size: 14px }
+
+@media screen and (max-width: 44rem) {
+  .caption { font-size: 26px }
+}

@@ -32,6 +32,13 @@ dt, .note { color: var(--muted-foreground) }
 .problem { background: var(--destructive-soft); color: var(--destructive) }
 .strain { background: var(--warning-soft); color: var(--warning) }
 
+/* A short window would otherwise hide the reason why there's no quote. */
+.notices:has(.problem) { position: sticky; z-index: 4; bottom: 0 }
+
+@media screen and (width < 62rem) {
+  .notices:has(.problem) { order: 3; bottom: 0.5rem }
+}
+
 @media screen and (max-width: 44rem) {
   .figures { grid-template-columns: repeat(2, minmax(0, 1fr)) }
   .figure { font-size: 1.35rem }

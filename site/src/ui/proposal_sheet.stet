@@ -89,10 +89,10 @@ fn basis(line: Line) -> Text {
 view CostTable(quote: Quote) {
   live columns = [
     column("name", "Item", sortable: false),
-    column("basis", "Basis", sortable: false),
-    column("amount", "Amount", sortable: false, numeric: true, cell_class: "card-top"),
+    column("basis", "Basis", sortable: false, cell_class: "wrap"),
+    column("amount", "Amount", sortable: false, numeric: true),
   ]
   live table = data_table.table(cost_lines(quote), line => line.name, @columns)
 
-  <data_table.Table table={@table} label="Refit cost" class="totaled"/>
+  <data_table.Table table={@table} label="Refit cost" cards={false} class="totaled"/>
 }

@@ -20,6 +20,21 @@ svg { display: block; width: 100% }
 
 .story { margin: 0.25rem 0 0; font-size: 0.9rem; text-align: center }
 
+@media screen and (max-width: 44rem) {
+  .map { position: relative; margin-inline: -0.75rem; padding: 0.5rem; border-radius: 0; font-size: 0.75rem }
+  .legend { gap: 0.25rem 0.6rem }
+  .story { height: 2rem; align-content: center; font-size: inherit; line-height: 1rem }
+
+  /* The controls go in a strip below the drawing, where they don't cover it. */
+  svg { padding-bottom: 2.75rem }
+  .segmented { position: absolute; z-index: 1; bottom: 3rem }
+}
+
+/* On a tall phone the map stays in sight while the wishes scroll under it. */
+@media screen and (max-width: 30rem) and (min-height: 42rem) {
+  .map { position: sticky; z-index: 5; top: 0 }
+}
+
 @media print {
   .map {
     --map-floor: #f1f5fa;
