@@ -57,7 +57,7 @@ fn alternatives(deal: Deal) -> List<List<Change>> {
     }
   }
 
-  lists.map(changes => changes.filter(change => changed(deal, change) != deal))
+  lists.map(changes => changes.filter(change => changed(copy deal, change) != deal))
 }
 
 fn nearby_pitches(class: Class, section: Section) -> List<Change> {

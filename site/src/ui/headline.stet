@@ -15,14 +15,14 @@ pub view Headline() {
     <ReuseFigure refit={@refit}/>
     if desk.proposal.quote is some(quote) {
       <Figure label="Refit cost" figure={dollars(quote.total())}>
-        "Reuses parts that cost {dollars(reused_value(@refit))} new"
+        "Reuses {dollars(reused_value(@refit))} of parts"
       </Figure>
       <Figure label="Out of service" figure={wording.days(quote.days())}>
         if quote.days() == 0 { "It can fly as it is" } else { "From arrival to sign-off" }
       </Figure>
     } else {
-      <Figure label="Refit cost" figure="No quote">"Mend the layout first"</Figure>
-      <Figure label="Out of service" figure="No quote">"Mend the layout first"</Figure>
+      <Figure label="Refit cost" figure="No quote">"Fix the layout first"</Figure>
+      <Figure label="Out of service" figure="No quote">"Fix the layout first"</Figure>
     }
   </dl>
 }
@@ -52,7 +52,7 @@ view SeatFigure(refit: Refit) {
 
 view ReuseFigure(refit: Refit) {
   <Figure label="Old interior reused" figure="{refit.percent_reused()}%">
-    "{refit.units(:kept)} of {refit.before.units.size} pieces stay in place"
+    "{refit.units(:kept)} of {refit.before.units.size} units stay put"
     <div class="bar reuse-bar">
       for fate in [Fate.kept, Fate.moved, Fate.removed] {
         <span data-tone={fate.name} style.flex-grow="{refit.units(fate)}"></span>

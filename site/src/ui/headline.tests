@@ -9,11 +9,8 @@ test "the opening deal's figures" {
   expect figures(tab) == ["158", "88%", "$431,950", "16 days"]
 
   // The reused parts are 4 recliners, 42 triples, 3 lavatories, 2 hot galleys and 2 wardrobes.
-  expect tab.texts(css(".figures .note"))[..3] == [
-    "Was 151, limit 186",
-    "15 of 60 pieces stay in place",
-    "Reuses parts that cost $1,327,800 new",
-  ]
+  expect tab.texts(css(".figures .note"))[..3]
+    == ["Was 151, limit 186", "15 of 60 units stay put", "Reuses $1,327,800 of parts"]
   expect tab.count(css(".notice")) == 0
 }
 

@@ -47,15 +47,18 @@ pub Summary is fields.Fields
 fn summarize(entry: Entry) -> Summary {
   proposal = Proposal(entry.deal)
   cabin = proposal.refit.after
-  var classes = List<Text>()
+  var features = List<Text>()
   for (class, section) in entry.deal.wishes.in_order() {
-    classes.push("{cabin.seats_in(class)} {class.label} at {section.pitch} in")
+    features.push("{cabin.seats_in(class)} {class.label} at {section.pitch} in")
   }
+
+  if entry.deal.aligns_rows { features.push("rows lined up") }
+  if entry.deal.new_covers { features.push("new covers") }
 
   Summary {
     number: entry.number,
     parties: "{entry.deal.airframe.serial} for {entry.deal.customer_name()}",
-    layout: classes.join(", "),
+    layout: features.join(", "),
     seats: cabin.passengers(),
     cost: proposal.quote?.total(),
     days: proposal.quote?.days(),

@@ -19,8 +19,10 @@ test "each option has its own figures, and can be opened again" {
   tab = open_with_two_options()
   same =
     "MSN 1412 for Northlight Air | 8 Business at 38 in, 24 Premium at 35 in, 126 Economy at 30 in"
-  expect table_rows(tab, ".shortlist")
-    == ["1 | {same} | 158 | $431,950 | 16 | Open", "2 | {same} | 158 | $396,390 | 12 | Open"]
+  expect table_rows(tab, ".shortlist") == [
+    "1 | {same} | 158 | $431,950 | 16 | Open",
+    "2 | {same}, rows lined up | 158 | $396,390 | 12 | Open",
+  ]
 
   tab.click("Open option 1")
   expect tab.texts(css(".figure"))[2] == "$431,950"
