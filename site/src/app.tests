@@ -56,6 +56,13 @@ test "a drag that ends where it began isn't a step" {
   expect tab.is_disabled("Undo")
 }
 
+test "a choice that changes nothing isn't a step" {
+  tab = open_tab("/")
+  tab.click("Start from")
+  tab.click("Three-class network")
+  expect tab.is_disabled("Undo")
+}
+
 test "the deal outlasts a reload" {
   tab = open_tab("/")
   tab.type("Next airline", "Fjord Air")

@@ -54,3 +54,12 @@ test "too few lavatories is a warning, and doesn't stop the quote" {
   expect tab.texts(css(".strain")) == ["There's no lavatory on board."]
   expect figures(tab)[2].starts_with("$")
 }
+
+test "the bars are in proportion to their figures" {
+  tab = open_tab("/")
+  for (bar, part, share) in [
+    ("seat", 1, 158), ("seat", 2, 28), ("reuse", 1, 15), ("reuse", 2, 38), ("reuse", 3, 7),
+  ] {
+    expect tab.attribute(css(".{bar}-bar :nth-child({part})"), "style") == "flex-grow: {share};"
+  }
+}

@@ -67,3 +67,20 @@ test "a change of layout ends the story, since its unit may be gone" {
   tab.press_in("Remove Economy", "enter")
   expect tab.count(css(".story.muted")) == 1
 }
+
+test "a removed unit's story says where it was" {
+  tab = open_tab("/")
+  tab.hover(css(".plan-returned .unit[transform='translate(200 -71)']"))
+  expect tab.texts(css(".story")) == ["Heron recliner is removed from Row 3 right, station 200."]
+}
+
+test "passages, seats and class bands are drawn to scale" {
+  tab = open_tab("/")
+  for (start, width) in [(40, 36), (464, 20), (510, 20), (1056, 36)] {
+    expect tab.count(css(".exit rect[x='{start}'][width='{width}']")) == 2
+  }
+
+  expect tab.count(css(".plan-proposed [transform='translate(484 11)'] .seat[width='24']")) == 3
+  band = css(".band[data-tone=premium] line")
+  expect tab.attribute(band, "x1") == "201" and tab.attribute(band, "x2") == "332"
+}
