@@ -87,6 +87,8 @@ pub fn Refit.new(before: Cabin, after: Cabin) -> Refit {
   var jobs = List<Job>()
   for from, destination in pairing.destinations {
     invariant every job in jobs { follows(job, pairing) }
+
+    // A new unit has its job once the loop has passed its partner.
     invariant every to, origin in pairing.origins {
       jobs.count(job => job.destination() == to)
         == (if origin is some(at) and at < from { 1 } else { 0 })
@@ -101,6 +103,8 @@ pub fn Refit.new(before: Cabin, after: Cabin) -> Refit {
 
   for to, origin in pairing.origins {
     invariant every job in jobs { follows(job, pairing) }
+
+    // The new units that have no partner get their jobs here.
     invariant every at, source in pairing.origins {
       jobs.count(job => job.destination() == at)
         == (if source is not none or at < to { 1 } else { 0 })
