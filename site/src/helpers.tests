@@ -1,6 +1,10 @@
+import ./advice { remedy }
 import ./aircraft { Side }
 import ./cabin { Cabin }
 import ./catalog { Inches, SeatModel }
+import ./change { changed }
+import ./deal { Deal }
+import ./proposal { Proposal }
 import ./wishes { RowCount, Section, Wishes }
 
 pub fn section(model: SeatModel, pitch: Inches, rows: RowCount) -> Section {
@@ -26,4 +30,15 @@ pub fn expect_legroom(wishes: Wishes, cabin: Cabin) {
       free_from = max(free_from, unit.end())
     }
   }
+}
+
+// Most generated deals ask for too many rows, so this takes their remedies.
+pub fn quotable(take deal: Deal) -> Deal {
+  for _ in 0..=8 {
+    proposal = Proposal(deal)
+    problem = proposal.problems.first() else return deal
+    deal = changed(deal, remedy(problem, proposal.refit.after))
+  }
+
+  panic("the remedies didn't make it quotable")
 }
