@@ -1,6 +1,8 @@
 import ./briefs { Brief }
 import ./deal { opening_deal }
 import ./fleet { Airframe }
+import ./helpers { quotable, section }
+import ./wishes { Wishes }
 
 test "no saving leaves the passengers short of galleys or lavatories" {
   deal = Deal { customer: "", airframe: :zest, wishes: Brief.boutique.wishes() }
@@ -18,4 +20,83 @@ test "there's nothing to save on a free refit, or on one that has no quote" {
   }
 
   expect savings(changed(opening_deal, :rows(:economy, 22))).is_empty()
+}
+
+fn cost(deal: Deal) -> Int { Proposal(deal).quote?.total() else panic("it wasn't quoted") }
+
+test "a saving may lose six seats, but not seven" {
+  // Each of Premium's triples would give way to one of the doubles that are on board. Three rows
+  // have six triples, and a fourth, which is beside the lavatory, has one more.
+  (rows, lost) = each((3, 6), (4, 7))
+  wishes = Wishes(
+    [(:business, section(:linnet, 36, 6)), (:premium, section(:plover, 36, rows))],
+    [(:middle, :left, :lavatory)],
+  )
+  deal = Deal { ..opening_deal, wishes }
+  use_doubles = Change.model(:premium, :heron)
+  other = changed(copy deal, use_doubles)
+  expect cost(other) < cost(deal)
+  expect Proposal(deal).refit.after.passengers() - Proposal(other).refit.after.passengers() == lost
+  expect (saving(use_doubles, deal, Proposal(deal)) is not none) == (lost == 6)
+}
+
+test "the opening deal has four savings" {
+  // Recliners in Premium would be cheaper too, but lose eight seats. So would doing without the
+  // right aft lavatory, but the other two serve only 130.
+  expect savings(opening_deal).map(it => it.change) == [
+    :fixture(:forward, :right, :wardrobe),
+    :model(:premium, :linnet),
+    :align_rows(true),
+    :pitch(:economy, 31),
+  ]
+}
+
+test "a saving changes a pitch by two inches, but not by three" {
+  // At 29 inches, these rows would all stay where Zest had them.
+  pitch = each(28, 31, 32)
+  wishes = Wishes([(:economy, section(:swift, pitch, 10))], [])
+  found = savings(Deal { customer: "", airframe: :zest, wishes })
+  expect found.any(it => it.change == :pitch(:economy, 29)) == (pitch != 32)
+}
+
+test "of two seat models that would each save money, only the better is suggested" {
+  deal = changed(opening_deal, :start_from(:boutique))
+  (linnets, herons) = (Change.model(:business, :linnet), Change.model(:business, :heron))
+  expect cost(changed(copy deal, linnets)) < cost(changed(copy deal, herons)) < cost(deal)
+  expect savings(deal).map(it => it.change).filter(it => it is :model(:business, _)) == [linnets]
+}
+
+test "keeping the old covers saves their price, their labor and their days" {
+  found = savings(changed(opening_deal, :new_covers(true)))
+  dollars = 134 * 380 + 134 * 110 + 3 * 3_500
+  expect found.has(Saving { change: :new_covers(false), dollars, days: 3, seats_gained: 0 })
+}
+
+// The passengers who have no galley, plus those who have no lavatory.
+fn shortage(cabin: Cabin) -> Int {
+  var hungry = cabin.passengers(), waiting = cabin.passengers()
+  for unit in cabin.units {
+    match unit.item {
+      :fixture(:hot_galley, _) => hungry -= 90
+      :fixture(:snack_galley, _) => hungry -= 100
+      :fixture(:lavatory | :accessible_lavatory, _) => waiting -= 65
+      :fixture(:wardrobe, _) | :seats(_) => {}
+    }
+  }
+
+  max(hungry, 0) + max(waiting, 0)
+}
+
+test "any deal's savings do what they say, and stay within their limits" (start: Deal) {
+  deal = quotable(start)
+  current = Proposal(deal)
+  for found in savings(deal) {
+    taken = Proposal(changed(copy deal, found.change))
+    (some(before), some(after)) = (current.quote, taken.quote) else panic("it wasn't quoted")
+    expect found.dollars == before.total() - after.total()
+    expect found.days == before.days() - after.days()
+    expect found.seats_gained == taken.refit.after.passengers() - current.refit.after.passengers()
+    expect found.seats_gained >= -6
+    expect shortage(taken.refit.after) <= shortage(current.refit.after)
+  }
 }
