@@ -41,7 +41,20 @@ pub fn Unit.row(self) -> Row? {
   if @item is :seats(row) { row } else { none }
 }
 
+// How many people can sit on a unit. The claims count with this, and not with the catalog or with
+// `seats`, so that a slip in either can't change both the code and the claim.
+pub spec fn seats_on(unit: Unit) -> Int {
+  :seats(row) = unit.item else return 0
+  match row.model {
+    :swift | :linnet | :plover => 3
+    :heron | :albatross => 2
+    :condor => 1
+  }
+}
+
 pub fn Unit.seats(self) -> Int {
+  claim result == seats_on(self)
+
   if @item is :seats(row) { row.model.seats } else { 0 }
 }
 
@@ -71,10 +84,31 @@ pub fn Cabin.install(edit self, unit: Unit) {
   @units.push(unit)
 }
 
-pub fn Cabin.passengers(self) -> Int { @units.sum(unit => unit.seats()) }
+pub spec fn seat_count(cabin: Cabin) -> Int { cabin.units.sum(seats_on) }
+
+pub fn Cabin.passengers(self) -> Int {
+  claim result == seat_count(self)
+
+  @units.sum(unit => unit.seats())
+}
 
 pub fn Cabin.seats_in(self, class: Class) -> Int {
+  claim result == @units.sum(unit => if unit.item is :seats(row) and row.class == class {
+    seats_on(unit)
+  } else {
+    0
+  })
+
   @units.sum(unit => if unit.row()?.class == class { unit.seats() } else { 0 })
+}
+
+// The seats of the classes add up to the cabin's, as the proposal's table shows them.
+pub proof fn classes_add_up(cabin: Cabin) {
+  claim cabin.seats_in(:first)
+      + cabin.seats_in(:business)
+      + cabin.seats_in(:premium)
+      + cabin.seats_in(:economy)
+    == seat_count(cabin)
 }
 
 // A row that has seats on only one side still counts.

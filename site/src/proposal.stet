@@ -1,7 +1,7 @@
 // A deal, worked out: the refit, and either its quote or the reasons why it has none.
 import ./aircraft { passenger_limit }
 import ./alignment { align }
-import ./cabin { Cabin }
+import ./cabin { Cabin, seat_count }
 import ./deal { Deal }
 import ./planner { Shortfall, pack, shortfalls }
 import ./quote { Quote, quote_for }
@@ -15,8 +15,10 @@ pub type Proposal {
   pub readonly problems: List<Problem>,
   pub readonly quote: Quote?,
 }
-  // A layout above the passenger limit can't be quoted.
-  claim if @refit.after.passengers() > passenger_limit { @quote is none }
+  // A layout above the passenger limit can't be quoted. The limit is written out, so that the claim
+  // doesn't take it from the code that it judges.
+  claim if seat_count(@refit.after) > 186 { @quote is none }
+  claim if @quote is some(quote) { quote.passengers == seat_count(@refit.after) }
   // A quote is never withheld without a reason, or given despite one.
   claim (@quote is not none) == @problems.is_empty()
 

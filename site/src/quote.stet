@@ -1,5 +1,6 @@
 // What a refit costs, in whole dollars. Only this file can make a Quote.
 import ./aircraft { passenger_limit }
+import ./cabin { seat_count }
 import ./part { Part, part_of }
 import ./refit { Refit }
 import ./schedule { Phase }
@@ -31,8 +32,8 @@ pub type Quote {
 
 // With `new_covers`, every seat that's reused is covered in the new airline's cloth.
 pub fn quote_for(refit: Refit, new_covers: Bool) -> Quote? {
-  claim (result is none) == (refit.after.passengers() > passenger_limit)
-  claim if result is some(quote) { quote.passengers == refit.after.passengers() }
+  claim (result is none) == (seat_count(refit.after) > passenger_limit)
+  claim if result is some(quote) { quote.passengers == seat_count(refit.after) }
 
   passengers = refit.after.passengers()
   if passengers > passenger_limit { return none }
