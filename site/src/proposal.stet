@@ -23,6 +23,13 @@ pub type Proposal {
   claim (@quote is not none) == @problems.is_empty()
 
 pub fn Proposal.new(deal: Deal) -> Proposal {
+  // The refit goes from the cabin that the last airline left to the one that the next wishes for.
+  claim result.refit.before == pack(deal.airframe.layout())
+  claim result.refit.after
+    == if deal.aligns_rows { align(deal.wishes, result.refit.before) } else { pack(deal.wishes) }
+  claim result.problems == find_problems(deal.wishes, result.refit.after)
+  claim if result.quote is not none { result.quote == quote_for(result.refit, deal.new_covers) }
+
   returned = deal.airframe.returned_cabin()
   proposed = if deal.aligns_rows { align(deal.wishes, returned) } else { pack(deal.wishes) }
   refit = Refit(returned, proposed)
@@ -32,6 +39,16 @@ pub fn Proposal.new(deal: Deal) -> Proposal {
 }
 
 fn find_problems(wishes: Wishes, cabin: Cabin) -> List<Problem> {
+  // Each reason is given just when it's true.
+  claim result.has(:no_seats) == (seat_count(cabin) == 0)
+  claim every excess: Int {
+    result.has(:over_limit(excess)) == (excess > 0 and seat_count(cabin) == 186 + excess)
+  }
+
+  claim every shortfall: Shortfall {
+    result.has(:no_room(shortfall)) == shortfalls(wishes, cabin).has(shortfall)
+  }
+
   var problems = shortfalls(wishes, cabin).map(shortfall => Problem.no_room(shortfall))
   passengers = cabin.passengers()
   if passengers > passenger_limit { problems.push(:over_limit(passengers - passenger_limit)) }
