@@ -16,7 +16,14 @@ pub type Pairing {
     if origin is some(from) { from < @destinations.size and @destinations[from] == to }
   }
 
+spec fn are_apart(units: [Unit]) -> Bool {
+  every i, a in units {
+    every j, b in units { i == j or not is_same_place(a, b) }
+  }
+}
+
 pub fn pair_up(before: [Unit], after: [Unit]) -> Pairing {
+  proved require are_apart(before) and are_apart(after)
   claim result.destinations.size == before.size and result.origins.size == after.size
   claim every from, destination in result.destinations {
     if destination is some(to) { part_of(before[from]) == part_of(after[to]) }
@@ -25,6 +32,13 @@ pub fn pair_up(before: [Unit], after: [Unit]) -> Pairing {
   claim every from, destination in result.destinations {
     every to, origin in result.origins {
       if destination is none and origin is none { part_of(before[from]) != part_of(after[to]) }
+    }
+  }
+
+  // A unit that could stay is paired with the one in its place.
+  claim every from, a in before {
+    every to, b in after {
+      if is_same_place(a, b) and part_of(a) == part_of(b) { result.destinations[from] == to }
     }
   }
 
@@ -48,7 +62,9 @@ fn Pairing.pair_spare_units(edit self, before: [Unit], after: [Unit], may_move: 
   claim @destinations.size == before.size and @origins.size == after.size
   claim every from, destination in @destinations {
     destination == (old @destinations)[from]
-      or (destination is some(to) and can_become(before[from], after[to], may_move))
+      or ((old @destinations)[from] is none
+        and destination is some(to)
+        and can_become(before[from], after[to], may_move))
   }
 
   claim every from, destination in @destinations {

@@ -16,6 +16,17 @@ pub fn part_of(unit: Unit) -> Part {
 
 pub fn is_same_place(a: Unit, b: Unit) -> Bool { a.side == b.side and a.station == b.station }
 
+// The claims about a refit rest on those two functions, so this says what they mean.
+pub proof fn same_part_and_place(a: Unit, b: Unit) {
+  claim (part_of(a) == part_of(b)) == match (a.item, b.item) {
+    (:seats(one), :seats(other)) => one.model == other.model and a.side == b.side
+    (:fixture(one, _), :fixture(other, _)) => one == other
+    else => false
+  }
+
+  claim is_same_place(a, b) == ((a.side, a.station) == (b.side, b.station))
+}
+
 pub fn Part.price(self) -> Int {
   match self {
     :seats(model, _) => model.price

@@ -52,6 +52,12 @@ spec fn is_sound(job: Job, before: [Unit], after: [Unit]) -> Bool {
   }
 }
 
+spec fn could_stay(unit: Unit, after: [Unit]) -> Bool {
+  any other in after {
+    is_same_place(unit, other) and part_of(unit) == part_of(other)
+  }
+}
+
 pub type Refit {
   pub readonly before: Cabin,
   pub readonly after: Cabin,
@@ -62,6 +68,12 @@ pub type Refit {
   // Every new unit is kept, moved or bought exactly once.
   claim every to in 0..@after.units.size { @jobs.count(job => job.destination() == to) == 1 }
   claim every job in @jobs { is_sound(job, @before.units, @after.units) }
+  // A unit that could stay does stay.
+  claim every job in @jobs {
+    if job.origin() is some(from) and could_stay(@before.units[from], @after.units) {
+      job is :keep(_, _)
+    }
+  }
   // Nobody pays for a part while one just like it is taken away.
   claim every a in @jobs {
     every b in @jobs {
@@ -71,10 +83,11 @@ pub type Refit {
     }
   }
 
-// Only a unit that has no partner is removed or bought.
+// A unit is kept or moved as its partner, and only one that has none is removed or bought.
 spec fn follows(job: Job, pairing: Pairing) -> Bool {
   match job {
-    :keep(_, _) | :move(_, _) => true
+    :keep(from, to) | :move(from, to) =>
+      from < pairing.destinations.size and pairing.destinations[from] == to
     :remove(from) => from < pairing.destinations.size and pairing.destinations[from] is none
     :buy(to) => to < pairing.origins.size and pairing.origins[to] is none
   }
