@@ -18,6 +18,10 @@ pub type Job =
   | buy(to: Size)
 
 pub fn Job.fate(self) -> Fate {
+  claim (result == :kept) == (self is :keep(_, _))
+  claim (result == :removed) == (@destination() is none)
+  claim (result == :bought) == (@origin() is none)
+
   match self {
     :keep(_, _) => :kept
     :move(_, _) => :moved
@@ -151,8 +155,30 @@ pub fn Refit.fixtures(self, fate: Fate) -> Int {
 
 pub fn Refit.units(self, fate: Fate) -> Int { @jobs.count(job => job.fate() == fate) }
 
-// This rounds down, so it's 100 only if nothing is removed.
+// The tallies that the page shows add up to each cabin's units.
+pub proof fn tallies_add_up(refit: Refit) {
+  spec reused = refit.units(:kept) + refit.units(:moved)
+  claim reused + refit.units(:removed) == refit.before.units.size
+  claim reused + refit.units(:bought) == refit.after.units.size
+
+  one_job_each(refit.jobs, job => job.origin(), refit.before.units.size)
+  one_job_each(refit.jobs, job => job.destination(), refit.after.units.size)
+}
+
+proof fn one_job_each(jobs: [Job], position: fn(Job) -> Size?, units: Size) {
+  require every at in 0..units { jobs.count(job => position(job) == at) == 1 }
+  claim jobs.count(job => position(job) is some(at) and at < units) == units
+
+  if units > 0 { one_job_each(jobs, position, units - 1) }
+}
+
 pub fn Refit.percent_reused(self) -> Int {
+  claim 0 <= result <= 100
+
+  // This rounds down, so it's 100 only if nothing is removed.
+  claim (result == 100) == (@units(:removed) == 0)
+
+  proof tallies_add_up(self)
   if @before.units.is_empty() { return 100 }
   (@units(:kept) + @units(:moved)) * 100 / @before.units.size
 }

@@ -60,3 +60,13 @@ test "a unit is kept just when the new cabin has its part in its place" (
     expect can_stay == (job.fate() == :kept)
   }
 }
+
+test "the share that's reused is of the old units, and is rounded down" {
+  (three_rows, two_rows) = (
+    Wishes([(:economy, section(:linnet, 30, 3))], []),
+    Wishes([(:economy, section(:linnet, 31, 2))], []),
+  )
+  expect between(three_rows, two_rows).percent_reused() == 66
+  expect between(two_rows, three_rows).percent_reused() == 100
+  expect between(Wishes([], []), two_rows).percent_reused() == 100
+}
