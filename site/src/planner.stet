@@ -1,7 +1,7 @@
 // Turns an airline's wishes into a cabin.
 import ./cabin { Cabin }
 import ./catalog { Class }
-import ./draft { Draft }
+import ./draft { Draft, grants }
 import ./wishes { Wishes, max_rows }
 
 // Rows that were asked for, and that there's no room for.
@@ -9,6 +9,8 @@ pub data Shortfall { class: Class, rows: Int }
 
 // Puts every row as far forward as it can go, and leaves out those that don't fit.
 pub fn pack(wishes: Wishes) -> Cabin {
+  claim grants(result, wishes)
+
   var draft = Draft(wishes)
   for (class, section) in wishes.in_order() {
     rows = if wishes.fills(class) { max_rows } else { section.rows }

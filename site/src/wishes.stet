@@ -50,6 +50,8 @@ pub fn Wishes.new(
 
 // The classes that are offered, from the nose to the tail.
 pub fn Wishes.in_order(self) -> List<(Class, Section)> {
+  claim every (class, section) in result { @sections.get(class) == section }
+
   Class.all.filter_map(class => @sections.get(class).map(section => (class, section)))
 }
 
