@@ -5,7 +5,7 @@
 // therefore follows every choice, and merges those that have the same future.
 import ./cabin { Cabin }
 import ./catalog { Class, SeatModel }
-import ./draft { Draft }
+import ./draft { Draft, grants }
 import ./part { is_same_place, part_of }
 import ./planner { pack }
 import ./wishes { Section, Wishes }
@@ -18,10 +18,16 @@ data Candidate { draft: Draft, kept: Int }
 // Like `pack`, with the same rows and seats in each class, but keeps as many of the returned
 // cabin's seat units in place as sliding can.
 pub fn align(wishes: Wishes, returned: Cabin) -> Cabin {
+  claim grants(result, wishes)
+
   packed = pack(wishes)
   var candidates: List<Candidate> = [Candidate { draft: Draft(wishes), kept: 0 }]
   for (class, section) in wishes.in_order() {
+    invariant every candidate in candidates { grants(candidate.draft.cabin, wishes) }
+
     for _ in 0..packed.rows_in(class) {
+      invariant every candidate in candidates { grants(candidate.draft.cabin, wishes) }
+
       candidates = merged(candidates.flat_map(it => with_next_row(it, class, section, returned)))
     }
 
@@ -39,6 +45,12 @@ fn with_next_row(
   section: Section,
   returned: Cabin,
 ) -> List<Candidate> {
+  claim every wishes: Wishes {
+    if grants(from.draft.cabin, wishes) and wishes.sections.get(class) == section {
+      every next in result { grants(next.draft.cabin, wishes) }
+    }
+  }
+
   var tight = from.draft
   if not tight.add_row(class, section) { return [] }
 
@@ -70,6 +82,8 @@ fn kept_in_last_row(draft: Draft, returned: Cabin) -> Int {
 // Drafts that end at the same station with the same number of seats can go on in the same ways, so
 // only the one that has kept the most is needed.
 fn merged(take candidates: List<Candidate>) -> List<Candidate> {
+  claim every candidate in result { (old candidates).has(candidate) }
+
   var best = Map<(Int, Int), Candidate>()
   for candidate in take candidates {
     future = (Int(candidate.draft.back), candidate.draft.cabin.passengers())

@@ -22,7 +22,18 @@ pub fn pack(wishes: Wishes) -> Cabin {
   draft.cabin
 }
 
+// Each class has the rows that it asked for. One that fills the cabin needs only one.
+pub spec fn has_rows(cabin: Cabin, wishes: Wishes) -> Bool {
+  every class: Class {
+    if wishes.sections.get(class) is some(section) {
+      cabin.rows_in(class) >= if wishes.fills(class) { 1 } else { section.rows }
+    }
+  }
+}
+
 pub fn shortfalls(wishes: Wishes, cabin: Cabin) -> List<Shortfall> {
+  claim result.is_empty() == has_rows(cabin, wishes)
+
   wishes.in_order().filter_map(((class, section)) => {
     wanted = if wishes.fills(class) { 1 } else { section.rows }
     rows = wanted - cabin.rows_in(class)

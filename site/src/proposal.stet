@@ -3,7 +3,8 @@ import ./aircraft { passenger_limit }
 import ./alignment { align }
 import ./cabin { Cabin, seat_count }
 import ./deal { Deal }
-import ./planner { Shortfall, pack, shortfalls }
+import ./draft { grants }
+import ./planner { Shortfall, has_rows, pack, shortfalls }
 import ./quote { Quote, quote_for }
 import ./refit { Refit }
 import ./wishes { Wishes }
@@ -27,6 +28,11 @@ pub fn Proposal.new(deal: Deal) -> Proposal {
   claim result.refit.before == pack(deal.airframe.layout())
   claim result.refit.after
     == if deal.aligns_rows { align(deal.wishes, result.refit.before) } else { pack(deal.wishes) }
+  claim grants(result.refit.after, deal.wishes)
+
+  // There's a quote just when the rows fit, and have from 1 to 186 seats.
+  claim (result.quote is not none)
+    == (has_rows(result.refit.after, deal.wishes) and 1 <= seat_count(result.refit.after) <= 186)
   claim result.problems == find_problems(deal.wishes, result.refit.after)
   claim if result.quote is not none { result.quote == quote_for(result.refit, deal.new_covers) }
 

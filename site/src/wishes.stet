@@ -51,6 +51,9 @@ pub fn Wishes.new(
 // The classes that are offered, from the nose to the tail.
 pub fn Wishes.in_order(self) -> List<(Class, Section)> {
   claim every (class, section) in result { @sections.get(class) == section }
+  claim every class: Class {
+    if @sections.get(class) is some(section) { result.has((class, section)) }
+  }
 
   Class.all.filter_map(class => @sections.get(class).map(section => (class, section)))
 }
