@@ -1,3 +1,5 @@
+import ./aircraft { Bay, Side }
+import ./catalog { Fixture }
 import ./fleet { Airframe }
 import ./helpers { expect_legroom, section, stations }
 import ./refit { Refit }
@@ -28,8 +30,7 @@ test "a row slides 8 inches, but not 9, and only onto its own model" {
   }
 }
 
-test "aligning never costs a seat, legroom or a kept unit" (wishes: Wishes, airframe: Airframe) {
-  returned = airframe.returned_cabin()
+fn expect_no_loss(wishes: Wishes, returned: Cabin) {
   (packed, aligned) = (pack(wishes), align(wishes, returned))
   for class in Class.all {
     expect aligned.seats_in(class) == packed.seats_in(class)
@@ -38,4 +39,74 @@ test "aligning never costs a seat, legroom or a kept unit" (wishes: Wishes, airf
 
   expect_legroom(wishes, aligned)
   expect Refit(returned, aligned).units(:kept) >= Refit(returned, packed).units(:kept)
+}
+
+test "aligning never costs a seat, legroom or a kept unit" (wishes: Wishes, airframe: Airframe) {
+  expect_no_loss(wishes, airframe.returned_cabin())
+}
+
+type Slack = Int where 0 <= it <= 4
+
+// The same cabin at a wider pitch, which gives nearly every row an old one to slide onto.
+fn widened(take wishes: Wishes, slack: Slack) -> Cabin {
+  for (class, wished) in wishes.in_order() {
+    wishes.sections[class] = wished.with_pitch(wished.pitch + slack) else wished
+  }
+
+  pack(wishes)
+}
+
+test "aligning costs none of those when most rows could slide" (wishes: Wishes, slack: Slack) {
+  expect_no_loss(wishes, widened(wishes, slack))
+}
+
+// The most units that any choice of slides keeps. It tries them all, and merges none.
+fn most_kept(draft: Draft, rows: [(Class, Section)], packed: Cabin, returned: Cabin) -> Int? {
+  (class, wished) = rows.first() else {
+    if Class.all.any(it => draft.cabin.seats_in(it) != packed.seats_in(it)) { return none }
+    return Refit(returned, draft.cabin).units(:kept)
+  }
+
+  var tight = draft
+  if not tight.add_row(class, wished) { return none }
+  earliest = tight.back - wished.model.depth
+  var counts = List<Int>()
+  for station in earliest..=earliest + 8 {
+    is_old_row = returned.units.any(it => it.station == station and it.row()?.model == wished.model)
+    if station != earliest and not is_old_row { continue }
+    var next = draft
+    if not next.add_row_at(class, wished, station) { continue }
+    counts.push(most_kept(next, rows[1..], packed, returned) else continue)
+  }
+
+  counts.max()
+}
+
+type SuiteRows = Int where 1 <= it <= 11
+
+// Trying every choice takes twice as long for each row that can slide, so only five can here. The
+// suites push those five along the cabin, and the last class takes whatever room they leave.
+test "no other choice of slides keeps more" (
+  suites: SuiteRows,
+  roominess: Slack,
+  slack: Slack,
+  fixtures: Map<(Bay, Side), Fixture>,
+) {
+  first = (Class.first, section(:condor, 72, suites))
+  premium = section(:linnet, 29 + roominess, 5)
+  wishes = Wishes {
+    ..Wishes(
+      [first, (:premium, premium), (:economy, section(:plover, 38, 1))],
+      [],
+      fills_cabin: true,
+    ),
+    fixtures,
+  }
+
+  returned = pack(Wishes([first, (:premium, section(:linnet, 32 + slack, 5))], []))
+
+  packed = pack(wishes)
+  rows = wishes.in_order().flat_map(it => List.filled(packed.rows_in(it.0), it))
+  expect most_kept(Draft(wishes), rows, packed, returned)
+    == Refit(returned, align(wishes, returned)).units(:kept)
 }

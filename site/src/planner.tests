@@ -1,3 +1,4 @@
+import ./aircraft { Side }
 import ./helpers { expect_legroom, section, stations }
 
 test "rows keep their pitch, and each class starts behind the one before" {
@@ -56,4 +57,55 @@ test "any wishes get their fixtures, and at least the pitch that they ask for" (
   }
 
   expect_legroom(wishes, cabin)
+}
+
+// A plain second planner, which looks at the floor an inch at a time. It gives each seat unit's row
+// number, class, side and station.
+fn plain_layout(wishes: Wishes) -> List<(Int, Class, Side, Int)> {
+  var layout = List<(Int, Class, Side, Int)>(), number = 0, back = 76
+  offered = [Class.first, :business, :premium, :economy].filter(class => wishes.sections.has(class))
+  for class in offered {
+    wished = wishes.sections[class]
+    var wanted: Int = if wishes.fills_cabin and offered.last() == class {
+      1000
+    } else {
+      wished.rows
+    }
+
+    for end in 76..=1056 {
+      if wanted == 0 or end - wished.pitch < back { continue }
+      station = end - wished.model.depth
+      if inches(station, end).any(inch => inch is 464..=483 | 510..=529) { continue }
+      sides = Side.all.filter(side => is_free(inches(end - wished.pitch, end), side, wishes))
+      if sides.is_empty() { continue }
+      (number, back, wanted) = (number + 1, end, wanted - 1)
+      for side in sides { layout.push((number, class, side, station)) }
+    }
+  }
+
+  layout
+}
+
+fn inches(start: Int, end: Int) -> List<Int> { List.filled_by(end - start, i => start + i) }
+
+fn is_free(floor: [Int], side: Side, wishes: Wishes) -> Bool {
+  for (bay, bay_side), _ in wishes.fixtures {
+    start = [0, 76, 424, 1016, 1092][Int(bay)]
+    if bay_side == side and floor.any(inch => start <= inch < start + 40) { return false }
+  }
+
+  true
+}
+
+test "any wishes are laid out as the plain planner does it" (wishes: Wishes) {
+  cabin = pack(wishes)
+  layout = plain_layout(wishes)
+  expect layout == cabin.units.filter_map(unit => {
+    row = try unit.row()
+    (row.number, row.class, unit.side, Int(unit.station))
+  })
+
+  for class in Class.all {
+    expect cabin.rows_in(class) == Set.of(layout.filter(it => it.1 == class).map(it => it.0)).size
+  }
 }
