@@ -2,8 +2,8 @@
 import ./aircraft { passenger_limit }
 import ./cabin { seat_count }
 import ./part { Part, part_of }
-import ./refit { Refit }
-import ./schedule { Phase }
+import ./refit { Refit, is_unchanged }
+import ./schedule { Phase, follow_one_another }
 
 pub const cover_price = 380
 pub const hourly_rate = 110
@@ -29,11 +29,23 @@ pub type Quote {
   pub readonly phases: List<Phase>,
 }
   claim @passengers <= passenger_limit
+  // Nothing earns a credit.
+  claim every line in @lines { line.amount > 0 }
+  claim follow_one_another(@phases)
 
 // With `new_covers`, every seat that's reused is covered in the new airline's cloth.
 pub fn quote_for(refit: Refit, new_covers: Bool) -> Quote? {
   claim (result is none) == (seat_count(refit.after) > passenger_limit)
   claim if result is some(quote) { quote.passengers == seat_count(refit.after) }
+
+  // An unchanged cabin is free and takes no time, and any other costs both money and days.
+  claim if result is some(quote) and is_unchanged(refit) and not new_covers {
+    quote.total() == 0 and quote.days() == 0
+  }
+
+  claim if result is some(quote) and not is_unchanged(refit) {
+    quote.total() > 0 and quote.days() > 0
+  }
 
   passengers = refit.after.passengers()
   if passengers > passenger_limit { return none }
@@ -57,6 +69,8 @@ fn at_rate(charge: Charge, quantity: Int, rate: Int) -> Line {
 }
 
 fn purchase(charge: Charge, refit: Refit) -> Line {
+  claim if result.quantity > 0 { result.amount > 0 and not is_unchanged(refit) }
+
   bought = refit.jobs.filter(job => job.fate() == :bought).map(job => part_of(refit.unit(job)))
   parts = bought.filter(part => charge_for(part) == charge)
   Line { charge, quantity: parts.size, amount: parts.sum(part => part.price()) }
@@ -67,9 +81,19 @@ table charge_for(part: Part) -> Charge {
   :fixture(_)  => :fixtures
 }
 
-pub fn Quote.total(self) -> Int { @lines.sum(line => line.amount) }
+pub fn Quote.total(self) -> Int {
+  claim if @lines.is_empty() { result == 0 } else { result > 0 }
 
-pub fn Quote.days(self) -> Int { @phases.sum(phase => phase.days) }
+  @lines.sum(line => line.amount)
+}
+
+pub fn Quote.days(self) -> Int {
+  // The aircraft is back in service when the last phase ends.
+  claim result == if @phases.last() is some(last) { last.start + last.days } else { 0 }
+  claim result >= @phases.size
+
+  @phases.sum(phase => phase.days)
+}
 
 // What the parts that are kept or moved would cost to buy new.
 pub fn reused_value(refit: Refit) -> Int {

@@ -133,6 +133,10 @@ pub fn Refit.new(before: Cabin, after: Cabin) -> Refit {
   Refit { before, after, jobs }
 }
 
+pub spec fn is_unchanged(refit: Refit) -> Bool {
+  every job in refit.jobs { job is :keep(_, _) }
+}
+
 pub fn Refit.old_unit(self, job: Job) -> Unit? { @before.units[try job.origin()] }
 
 pub fn Refit.new_unit(self, job: Job) -> Unit? { @after.units[try job.destination()] }
@@ -146,10 +150,14 @@ pub fn Refit.unit(self, job: Job) -> Unit {
 }
 
 pub fn Refit.seat_units(self, fate: Fate) -> Int {
+  claim if is_unchanged(self) and fate != :kept { result == 0 }
+
   @jobs.count(job => job.fate() == fate and @unit(job).item is :seats(_))
 }
 
 pub fn Refit.fixtures(self, fate: Fate) -> Int {
+  claim if is_unchanged(self) and fate != :kept { result == 0 }
+
   @jobs.count(job => job.fate() == fate and @unit(job).item is :fixture(_, _))
 }
 

@@ -1,5 +1,5 @@
 // How long a refit keeps the aircraft in the hangar.
-import ./refit { Refit }
+import ./refit { Refit, is_unchanged }
 
 // Eight mechanics work one shift a day.
 const crew_hours_a_day = 64
@@ -33,7 +33,9 @@ pub fn changed_fixtures(refit: Refit) -> Int {
 pub fn changes_layout(refit: Refit) -> Bool { refit.jobs.any(job => job.fate() != :kept) }
 
 // A unit that moves is both lifted and fitted. Inspectors do the first and last stages.
-fn crew_hours(stage: Stage, refit: Refit, covers: Int) -> Int {
+fn crew_hours(stage: Stage, refit: Refit, covers: Size) -> Int {
+  claim if is_unchanged(refit) and covers == 0 { result == 0 }
+
   match stage {
     :survey | :sign_off => 0
     :strip_out => (refit.seat_units(:moved) + refit.seat_units(:removed)) * hours_to_lift_seats
@@ -44,11 +46,13 @@ fn crew_hours(stage: Stage, refit: Refit, covers: Int) -> Int {
   }
 }
 
-pub fn labor_hours(refit: Refit, covers: Int) -> Int {
+pub fn labor_hours(refit: Refit, covers: Size) -> Int {
+  claim if is_unchanged(refit) and covers == 0 { result == 0 }
+
   Stage.all.sum(stage => crew_hours(stage, refit, covers))
 }
 
-fn days_for(stage: Stage, refit: Refit, covers: Int) -> Int {
+fn days_for(stage: Stage, refit: Refit, covers: Size) -> Int {
   if not changes_layout(refit) and covers == 0 { return 0 }
   match stage {
     :survey => 1
@@ -58,8 +62,18 @@ fn days_for(stage: Stage, refit: Refit, covers: Int) -> Int {
   }
 }
 
-// The stages that have work to do, one after another. Each starts on a new day.
-pub fn phases(refit: Refit, covers: Int) -> List<Phase> {
+// Each phase takes at least a day, and starts on the day after the one before it ends.
+pub spec fn follow_one_another(planned: [Phase]) -> Bool {
+  every i, phase in planned {
+    phase.days >= 1 and phase.start == planned[..i].sum(it => it.days)
+  }
+}
+
+// The stages that have work to do.
+pub fn phases(refit: Refit, covers: Size) -> List<Phase> {
+  claim follow_one_another(result)
+  claim result.is_empty() == (covers == 0 and is_unchanged(refit))
+
   var planned = List<Phase>(), start = 0
   for stage in Stage.all {
     days = days_for(stage, refit, covers)

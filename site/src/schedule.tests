@@ -9,7 +9,7 @@ fn economy(rows: RowCount, fixtures: [(Bay, Side, Fixture)] = []) -> Cabin {
   pack(Wishes([(:economy, section(:linnet, 30, rows))], fixtures))
 }
 
-fn stages(before: Cabin, after: Cabin, covers: Int = 0) -> List<(Stage, Int)> {
+fn stages(before: Cabin, after: Cabin, covers: Size = 0) -> List<(Stage, Int)> {
   phases(Refit(before, after), covers).map(phase => (phase.stage, phase.days))
 }
 
