@@ -1,6 +1,6 @@
 // What to do about a layout that can't be quoted, or that passengers wouldn't like.
 import ./aircraft { passenger_limit }
-import ./cabin { Cabin }
+import ./cabin { Cabin, seat_count }
 import ./catalog { Class, Purpose }
 import ./change { Change }
 import ./proposal { Problem }
@@ -38,7 +38,26 @@ fn seats_up_to(number: Int, cabin: Cabin) -> Int {
 // The galleys or the lavatories serve fewer people than there are seats. This doesn't stop a quote.
 pub data Strain { key purpose: Purpose, served: Int }
 
+// How many more passengers there are than the fixtures with this purpose serve.
+pub spec fn shortage(purpose: Purpose, cabin: Cabin) -> Int {
+  capacity = cabin.units.sum(unit => match unit.item {
+    :fixture(fixture, _) if fixture.purpose == purpose => fixture.serves
+    else => 0
+  })
+
+  max(seat_count(cabin) - capacity, 0)
+}
+
 pub fn strains(cabin: Cabin) -> List<Strain> {
+  claim every purpose: Purpose {
+    result.any(strain => strain.purpose == purpose)
+      == (purpose != :stowage and shortage(purpose, cabin) > 0)
+  }
+
+  claim every strain in result {
+    strain.served + shortage(strain.purpose, cabin) == seat_count(cabin)
+  }
+
   all = [Purpose.galley, Purpose.lavatory].map(purpose => Strain {
     purpose,
     served: served(purpose, cabin),

@@ -1,7 +1,7 @@
 // Finds small concessions that would make a refit cheaper, by quoting each one in full.
-import ./advice { strains }
+import ./advice { shortage, strains }
 import ./aircraft { Bay, Side }
-import ./cabin { Cabin }
+import ./cabin { Cabin, seat_count }
 import ./catalog { Class, Inches, models_for }
 import ./change { Change, changed }
 import ./deal { Deal }
@@ -15,8 +15,29 @@ const max_seats_lost = 6
 pub data Saving { key change: Change, dollars: Int, days: Int, seats_gained: Int }
   where dollars > 0 and seats_gained >= -max_seats_lost
 
+spec fn total_shortage(cabin: Cabin) -> Int {
+  shortage(:galley, cabin) + shortage(:lavatory, cabin)
+}
+
+// Both deals have quotes, and they differ by what the saving says. It loses at most six seats, and
+// doesn't add to the shortage of galleys and lavatories.
+spec fn is_honest(saving: Saving, current: Proposal, taken: Proposal) -> Bool {
+  (some(before), some(after)) = (current.quote, taken.quote) else return false
+  saving.dollars == before.total() - after.total()
+    and saving.days == before.days() - after.days()
+    and saving.seats_gained == seat_count(taken.refit.after) - seat_count(current.refit.after)
+    and saving.seats_gained >= -6
+    and total_shortage(taken.refit.after) <= total_shortage(current.refit.after)
+}
+
 // The largest comes first. A deal that can't be quoted has none.
 pub fn savings(deal: Deal) -> List<Saving> {
+  claim every found in result {
+    is_honest(found, Proposal(deal), Proposal(changed(deal, found.change)))
+  }
+
+  claim every i in 1..result.size { result[i - 1].dollars >= result[i].dollars }
+
   current = Proposal(deal)
   found = alternatives(deal).filter_map(changes => {
     changes.filter_map(change => saving(change, deal, current)).max_by(it => it.dollars)
@@ -26,6 +47,10 @@ pub fn savings(deal: Deal) -> List<Saving> {
 }
 
 fn saving(change: Change, deal: Deal, current: Proposal) -> Saving? {
+  claim if result is some(found) {
+    found.change == change and is_honest(found, current, Proposal(changed(deal, change)))
+  }
+
   before = try current.quote
   other = Proposal(changed(deal, change))
   after = try other.quote
@@ -37,6 +62,8 @@ fn saving(change: Change, deal: Deal, current: Proposal) -> Saving? {
 }
 
 fn unserved(cabin: Cabin) -> Int {
+  claim result == total_shortage(cabin)
+
   strains(cabin).sum(strain => cabin.passengers() - strain.served)
 }
 

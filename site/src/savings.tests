@@ -73,7 +73,7 @@ test "keeping the old covers saves their price, their labor and their days" {
 }
 
 // The passengers who have no galley, plus those who have no lavatory.
-fn shortage(cabin: Cabin) -> Int {
+fn plain_shortage(cabin: Cabin) -> Int {
   var hungry = cabin.passengers(), waiting = cabin.passengers()
   for unit in cabin.units {
     match unit.item {
@@ -97,6 +97,6 @@ test "any deal's savings do what they say, and stay within their limits" (start:
     expect found.days == before.days() - after.days()
     expect found.seats_gained == taken.refit.after.passengers() - current.refit.after.passengers()
     expect found.seats_gained >= -6
-    expect shortage(taken.refit.after) <= shortage(current.refit.after)
+    expect plain_shortage(taken.refit.after) <= plain_shortage(current.refit.after)
   }
 }
