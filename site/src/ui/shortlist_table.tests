@@ -1,4 +1,4 @@
-import test_tabs { BrowserTab, css, open_tab, role }
+import test_tabs { BrowserTab, css, open_tab, role, wait }
 import ./page_helpers { table_rows }
 
 with test_tabs
@@ -48,4 +48,16 @@ test "a removed option can be put back, unless it has been added again" {
   tab.click("Add to shortlist")
   tab.click("Put back")
   expect numbers(tab) == ["1", "3"]
+}
+
+test "two tabs that change the shortlist together lose no option" {
+  (first, second) = (open_with_two_options(), open_tab("/"))
+  second.click(role(:tab, "Shortlist"))
+  first.click("Remove option 1")
+  second.click("Fewer Economy rows")
+  second.click("Add to shortlist")
+  first.click("Put back")
+  second.click("Remove option 2")
+  wait(1s)
+  expect numbers(first) == ["1", "3"] and numbers(second) == ["1", "3"]
 }
