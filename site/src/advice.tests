@@ -21,3 +21,24 @@ test "a galley is strained only by more passengers than it serves" {
   cabin = pack(Wishes([(:economy, section(:linnet, 30, rows))], [(:nose, :left, :hot_galley)]))
   expect strains(cabin).has(Strain { purpose: :galley, served: 90 }) == (rows == 16)
 }
+
+test "the remedies work from the last one up, too" (start: Deal) {
+  var deal = start
+  for _ in 0..8 {
+    proposal = Proposal(deal)
+    problem = proposal.problems.last() else break
+    deal = changed(deal, remedy(problem, proposal.refit.after))
+  }
+
+  expect Proposal(deal).quote is not none
+}
+
+test "the remedy for too many seats cuts the rearmost class, by no more than it must" {
+  shuttle = pack(Wishes([(:economy, section(:swift, 28, 33))], [(:nose, :left, :lavatory)]))
+  expect remedy(:over_limit(12), shuttle) == :rows(:economy, 31)
+
+  // Premium has all 186 seats by itself.
+  split =
+    pack(Wishes([(:premium, section(:swift, 28, 31)), (:economy, section(:swift, 28, 1))], []))
+  expect remedy(:over_limit(6), split) == :withdraw(:economy)
+}

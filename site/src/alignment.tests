@@ -110,3 +110,10 @@ test "no other choice of slides keeps more" (
   expect most_kept(Draft(wishes), rows, packed, returned)
     == Refit(returned, align(wishes, returned)).units(:kept)
 }
+
+test "a row of any model slides" {
+  for model in SeatModel.all {
+    returned = pack(Wishes([(:first, section(model, model.min_pitch + 2, 1))], []))
+    expect align(Wishes([(:first, section(model, model.min_pitch, 1))], []), returned) == returned
+  }
+}

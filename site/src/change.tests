@@ -1,3 +1,4 @@
+import ./catalog { models_for }
 import ./deal { opening_deal }
 
 fn after(changes: [Change]) -> Wishes {
@@ -38,4 +39,18 @@ test "a fixture can be added, replaced and taken out" {
 
 test "starting as returned copies the aircraft that's chosen" {
   expect after([:airframe(:zest), :start_as_returned]) == Airframe.zest.layout()
+}
+
+test "filling can be turned off even if it finds no room, and turned on again" {
+  crowded = [Change.rows(:business, 40), :fill_cabin(false)]
+  expect not after(crowded).fills_cabin
+  expect after(crowded + [Change.fill_cabin(true)]).fills_cabin
+}
+
+test "a class starts with a seat that its menu offers" {
+  added = after(Class.all.map(it => Change.withdraw(it)) + Class.all.map(it => Change.offer(it)))
+  expect added.sections.size == 4
+  for wishes in Brief.all.map(it => it.wishes()) + Airframe.all.map(it => it.layout()) + [added] {
+    expect wishes.sections.all((class, section) => models_for(class).has(section.model))
+  }
 }

@@ -66,6 +66,13 @@ test "of two seat models that would each save money, only the better is suggeste
   expect savings(deal).map(it => it.change).filter(it => it is :model(:business, _)) == [linnets]
 }
 
+test "a seat model is suggested only if it's on board" {
+  // Zest's cabin is all slimlines. Standard seats in Premium would be cheaper too.
+  found = savings(changed(opening_deal, :airframe(:zest))).map(it => it.change)
+  expect found.filter(it => it is :model(_, _))
+    == [:model(:economy, :swift), :model(:premium, :swift)]
+}
+
 test "keeping the old covers saves their price, their labor and their days" {
   found = savings(changed(opening_deal, :new_covers(true)))
   dollars = 134 * 380 + 134 * 110 + 3 * 3_500
