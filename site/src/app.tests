@@ -56,6 +56,30 @@ test "a drag that ends where it began isn't a step" {
   expect tab.is_disabled("Undo")
 }
 
+test "typing that's still under way is undone by itself, and leaves nothing to redo" {
+  tab = open_tab("/")
+  tab.click("Fewer Economy rows")
+  tab.type("Next airline", "Fjord Air")
+  tab.click("Undo")
+  expect tab.value("Next airline") == "Northlight Air" and seats(tab) == "152"
+  tab.type("Next airline", "Kite Air")
+  expect tab.is_disabled("Redo")
+}
+
+test "undo in the middle of a drag undoes just the drag, and redo there does nothing" {
+  tab = open_tab("/")
+  tab.click("Remove Premium")
+  slide_pitch(tab, [31, 32])
+  tab.press("ctrl+z")
+  tab.pointer_up()
+  expect tab.texts(css(".pitch")) == ["38 in", "30 in"]
+
+  slide_pitch(tab, [33, 34])
+  tab.press("ctrl+shift+z")
+  tab.pointer_up()
+  expect tab.texts(css(".pitch")) == ["38 in", "34 in"]
+}
+
 test "a choice that changes nothing isn't a step" {
   tab = open_tab("/")
   tab.click("Start from")
@@ -78,6 +102,15 @@ test "undo can't erase another tab's work" {
   second.click("Fewer Economy rows")
   wait(1s)
   expect seats(first) == "146" and first.is_disabled("Undo")
+}
+
+test "undo can't erase work that another tab does in the middle of some typing" {
+  (first, second) = (open_tab("/"), open_tab("/"))
+  first.type("Next airline", "Fjord Air")
+  wait(1s)
+  second.click("Fewer Economy rows")
+  wait(1s)
+  expect seats(first) == "152" and first.is_disabled("Undo")
 }
 
 test "a saved deal with an impossible pitch gives way to the opening one" {
@@ -104,6 +137,14 @@ test "the printout is the proposal, whichever tab was showing" {
   tab.set_printing(true)
   expect tab.is_visible("Cabin refit proposal for Northlight Air")
   expect tab.is_visible("Back in service after 16 days") and not tab.is_visible("Economy pitch")
+}
+
+test "the printout has the whole map, even if it was zoomed in" {
+  tab = open_tab("/")
+  tab.click("Zoom in")
+  expect not tab.is_disabled("Zoom out")
+  tab.click("Print proposal")
+  expect tab.is_disabled("Zoom out")
 }
 
 test "there's no proposal to print without a quote" {

@@ -1,4 +1,9 @@
+import json
 import test_tabs { BrowserTab, css, open_tab }
+import ../briefs { Brief }
+import ../change { changed }
+import ../deal { Deal }
+import ../proposal { Proposal }
 
 with test_tabs
 
@@ -61,5 +66,30 @@ test "the bars are in proportion to their figures" {
     ("seat", 1, 158), ("seat", 2, 28), ("reuse", 1, 15), ("reuse", 2, 38), ("reuse", 3, 7),
   ] {
     expect tab.attribute(css(".{bar}-bar :nth-child({part})"), "style") == "flex-grow: {share};"
+  }
+}
+
+// The proofs end at the Proposal, so this follows it onto the screen.
+test "a saved deal shows its own figures, and a price only if it has a quote" {
+  shuttle = Deal { customer: "", airframe: :zest, wishes: Brief.low_cost.wishes() }
+  tab = open_tab("/")
+  for deal in [
+    Deal { ..shuttle, aligns_rows: true },
+    changed(copy shuttle, :fixture(:aft, :right, none)),
+    changed(changed(copy shuttle, :fixture(:aft, :right, none)), :rows(:economy, 40)),
+    Deal { customer: "", airframe: :aurelia, wishes: Brief.boutique.wishes(), new_covers: true },
+  ] {
+    tab.store(:local, "deal", json.encode(deal))
+    tab.reload()
+    proposal = Proposal(deal)
+    expect figures(tab) == [
+      "{proposal.refit.after.passengers()}",
+      "{proposal.refit.percent_reused()}%",
+      proposal.quote.map(it => dollars(it.total())) else "No quote",
+      proposal.quote.map(it => "{it.days()} days") else "No quote",
+    ]
+    expect tab.count(css(".plan-proposed .seat")) == proposal.refit.after.passengers()
+    expect tab.count(css(".problem")) == proposal.problems.size
+    expect tab.is_disabled("Print proposal") == (proposal.quote is none)
   }
 }

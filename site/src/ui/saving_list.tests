@@ -30,3 +30,15 @@ test "the largest saving comes first, and one that loses seats says so" {
   at = tab.texts(css(".saving b")).find("Set Economy's pitch to 31 in") else panic("not offered")
   expect tab.texts(css(".saving small"))[at].ends_with("loses 6 seats")
 }
+
+test effect_on_days {
+  1  => "1 day sooner"
+  0  => "Same days"
+  -1 => "1 day later"
+}
+
+test effect_on_seats {
+  1  => "gains 1 seat"
+  0  => "same seats"
+  -1 => "loses 1 seat"
+}

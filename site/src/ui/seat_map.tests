@@ -74,6 +74,11 @@ test "a removed unit's story says where it was" {
   expect tab.texts(css(".story")) == ["Heron recliner is removed from Row 3 right, station 200."]
 }
 
+test "a row's number is level with its middle" {
+  tab = open_tab("/")
+  expect tab.texts(css(".plan-proposed .row-number[x='{338 + 12}']")) == ["7"]
+}
+
 test "passages, seats and class bands are drawn to scale" {
   tab = open_tab("/")
   for (start, width) in [(40, 36), (464, 20), (510, 20), (1056, 36)] {

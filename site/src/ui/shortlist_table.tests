@@ -1,4 +1,7 @@
+import json
 import test_tabs { BrowserTab, css, open_tab, role, wait }
+import ../change { changed }
+import ../deal { opening_deal }
 import ./page_helpers { table_rows }
 
 with test_tabs
@@ -60,4 +63,15 @@ test "two tabs that change the shortlist together lose no option" {
   second.click("Remove option 2")
   wait(1s)
   expect numbers(first) == ["1", "3"] and numbers(second) == ["1", "3"]
+}
+
+test "a saved option that's over the passenger limit has no price" {
+  var list = Shortlist()
+  list.add(changed(changed(opening_deal, :start_from(:low_cost)), :fixture(:aft, :right, none)))
+  tab = open_tab("/")
+  tab.store(:local, "shortlist", json.encode(list))
+  tab.reload()
+  tab.click(role(:tab, "Shortlist"))
+  expect table_rows(tab, ".shortlist")
+    == ["1 | MSN 1412 for Northlight Air | 192 Economy at 28 in | 192 | No quote |  | Open"]
 }
