@@ -33,6 +33,14 @@ test "a layout above the limit has no quote until its remedy is taken" {
   expect tab.count(css(".problem")) == 0
 }
 
+test "only an aircraft that needs no work is said to fly as it is" {
+  tab = open_tab("/")
+  expect tab.texts(css(".figures .note"))[3] == "From arrival to sign-off"
+  tab.click("Start from")
+  tab.click("The cabin as returned")
+  expect tab.texts(css(".figures .note"))[3] == "It can fly as it is"
+}
+
 test "a row that doesn't fit is named" {
   tab = open_tab("/")
   tab.click("More Economy rows")

@@ -69,3 +69,12 @@ test "lining rows up keeps more of them, with the same seats" {
   expect bands(tab) == ["Business 8", "Premium 24", "Economy 126"]
   expect tab.is_visible("21 rows of Linnet standard at 30 in or more")
 }
+
+test "rows can be stepped down to 1, and up to 40" {
+  tab = open_tab("/")
+  for _ in 21..40 { tab.click("More Economy rows") }
+  tab.click("Fewer Business rows")
+  expect bands(tab)[0] == "B 4" and tab.is_disabled("Fewer Business rows")
+  expect tab.texts(css(".class-card .rows")) == ["1", "4", "40"]
+  expect tab.is_disabled("More Economy rows")
+}

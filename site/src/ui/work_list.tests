@@ -12,6 +12,7 @@ test "the work is listed from the nose to the tail, and can be searched" {
   ]
   expect table_rows(tab, ".work-list")[8]
     == "9 | Removed | Heron recliner | Row 3 left, station 200 |  | "
+  expect tab.attribute(css(".work-list tbody tr:nth-child(4) .swatch"), "data-tone") == "bought"
 
   tab.type(css("input[type=search]"), "across")
   wait(1s)
