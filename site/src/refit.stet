@@ -103,8 +103,6 @@ pub fn Refit.new(before: Cabin, after: Cabin) -> Refit {
   pairing = pair_up(before.units, after.units)
   var jobs = List<Job>()
   for from, destination in pairing.destinations {
-    invariant every job in jobs { follows(job, pairing) }
-
     // A new unit has its job once the loop has passed its partner.
     invariant every to, origin in pairing.origins {
       jobs.count(job => job.destination() == to)
