@@ -8,6 +8,19 @@ pub data Row { number: Int, class: Class, model: SeatModel }
 pub type Item = seats(Row) | fixture(Fixture, Bay)
 
 pub fn Item.depth(self) -> Inches {
+  // The claims about exits and overlaps measure with this, so the depths are written out again.
+  claim result == match self {
+    :fixture(_, _) => 40
+    :seats(row) => match row.model {
+      :swift => 22
+      :linnet => 24
+      :plover => 26
+      :heron => 30
+      :albatross => 54
+      :condor => 68
+    }
+  }
+
   match self {
     :seats(row) => row.model.depth
     :fixture(_, _) => bay_length
@@ -35,7 +48,11 @@ pub fn Unit.at(item: Item, side: Side, station: Station) -> Unit? {
   Unit { item, side, station }
 }
 
-pub fn Unit.end(self) -> Station { @station + @item.depth() }
+pub fn Unit.end(self) -> Station {
+  claim result - @station == @item.depth()
+
+  @station + @item.depth()
+}
 
 pub fn Unit.row(self) -> Row? {
   if @item is :seats(row) { row } else { none }
