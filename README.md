@@ -27,27 +27,53 @@ The deal and the shortlist are saved in the browser, and a change to the deal ca
 A *seat unit* is the one to three seats on one side of a row. A *fixture* is a galley, a lavatory or
 a wardrobe, and a *unit* is either. A *station* is a position on the floor track, in inches.
 
-**Proved,** for every layout:
+**Proved,** for every layout. Each item also says where its proof stops.
 
 - Every unit stands at a whole station, is wholly on the track, and covers no inch of an exit
-  passage. No two units overlap (`cabin.stet`).
+  passage. No two units overlap (`cabin.stet`). The track's length and the places of the exits and
+  bays are taken from `aircraft.stet`, and are only tested.
+- Whether rows are packed or lined up, each has its class's seat model and at least its pitch, and
+  is between the two doors. The fixtures are just those that were asked for, in their bays
+  (`draft.stet`). How many rows are laid out, in what order and how far forward, is only tested.
+- A proposal compares the cabin laid out from the chosen aircraft's old layout with the one laid out
+  from the wishes (`proposal.stet`). The three old layouts are only tested.
 - Every old unit is kept, moved or removed exactly once, and every unit of the new cabin is kept,
-  moved or bought exactly once (`refit.stet`).
+  moved or bought exactly once, so the tallies add up (`refit.stet`). Splitting those tallies into
+  seat units and fixtures is only tested.
 - A kept unit is the same part in the same place, and a moved one is the same part somewhere else.
-  No part is bought while one like it is removed. What counts as the same part and the same place
-  (`part.stet`) is only tested.
-- A layout above the passenger limit has no quote, and a quote is never withheld without a reason
-  (`quote.stet`, `proposal.stet`). Counting the seats, and finding the right reason, are only tested.
+  A unit that could stay does stay, and no part is bought while one like it is removed. The same
+  part means the same seat model on the same side, or the same kind of fixture (`part.stet`).
+- A layout with more than 186 seats has no quote, where a triple counts as three, a double as two
+  and a suite as one. There's a quote just when there are 1 to 186 seats and no class is short of
+  rows, and otherwise a reason is given (`proposal.stet`). Counting rows, which class fills the
+  cabin, and which rows are reported missing are only tested.
+- An unchanged cabin without new covers is free and takes no days, and a changed one costs both
+  money and days. No line of a quote is a credit, and its stages follow one another with no gap or
+  overlap (`quote.stet`). The amounts and the numbers of days are only tested.
+- There's a warning about galleys or lavatories just when they serve fewer people than there are
+  seats (`advice.stet`). How many each one serves is only tested.
+- A suggested saving can be quoted, and changes the dollars, days and seats by just what it says. It
+  loses at most six seats, and doesn't add to the total shortage of galleys and lavatories. The
+  largest comes first (`savings.stet`). Finding the savings is only tested.
+- Adding, removing or putting back an option never gives two on the shortlist the same number, and
+  loses no other option (`shortlist.stet`). A saved list's numbers aren't checked as it's read.
 
-**Only tested:**
+**Only tested,** besides what's named above:
 
-- Rows get the model and at least the pitch that was asked for, and fixtures go in their bays.
-- A unit that could stay does stay. Lining rows up never costs a seat, legroom or a kept unit.
-- Taking the offered remedies makes any layout quotable.
-- The costs, the days, the warnings and the savings.
-- All that the page draws and does, including saving, undo and printing.
+- On generated deals, against plain second versions: where each packed row goes (`planner.tests`),
+  each line and stage of a quote (`quote_model.tests`), and that lining up finds the best slides,
+  where five rows can slide (`alignment.tests`).
+- On generated deals: lining rows up never costs a seat or a kept unit, and taking the offered
+  remedies makes any layout quotable.
+- Against answers worked out by hand: every figure in the catalog, the changes to a deal, and what
+  the page draws and does, including saving, undo, two tabs at once and the printout.
+- That nothing panics. The proofs are about calls that return.
 
-The first three are tried on generated layouts, and the rest against answers worked out by hand.
+**Checked at run time:** a saved deal's pitches and numbers of rows, as it's read. If one is out of
+range, the page opens with its first deal instead.
+
+**Not checked:** that **Print proposal** opens the browser's print dialog, and the exact places of
+the map's captions.
 
 ## What was decided where the brief is silent
 
@@ -61,7 +87,10 @@ The first three are tried on generated layouts, and the rest against answers wor
 - The stages of work follow one another, and each starts on a new day. Prices are in `catalog.stet`
   and `quote.stet`, and hours in `schedule.stet`.
 - A suggested saving loses at most six seats, and never adds to the total shortage of galleys and
-  lavatories.
+  lavatories. It changes a pitch by at most two inches, unless it changes the seat model, and then
+  only to one that's on board.
+- An option that's put back on the shortlist gets a new number if its own has been taken, which can
+  happen after the browser's storage is cleared.
 
 ## The code
 
