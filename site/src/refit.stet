@@ -103,6 +103,11 @@ pub fn Refit.new(before: Cabin, after: Cabin) -> Refit {
   pairing = pair_up(before.units, after.units)
   var jobs = List<Job>()
   for from, destination in pairing.destinations {
+    // An old unit has its job once the loop has passed it.
+    invariant every at in 0..before.units.size {
+      jobs.count(job => job.origin() == at) == (if at < from { 1 } else { 0 })
+    }
+
     // A new unit has its job once the loop has passed its partner.
     invariant every to, origin in pairing.origins {
       jobs.count(job => job.destination() == to)
@@ -118,6 +123,9 @@ pub fn Refit.new(before: Cabin, after: Cabin) -> Refit {
 
   for to, origin in pairing.origins {
     invariant every job in jobs { follows(job, pairing) }
+
+    // Buying gives no old unit a second job.
+    invariant every at in 0..before.units.size { jobs.count(job => job.origin() == at) == 1 }
 
     // The new units that have no partner get their jobs here.
     invariant every at, source in pairing.origins {
