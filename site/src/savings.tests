@@ -14,6 +14,15 @@ test "no saving leaves the passengers short of galleys or lavatories" {
   expect not savings(lean).any(it => it.change == empty_the_bay)
 }
 
+test "no saving trades the only lavatory for a galley" {
+  // Meridian left a hot galley in this bay, so keeping it would be cheaper.
+  wishes = Wishes([(:economy, section(:linnet, 31, 10))], [(:nose, :right, :lavatory)])
+  deal = Deal { ..opening_deal, wishes }
+  keep_the_galley = Change.fixture(:nose, :right, :hot_galley)
+  expect cost(changed(copy deal, keep_the_galley)) < cost(deal)
+  expect not savings(deal).any(it => it.change == keep_the_galley)
+}
+
 test "there's nothing to save on a free refit, or on one that has no quote" {
   for airframe in Airframe.all {
     expect savings(Deal { customer: "", airframe, wishes: airframe.layout() }).is_empty()
