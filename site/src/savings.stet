@@ -19,15 +19,16 @@ spec fn total_shortage(cabin: Cabin) -> Int {
   shortage(:galley, cabin) + shortage(:lavatory, cabin)
 }
 
-// Both deals have quotes, and they differ by what the saving says. It loses at most six seats, and
-// doesn't add to the shortage of galleys and lavatories.
+// Both deals have quotes, and they differ by what the saving says. It loses at most six seats in
+// all, and leaves no more passengers without a galley, and no more without a lavatory.
 spec fn is_honest(saving: Saving, current: Proposal, taken: Proposal) -> Bool {
   (some(before), some(after)) = (current.quote, taken.quote) else return false
   saving.dollars == before.total() - after.total()
     and saving.days == before.days() - after.days()
     and saving.seats_gained == seat_count(taken.refit.after) - seat_count(current.refit.after)
     and saving.seats_gained >= -6
-    and total_shortage(taken.refit.after) <= total_shortage(current.refit.after)
+    and shortage(:galley, taken.refit.after) <= shortage(:galley, current.refit.after)
+    and shortage(:lavatory, taken.refit.after) <= shortage(:lavatory, current.refit.after)
 }
 
 // The largest comes first. A deal that can't be quoted has none.

@@ -88,8 +88,8 @@ test "keeping the old covers saves their price, their labor and their days" {
   expect found.has(Saving { change: :new_covers(false), dollars, days: 3, seats_gained: 0 })
 }
 
-// The passengers who have no galley, plus those who have no lavatory.
-fn plain_shortage(cabin: Cabin) -> Int {
+// The passengers who have no galley, and those who have no lavatory.
+fn plain_shortages(cabin: Cabin) -> (Int, Int) {
   var hungry = cabin.passengers(), waiting = cabin.passengers()
   for unit in cabin.units {
     match unit.item {
@@ -100,7 +100,7 @@ fn plain_shortage(cabin: Cabin) -> Int {
     }
   }
 
-  max(hungry, 0) + max(waiting, 0)
+  (max(hungry, 0), max(waiting, 0))
 }
 
 test "any deal's savings do what they say, and stay within their limits" (start: Deal) {
@@ -113,6 +113,7 @@ test "any deal's savings do what they say, and stay within their limits" (start:
     expect found.days == before.days() - after.days()
     expect found.seats_gained == taken.refit.after.passengers() - current.refit.after.passengers()
     expect found.seats_gained >= -6
-    expect plain_shortage(taken.refit.after) <= plain_shortage(current.refit.after)
+    (now, then) = (plain_shortages(current.refit.after), plain_shortages(taken.refit.after))
+    expect then.0 <= now.0 and then.1 <= now.1
   }
 }
