@@ -53,8 +53,9 @@ a wardrobe, and a *unit* is either. A *station* is a position on the floor track
 - There's a warning about galleys or lavatories just when they serve fewer people than there are
   seats (`advice.stet`). How many each one serves is only tested.
 - A suggested saving can be quoted, and changes the dollars, days and seats by just what it says. It
-  loses at most six seats, and doesn't add to the total shortage of galleys and lavatories. The
-  largest comes first (`savings.stet`). Finding the savings is only tested.
+  loses at most six seats from the cabin's total, and leaves no more passengers without a galley,
+  and no more without a lavatory. The largest comes first (`savings.stet`). Finding the savings is
+  only tested.
 - Adding, removing or putting back an option never gives two on the shortlist the same number, and
   loses no other option (`shortlist.stet`). A saved list's numbers aren't checked as it's read.
 
@@ -86,9 +87,8 @@ the map's captions.
 - Removed parts earn no credit, and lost rent isn't in the cost. An unchanged cabin is free.
 - The stages of work follow one another, and each starts on a new day. Prices are in `catalog.stet`
   and `quote.stet`, and hours in `schedule.stet`.
-- A suggested saving loses at most six seats, and never adds to the total shortage of galleys and
-  lavatories. It changes a pitch by at most two inches, unless it changes the seat model, and then
-  only to one that's on board.
+- A suggested saving changes a pitch by at most two inches, unless it changes the seat model, and
+  then only to one that's on board.
 - An option that's put back on the shortlist gets a new number if its own has been taken, which can
   happen after the browser's storage is cleared.
 

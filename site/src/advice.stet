@@ -48,6 +48,12 @@ pub spec fn shortage(purpose: Purpose, cabin: Cabin) -> Int {
   max(seat_count(cabin) - capacity, 0)
 }
 
+pub fn unserved(purpose: Purpose, cabin: Cabin) -> Int {
+  claim result == shortage(purpose, cabin)
+
+  max(cabin.passengers() - served(purpose, cabin), 0)
+}
+
 pub fn strains(cabin: Cabin) -> List<Strain> {
   claim every purpose: Purpose {
     result.any(strain => strain.purpose == purpose)

@@ -1,8 +1,8 @@
 // Finds small concessions that would make a refit cheaper, by quoting each one in full.
-import ./advice { shortage, strains }
+import ./advice { shortage, unserved }
 import ./aircraft { Bay, Side }
 import ./cabin { Cabin, seat_count }
-import ./catalog { Class, Inches, models_for }
+import ./catalog { Class, Inches, Purpose, models_for }
 import ./change { Change, changed }
 import ./deal { Deal }
 import ./proposal { Proposal }
@@ -14,10 +14,6 @@ const max_seats_lost = 6
 
 pub data Saving { key change: Change, dollars: Int, days: Int, seats_gained: Int }
   where dollars > 0 and seats_gained >= -max_seats_lost
-
-spec fn total_shortage(cabin: Cabin) -> Int {
-  shortage(:galley, cabin) + shortage(:lavatory, cabin)
-}
 
 // Both deals have quotes, and they differ by what the saving says. It loses at most six seats in
 // all, and leaves no more passengers without a galley, and no more without a lavatory.
@@ -58,14 +54,13 @@ fn saving(change: Change, deal: Deal, current: Proposal) -> Saving? {
   dollars = before.total() - after.total()
   seats_gained = after.passengers - before.passengers
   if dollars <= 0 or seats_gained < -max_seats_lost { return none }
-  if unserved(other.refit.after) > unserved(current.refit.after) { return none }
+  if adds_to_shortage(:galley, current.refit.after, other.refit.after) { return none }
+  if adds_to_shortage(:lavatory, current.refit.after, other.refit.after) { return none }
   Saving { change, dollars, days: before.days() - after.days(), seats_gained }
 }
 
-fn unserved(cabin: Cabin) -> Int {
-  claim result == total_shortage(cabin)
-
-  strains(cabin).sum(strain => cabin.passengers() - strain.served)
+fn adds_to_shortage(purpose: Purpose, before: Cabin, after: Cabin) -> Bool {
+  unserved(purpose, after) > unserved(purpose, before)
 }
 
 // The changes in one list all set the same thing, so only the best of them is worth showing.
