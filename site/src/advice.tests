@@ -1,5 +1,5 @@
 import ./change { changed }
-import ./deal { Deal }
+import ./deal { Deal, opening_deal }
 import ./helpers { section }
 import ./planner { pack }
 import ./proposal { Proposal }
@@ -41,4 +41,15 @@ test "the remedy for too many seats cuts the rearmost class, by no more than it 
   split =
     pack(Wishes([(:premium, section(:swift, 28, 31)), (:economy, section(:swift, 28, 1))], []))
   expect remedy(:over_limit(6), split) == :withdraw(:economy)
+}
+
+test "doing without the class that fills the cabin leaves the others as they were" {
+  // Behind 31 rows of Premium there's room for one of Economy, and behind 32 there's none.
+  rows = each(31, 32)
+  sections = [(Class.premium, section(:swift, 28, rows)), (Class.economy, section(:plover, 38, 1))]
+  deal = Deal { ..opening_deal, wishes: Wishes(sections, [], fills_cabin: true) }
+  proposal = Proposal(deal)
+  taken = Proposal(changed(deal, remedy(proposal.problems[0], proposal.refit.after)))
+  expect taken.refit.after.rows_in(:economy) == 0
+  expect taken.refit.after.rows_in(:premium) == rows
 }
