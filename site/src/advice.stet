@@ -2,7 +2,8 @@
 import ./aircraft { passenger_limit }
 import ./cabin { Cabin, seat_count }
 import ./catalog { Class, Purpose }
-import ./change { Change }
+import ./change { Change, changed }
+import ./deal { Deal }
 import ./proposal { Problem }
 import ./wishes { RowCount }
 
@@ -16,6 +17,27 @@ pub fn remedy(problem: Problem, cabin: Cabin) -> Change {
       cut_to(class, rows_within_limit(class, cabin))
     }
   }
+}
+
+// A remedy for a crowded cabin doesn't crowd it with anything else. It adds no class, sets none to
+// fill the cabin, and changes no seat model, pitch or fixture.
+pub proof fn remedy_adds_nothing(deal: Deal, problem: Problem, cabin: Cabin) {
+  require problem != :no_seats
+
+  spec (before, after) = (deal.wishes, changed(deal, remedy(problem, cabin)).wishes)
+  claim every class: Class {
+    if after.fills(class) { before.fills(class) }
+  }
+
+  claim every class: Class {
+    if after.sections.get(class) is some(section) {
+      before.sections.get(class) is some(wished)
+        and section.model == wished.model
+        and section.pitch == wished.pitch
+    }
+  }
+
+  claim after.fixtures == before.fixtures
 }
 
 fn cut_to(class: Class, rows: Int) -> Change {
