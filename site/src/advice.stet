@@ -5,9 +5,10 @@ import ./catalog { Class, Purpose }
 import ./change { Change, changed }
 import ./deal { Deal }
 import ./proposal { Problem }
-import ./wishes { RowCount }
+import ./wishes { RowCount, Wishes }
 
-// A change that ends the problem, or at least makes it smaller.
+// A change that ends the problem, or is a step toward that. The room that it frees may go to a
+// class that had none, which then needs a remedy of its own.
 pub fn remedy(problem: Problem, cabin: Cabin) -> Change {
   match problem {
     :no_seats => :offer(:economy)
@@ -19,29 +20,31 @@ pub fn remedy(problem: Problem, cabin: Cabin) -> Change {
   }
 }
 
-// A remedy for a crowded cabin doesn't crowd it with anything else. It adds no class, sets none to
-// fill the cabin, and changes no seat model, pitch or fixture.
+// No class is added or set to fill the cabin, and no seat model, pitch or fixture is changed.
+spec fn adds_nothing(before: Wishes, after: Wishes) -> Bool {
+  after.fixtures == before.fixtures
+    and (every class: Class {
+      if after.fills(class) { before.fills(class) }
+    })
+    and (every class: Class {
+      if after.sections.get(class) is some(section) {
+        before.sections.get(class) is some(wished)
+          and section.model == wished.model
+          and section.pitch == wished.pitch
+      }
+    })
+}
+
+// A remedy for a crowded cabin doesn't crowd it with anything else.
 pub proof fn remedy_adds_nothing(deal: Deal, problem: Problem, cabin: Cabin) {
   require problem != :no_seats
-
-  spec (before, after) = (deal.wishes, changed(deal, remedy(problem, cabin)).wishes)
-  claim every class: Class {
-    if after.fills(class) { before.fills(class) }
+  claim if remedy(problem, cabin) returns change {
+    if changed(deal, change) returns taken { adds_nothing(deal.wishes, taken.wishes) }
   }
-
-  claim every class: Class {
-    if after.sections.get(class) is some(section) {
-      before.sections.get(class) is some(wished)
-        and section.model == wished.model
-        and section.pitch == wished.pitch
-    }
-  }
-
-  claim after.fixtures == before.fixtures
 }
 
 fn cut_to(class: Class, rows: Int) -> Change {
-  if RowCount.of(rows) is some(count) { :rows(class, count) } else { :withdraw(class) }
+  if RowCount.of(rows) is some(count) { :rows(class, count) } else { :do_without(class) }
 }
 
 fn rows_within_limit(class: Class, cabin: Cabin) -> Int {

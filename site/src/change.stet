@@ -13,7 +13,10 @@ pub type Change =
   | start_from(Brief)
   | start_as_returned
   | offer(Class)
+  // If the class was filling the cabin, the one ahead of it takes over.
   | withdraw(Class)
+  // Like `withdraw`, but no other class takes over the filling.
+  | do_without(Class)
   | model(Class, SeatModel)
   | pitch(Class, Inches)
   | rows(Class, RowCount)
@@ -39,6 +42,7 @@ pub fn changed(take deal: Deal, change: Change) -> Deal {
     :start_as_returned => deal.wishes = deal.airframe.layout()
     :offer(class) => _ = deal.wishes.sections.get_or_insert(class, usual_section(class))
     :withdraw(class) => _ = deal.wishes.sections.swap_remove(class)
+    :do_without(class) => do_without(edit deal.wishes, class)
     :model(class, model) => revise(edit deal.wishes, class, section => section.with_model(model))
     :pitch(class, pitch) => revise(edit deal.wishes, class, section => section.with_pitch(pitch))
     :rows(class, rows) => set_rows(edit deal.wishes, class, rows)
@@ -56,6 +60,11 @@ pub fn changed(take deal: Deal, change: Change) -> Deal {
 fn revise(edit wishes: Wishes, class: Class, revision: fn(Section) -> Section?) {
   section = wishes.sections.get(class) else return
   wishes.sections[class] = revision(section) else return
+}
+
+fn do_without(edit wishes: Wishes, class: Class) {
+  if wishes.is_rearmost(class) { wishes.fills_cabin = false }
+  _ = wishes.sections.swap_remove(class)
 }
 
 // A class that's given a number of rows no longer fills the cabin.
