@@ -75,3 +75,32 @@ test "a saved option that's over the passenger limit has no price" {
   expect table_rows(tab, ".shortlist")
     == ["1 | MSN 1412 for Northlight Air | 192 Economy at 28 in | 192 | No quote |  | Open"]
 }
+
+// Opens the page on a saved list whose options have these numbers. They're for Airline 0, 1, and so
+// on.
+fn open_with_numbers(saved_numbers: [Int], last_number: Int) -> BrowserTab {
+  entries = List.filled_by(saved_numbers.size, i => Entry {
+    number: saved_numbers[i],
+    deal: changed(opening_deal, :customer("Airline {i}")),
+  })
+
+  tab = open_tab("/")
+  tab.store(
+    :local,
+    "shortlist",
+    "\{\"entries\":{json.encode(entries)},\"last_number\":{last_number}}",
+  )
+  tab.reload()
+  tab.click(role(:tab, "Shortlist"))
+  tab
+}
+
+fn airlines(tab: BrowserTab) -> List<Text> {
+  tab.texts(css(".shortlist tbody tr > :nth-child(2)")).map(it => it.replace("MSN 1412 for ", ""))
+}
+
+test "two options that were saved with one number are removed one at a time" {
+  tab = open_with_numbers([1, 1], 1)
+  tab.click(css(".shortlist tbody tr:first-child .icon"))
+  expect airlines(tab) == ["Airline 1"]
+}
