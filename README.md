@@ -58,8 +58,9 @@ a wardrobe, and a *unit* is either. A *station* is a position on the floor track
   loses at most six seats from the cabin's total, and leaves no more passengers without a galley,
   and no more without a lavatory. The largest comes first (`savings.stet`). Finding the savings is
   only tested.
-- Adding, removing or putting back an option never gives two on the shortlist the same number, and
-  loses no other option (`shortlist.stet`). A saved list's numbers aren't checked as it's read.
+- Reading the saved shortlist, or adding, removing or putting back an option, never leaves two with
+  the same number, and loses no other option (`shortlist.stet`). That the page reads its list this
+  way is only tested.
 
 **Only tested,** besides what's named above:
 
@@ -92,7 +93,8 @@ the map's captions.
 - A suggested saving changes a pitch by at most two inches, unless it changes the seat model, and
   then only to one that's on board.
 - An option that's put back on the shortlist gets a new number if its own has been taken, which can
-  happen after the browser's storage is cleared.
+  happen after the browser's storage is cleared. So does the later of two that were saved with one
+  number.
 
 ## The code
 

@@ -22,6 +22,32 @@ pub fn Shortlist.new() -> Shortlist {
   Shortlist {}
 }
 
+pub fn Shortlist.from_saved(text: Str) -> Shortlist? {
+  claim if result is some(list) { is_well_numbered(list) }
+  claim if json.try_decode<Shortlist>(text) is some(saved) { result == saved.renumbered() }
+
+  saved = try json.try_decode<Shortlist>(text)
+  saved.renumbered()
+}
+
+// An option whose number is already taken gets a new one.
+fn Shortlist.renumbered(self) -> Shortlist {
+  claim is_well_numbered(result)
+  claim result.entries.size == @entries.size
+  claim every i, entry in @entries { result.entries[i].deal == entry.deal }
+  claim if is_well_numbered(self) { result == self }
+
+  var list = Shortlist { last_number: @last_number }
+  for entry in @entries { list.last_number = max(list.last_number, entry.number) }
+  for entry in @entries {
+    is_taken = list.entries.any(other => other.number == entry.number)
+    if is_taken { list.last_number += 1 }
+    list.entries.push(if is_taken { Entry { ..entry, number: list.last_number } } else { entry })
+  }
+
+  list
+}
+
 pub fn Shortlist.has(self, deal: Deal) -> Bool { @entries.any(entry => entry.deal == deal) }
 
 // A number is never used again, so "option 2" goes on meaning the same deal.

@@ -9,7 +9,7 @@ import ../proposal { Proposal }
 import ../shortlist { Entry, Shortlist }
 import ../wording { dollars }
 
-live saved = storage.slot("shortlist", Shortlist())
+live saved = storage.slot("shortlist", Shortlist(), from_text: Shortlist.from_saved)
 
 pub view ShortlistButton() {
   live is_listed = @saved.value.has(desk.deal)

@@ -105,17 +105,10 @@ test "two options that were saved with one number are removed one at a time" {
   expect airlines(tab) == ["Airline 1"]
 }
 
-type Number = Int where 0 <= it <= 3
-type Numbers = List<Number> where it.size <= 4
-
-test "however a saved list is numbered, each option shows, and is removed by itself" (
-  saved_numbers: Numbers,
-  last_number: Number,
-) {
-  set_time_limit(120s)
-  tab = open_with_numbers(saved_numbers.map(it => Int(it)), last_number)
+test "however a saved list is numbered, each option shows, and is removed by itself" {
+  tab = open_with_numbers([each(1, 2), each(1, 2)], last_number: each(0, 1, 2))
   tab.click("Add to shortlist")
-  expected = List.filled_by(saved_numbers.size, i => "Airline {i}") + ["Northlight Air"]
+  expected: List<Text> = ["Airline 0", "Airline 1", "Northlight Air"]
   for removed in 0..expected.size {
     expect airlines(tab) == expected[removed..]
     tab.click(css(".shortlist tbody tr:first-child .icon"))
