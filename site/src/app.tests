@@ -113,6 +113,23 @@ test "undo can't erase work that another tab does in the middle of some typing" 
   expect seats(first) == "152" and first.is_disabled("Undo")
 }
 
+// A tab that's frozen, or that Back returns to, isn't told what another saved meanwhile.
+fn miss_a_renaming(tab: BrowserTab) {
+  text = tab.stored(:local, "deal") else panic("nothing was saved")
+  tab.hide()
+  tab.store(:local, "deal", text.replace("Northlight Air", "Fjord Air"), is_heard: false)
+  tab.show()
+}
+
+test "a change doesn't erase work that this tab didn't hear of" {
+  tab = open_tab("/")
+  tab.click("Fewer Economy rows")
+  miss_a_renaming(tab)
+  tab.click("Remove Premium")
+  tab.reload()
+  expect tab.value("Next airline") == "Fjord Air" and tab.is_visible("Add Premium")
+}
+
 test "a saved deal with an impossible pitch gives way to the opening one" {
   tab = open_tab("/")
   tab.click("Fewer Economy rows")
