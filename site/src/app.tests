@@ -1,4 +1,4 @@
-import test_tabs { BrowserTab, css, open_blank_tab, open_tab, wait }
+import test_tabs { BrowserTab, css, open_blank_tab, open_tab, role, wait }
 
 with test_tabs
 
@@ -128,6 +128,22 @@ test "a change doesn't erase work that this tab didn't hear of" {
   tab.click("Remove Premium")
   tab.reload()
   expect tab.value("Next airline") == "Fjord Air" and tab.is_visible("Add Premium")
+}
+
+test "whatever a tab does after missing some work, undoing it all leaves that work" {
+  tab = open_tab("/")
+  tab.click("Add to shortlist")
+  for step in ["Fewer Economy rows", "Fewer Economy rows", "Undo"] { tab.click(step) }
+  tab.click(role(:tab, "Shortlist"))
+  miss_a_renaming(tab)
+  match each("Remove Premium", "Economy pitch", "Open option 1", "Undo", "Redo") {
+    "Economy pitch" => tab.type("Economy pitch", "33")
+    button => tab.click(button)
+  }
+
+  while tab.is_enabled("Undo") { tab.click("Undo") }
+  tab.reload()
+  expect tab.value("Next airline") == "Fjord Air" and seats(tab) == "152"
 }
 
 test "a saved deal with an impossible pitch gives way to the opening one" {
