@@ -160,6 +160,10 @@ test "the page still works when nothing can be saved" {
   tab.set_storage_full(true)
   tab.click("Fewer Economy rows")
   expect seats(tab) == "152"
+  tab.click("Fewer Economy rows")
+  expect seats(tab) == "146"
+  tab.click("Undo")
+  expect seats(tab) == "152"
 }
 
 test "the printout is the proposal, whichever tab was showing" {

@@ -21,9 +21,13 @@ pub live can_undo = @is_mid_gesture or @history.can_undo()
 pub live can_redo = not @is_mid_gesture and @history.can_redo()
 
 // Makes a change as one step of the history.
-pub fn apply(change: Change) { open(changed(@deal, change)) }
+pub fn apply(change: Change) {
+  catch_up()
+  open(changed(@deal, change))
+}
 
 pub fn open(next: Deal) {
+  catch_up()
   end_gesture()
   if next == @deal { return }
   @history.record(@deal)
@@ -32,6 +36,7 @@ pub fn open(next: Deal) {
 
 // Makes a change at once, but as one step with all the others until `end_gesture`.
 pub fn continue_gesture(change: Change) {
+  catch_up()
   if @before_gesture is none { @before_gesture = @deal }
   @saved.set(changed(@deal, change))
 }
@@ -41,16 +46,21 @@ pub fn end_gesture() {
 }
 
 pub fn step_back() {
+  catch_up()
   end_gesture()
   var shown = copy @deal
   if @history.undo(edit shown) { @saved.set(shown) }
 }
 
 pub fn step_forward() {
+  catch_up()
   end_gesture()
   var shown = copy @deal
   if @history.redo(edit shown) { @saved.set(shown) }
 }
+
+// A tab that was frozen, or that Back has returned to, hasn't heard what another saved meanwhile.
+fn catch_up() { @saved.read_again() }
 
 fn forget_history() {
   @history.clear()
