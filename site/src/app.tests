@@ -184,6 +184,18 @@ test "the printout has the whole map, even if it was zoomed in" {
   expect tab.is_disabled("Zoom out")
 }
 
+test "the browser's own Print doesn't put another airline's price in the proposal" {
+  tab = open_tab("/")
+  tab.click("Add to shortlist")
+  tab.type("Next airline", "Fjord Air")
+  tab.click("Fewer Economy rows")
+  tab.click(role(:tab, "Shortlist"))
+  expect tab.is_visible("MSN 1412 for Northlight Air")
+  tab.set_printing(true)
+  expect tab.is_visible("Cabin refit proposal for Fjord Air")
+  expect not tab.is_visible("MSN 1412 for Northlight Air")
+}
+
 test "there's no proposal to print without a quote" {
   tab = open_tab("/")
   tab.click("More Economy rows")
