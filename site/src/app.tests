@@ -1,4 +1,4 @@
-import test_tabs { BrowserTab, css, open_blank_tab, open_tab, role, wait }
+import test_tabs { BoundingBox, BrowserTab, css, open_blank_tab, open_tab, role, wait }
 
 with test_tabs
 
@@ -194,6 +194,24 @@ test "the browser's own Print doesn't put another airline's price in the proposa
   tab.set_printing(true)
   expect tab.is_visible("Cabin refit proposal for Fjord Air")
   expect not tab.is_visible("MSN 1412 for Northlight Air")
+}
+
+// The printout's words, and where its two aircraft are drawn.
+fn printout(tab: BrowserTab) -> (Text, List<BoundingBox>) {
+  tab.set_printing(true)
+  printed = (tab.screen(), tab.bounding_boxes(css(".hull")))
+  tab.set_printing(false)
+  printed
+}
+
+test "the browser's own Print gives the same sheet, whatever was being looked at" {
+  tab = open_tab("/")
+  tab.click("Add to shortlist")
+  plain = printout(tab)
+  tab.click(
+    each(role(:tab, "Ways to save"), role(:tab, "Work list"), role(:tab, "Shortlist"), "Zoom in")
+  )
+  expect printout(tab) == plain
 }
 
 test "there's no proposal to print without a quote" {
