@@ -19,6 +19,7 @@ It runs in the browser, with no server. It's written in Stet, whose pages are ex
 3. **Line rows up with the old ones** spends spare inches on leaving old seats where they are.
    **Ways to save** prices other small concessions.
 4. Compare layouts on the **Shortlist**, download the **Work list**, and **Print proposal**.
+   The browser's own Print gives the same sheet, whichever tab is showing.
 
 The deal and the shortlist are saved in the browser, and a change to the deal can be undone.
 

@@ -17,15 +17,6 @@ const commands = [
   Command { id: Shortcut.redo, label: "Redo", keys: "mod+shift+z" },
 ]
 
-action print_proposal() {
-  skip if running
-
-  details.show_proposal()
-  seat_map.zoom_out()
-  await next_draw()
-  Window.print()
-}
-
 view Page() {
   var listener = shortcuts.Listener()
 
@@ -75,7 +66,7 @@ view TopBar() {
         <Icon name={icons.redo_2}/>
       </button>
       <ShortlistButton/>
-      <button class="primary" disabled={desk.proposal.quote is none} on.click={print_proposal()}>
+      <button class="primary" disabled={desk.proposal.quote is none} on.click={Window.print()}>
         <Icon name={icons.printer}/><span class="wide-label">"Print proposal"</span>
       </button>
     </div>

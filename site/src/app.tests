@@ -179,9 +179,12 @@ test "the printout is the proposal, whichever tab was showing" {
 test "the printout has the whole map, even if it was zoomed in" {
   tab = open_tab("/")
   tab.click("Zoom in")
+  tab.press_in(css(".zoomable-frame"), "right")
   expect not tab.is_disabled("Zoom out")
   tab.click("Print proposal")
-  expect tab.is_disabled("Zoom out")
+  tab.set_printing(true)
+  (frame, drawing) = (tab.bounding_box(css(".map")), tab.bounding_box(css(".map svg[role=img]")))
+  expect frame.x <= drawing.x and drawing.x + drawing.width <= frame.x + frame.width
 }
 
 test "the browser's own Print doesn't put another airline's price in the proposal" {

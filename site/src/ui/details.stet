@@ -12,11 +12,9 @@ table Topic | label: Str {
   shortlist | "Shortlist"
 }
 
-var topic = Topic.proposal
-
-pub fn show_proposal() { @topic = :proposal }
-
 pub view Details() {
+  var topic = Topic.proposal
+
   <div class="details">
     <tabs.Tabs
       id="details"
@@ -35,5 +33,7 @@ pub view Details() {
         :shortlist => <ShortlistTable/>
       }
     </tabs.Panel>
+    // The browser can print at any moment, and the other tabs aren't for the airline to see.
+    if @topic != :proposal { <div class="on-paper"><ProposalSheet/></div> }
   </div>
 }

@@ -45,4 +45,7 @@ svg { display: block; width: 100% }
   }
 
   .story, .segmented, .map :global(button) { display: none }
+
+  /* Paper gets the whole map, however it's zoomed on the screen. */
+  .map :global(.zoomable-picture) { translate: none !important; scale: none !important }
 }

@@ -1,5 +1,5 @@
 // The returned cabin above the proposed one, with a ribbon from each reused unit to its new place.
-import extra/zoomable { Zoom, Zoomable }
+import extra/zoomable { Zoomable }
 import ../catalog { Class }
 import ../desk
 import ../refit { Fate, Refit }
@@ -10,10 +10,6 @@ import ./tracing
 // The ribbons run between the two hulls.
 const ribbon_top = Plan.returned.y + 81
 const ribbon_bottom = Plan.proposed.y - 81
-
-var zoom = Zoom()
-
-pub fn zoom_out() { @zoom = Zoom() }
 
 pub view SeatMap() {
   var coloring = Coloring.by_fate
@@ -30,7 +26,7 @@ pub view SeatMap() {
         }
       </div>
     </header>
-    <Zoomable label="Returned and proposed cabins" zoom={edit @zoom}>
+    <Zoomable label="Returned and proposed cabins">
       <svg
         viewBox="-125 -4 1390 558"
         role="img"
