@@ -1,9 +1,12 @@
 import json
 import test_tabs { BrowserTab, css, open_tab }
 import ../briefs { Brief }
+import ../catalog { Class }
 import ../change { changed }
-import ../deal { Deal }
+import ../deal { Deal, opening_deal }
+import ../helpers { section }
 import ../proposal { Proposal }
+import ../wishes { Wishes }
 
 with test_tabs
 
@@ -100,4 +103,27 @@ test "a saved deal shows its own figures, and a price only if it has a quote" {
     expect tab.count(css(".problem")) == proposal.problems.size
     expect tab.is_disabled("Print proposal") == (proposal.quote is none)
   }
+}
+
+// No class has room for its rows, and there's no galley or lavatory, which makes six notices.
+fn open_with_many_notices(width: Int, height: Int) -> BrowserTab {
+  sections = [
+    (Class.first, section(:condor, 82, 14)),
+    (Class.business, section(:albatross, 60, 3)),
+    (Class.premium, section(:heron, 46, 3)),
+    (Class.economy, section(:plover, 38, 10)),
+  ]
+  tab = open_tab("/")
+  tab.resize(width, height)
+  tab.store(:local, "deal", json.encode(Deal { ..opening_deal, wishes: Wishes(sections, []) }))
+  tab.reload()
+  expect tab.count(css(".notice")) == 6
+  tab
+}
+
+test "on a phone, the map and the notices leave room for the wishes between them" {
+  tab = open_with_many_notices(390, 700)
+  tab.scroll_by(css("html"), 0.0, 500.0)
+  (map, notices) = (tab.bounding_box(css(".map")), tab.bounding_box(css(".notices")))
+  expect notices.y - (map.y + map.height) >= tab.bounding_boxes(css(".class-card"))[0].height
 }
