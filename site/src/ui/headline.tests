@@ -127,3 +127,11 @@ test "on a phone, the map and the notices leave room for the wishes between them
   (map, notices) = (tab.bounding_box(css(".map")), tab.bounding_box(css(".notices")))
   expect notices.y - (map.y + map.height) >= tab.bounding_boxes(css(".class-card"))[0].height
 }
+
+test "in any window, the notices cover at most a third of it, and the last remedy can be taken" {
+  (width, height) = each((320, 568), (390, 700), (844, 390), (1280, 600))
+  tab = open_with_many_notices(width, height)
+  expect tab.bounding_box(css(".notices")).height <= F64(height) / 3.0
+  tab.click("Do without Economy")
+  expect tab.count(css(".notice")) == 5
+}
