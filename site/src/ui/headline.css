@@ -35,6 +35,11 @@ dt, .note { color: var(--muted-foreground) }
 /* A short window would otherwise hide the reason why there's no quote. */
 .notices:has(.problem) { position: sticky; z-index: 4; bottom: 0 }
 
+/* Several of them would otherwise cover the wishes that they're about. */
+@media screen {
+  .notices:has(.problem) { flex: none; max-height: 30dvh; overflow-y: auto }
+}
+
 @media screen and (width < 62rem) {
   .notices:has(.problem) { order: 3; bottom: 0.5rem }
 }
