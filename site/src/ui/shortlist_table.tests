@@ -114,3 +114,13 @@ test "however a saved list is numbered, each option shows, and is removed by its
     tab.click(css(".shortlist tbody tr:first-child .icon"))
   }
 }
+
+test "a long list comes in pages, whose size can be changed and changed back" {
+  tab = open_with_numbers(List.filled_by(26, i => i + 1), last_number: 26)
+  tab.click("Next page")
+  expect numbers(tab) == ["26"]
+  for (size, shown) in [("50", 26), ("10", 10)] {
+    tab.type("Rows per page", size)
+    expect numbers(tab).size == shown
+  }
+}
