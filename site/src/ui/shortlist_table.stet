@@ -94,7 +94,7 @@ pub view ShortlistTable() {
         }
       }
     </data_table.Table>
-    if @table.page_count > 1 { <data_table.Footer table={@table}/> }
+    <data_table.Footer table={@table}/>
   }
 }
 
