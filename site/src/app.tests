@@ -243,6 +243,15 @@ test "the keyboard can find out what pitch is, and where an exit passage ends" {
   expect tab.is_visible("Overwing exit 1: stations 464 to 484 stay clear")
 }
 
+test "every tip is on a control that takes the focus, or is written out in the work list" {
+  tab = open_tab("/")
+  tab.click(role(:tab, "Work list"))
+  expect tab.count(css("[data-tip]:not(button, input, select)")) == 0
+
+  // Each passage is drawn in both cabins.
+  expect tab.count(css(".map title, .map [title]")) == 2 * tab.count(css(".passages li"))
+}
+
 test "random use never panics" {
   set_time_limit(120s)
   open_tab("/").run_random_steps(60)
