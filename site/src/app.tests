@@ -236,9 +236,7 @@ test "a phone shows the map before the wishes, and a tap traces a unit" {
 
 test "the keyboard can find out what pitch is, and where an exit passage ends" {
   tab = open_tab("/")
-  tab.press_in("Economy seat", "tab")
-  wait(1s)
-  expect tab.texts(role(:tooltip)) == ["The distance from one row to the next"]
+  expect tab.is_visible("Pitch is the distance from one row to the next.")
   tab.press_in(role(:tab, "Work list"), "enter")
   expect tab.is_visible("Overwing exit 1: stations 464 to 484 stay clear")
 }

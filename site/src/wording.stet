@@ -1,6 +1,6 @@
 // How the page puts things into words.
 import ./advice { Strain }
-import ./aircraft { model_name, passenger_limit }
+import ./aircraft { Exit, model_name, passenger_limit }
 import ./change { Change }
 import ./proposal { Problem }
 import ./wishes { Wishes }
@@ -16,6 +16,10 @@ pub fn seats(count: Int) -> Text { count.with_noun("seat", "seats") }
 pub fn rows(count: Int) -> Text { count.with_noun("row", "rows") }
 
 pub fn days(count: Int) -> Text { count.with_noun("day", "days") }
+
+pub fn describe_passage(exit: Exit) -> Text {
+  "{exit.label}: stations {exit.start} to {exit.end} stay clear"
+}
 
 pub fn describe_problem(problem: Problem) -> Text {
   match problem {

@@ -31,7 +31,7 @@ pub view ClassCard(cabin_class: Class, section: Section) {
         <option value={model.name}>"{model.label}, {model.seats}+{model.seats}"</option>
       }
     </select>
-    <span data-tip="The distance from one row to the next">"Pitch"</span>
+    <span>"Pitch"</span>
     <PitchSlider cabin_class={cabin_class} section={section}/>
     <span>"Rows"</span>
     <RowStepper cabin_class={cabin_class} section={section}/>

@@ -1,6 +1,7 @@
 // The parts of the drawing that no refit changes. One unit of the drawing is an inch: x is the
 // station, and y is the distance from the middle of the aisle, with the left side below it.
 import ../aircraft { Exit, track_length }
+import ../wording { describe_passage }
 
 pub view Fuselage() {
   // The aircraft is symmetrical, so its left half is drawn twice.
@@ -27,7 +28,7 @@ view Passage(exit: Exit) {
   middle = (exit.start + exit.end) / 2
 
   <g class="exit">
-    <title>"{exit.label}: stations {exit.start} to {exit.end} stay clear"</title>
+    <title>{describe_passage(exit)}</title>
     <rect x={exit.start} y="-79" width={exit.end - exit.start} height="158"/>
     <path d="M{middle - 7} -83 h14 l-7 -9 Z M{middle - 7} 83 h14 l-7 9 Z"/>
     <text transform="translate({middle} 0) rotate(-90)">"EXIT"</text>

@@ -33,6 +33,7 @@ pub view WishPanel() {
     <section>
       <header><h2>"Classes"</h2><BriefMenu/></header>
       <Classes/>
+      <small class="muted">"Pitch is the distance from one row to the next."</small>
     </section>
     <section>
       <h2>"Galleys and lavatories"</h2>

@@ -2,8 +2,10 @@
 import browser
 import icons { Icon }
 import extra/data_table { DataTable, column }
+import ../aircraft { Exit }
 import ../desk
 import ../refit { Fate }
+import ../wording { describe_passage }
 import ../work_order { to_csv, work_orders }
 
 pub view WorkList() {
@@ -32,4 +34,7 @@ pub view WorkList() {
       </button>
     }
   </DataTable>
+  <ul class="passages muted" aria-label="Exit passages">
+    for exit in Exit.all { <li>{describe_passage(exit)}</li> }
+  </ul>
 }
