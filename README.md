@@ -84,6 +84,8 @@ the map's captions.
 
 - Classes run from First at the nose to Economy at the tail, between the two doors. An exit passage
   may be a row's legroom. A fixture on one side leaves half rows on the other.
+- Lining up slides a row at most 8 inches from where it would have gone next. That can push a later
+  row past an exit or a bay, and leave a longer gap ahead of it.
 - Fixtures go in five fixed bays, and can cross the aisle. A seat unit is built for one side, but
   can be sold as any class.
 - There's also no quote if a row that was asked for doesn't fit, or if there are no seats. Too few

@@ -30,6 +30,13 @@ test "a row slides 8 inches, but not 9, and only onto its own model" {
   }
 }
 
+test "a slide can push a later row past an exit, and leave a longer gap" {
+  // Five slides of an inch leave no room for the twelfth row, which just fitted ahead of the wing.
+  cabin = align(economy(32, 12), pack(Wishes([(:economy, section(:linnet, 33, 5))], [])))
+  expect stations(pack(economy(32, 12)), :left)[10..] == [404, 436]
+  expect stations(cabin, :left)[10..] == [404 + 5, 484]
+}
+
 fn expect_no_loss(wishes: Wishes, returned: Cabin) {
   (packed, aligned) = (pack(wishes), align(wishes, returned))
   for class in Class.all {
