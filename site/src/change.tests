@@ -47,6 +47,12 @@ test "filling can be turned off even if it finds no room, and turned on again" {
   expect after(crowded + [Change.fill_cabin(true)]).fills_cabin
 }
 
+test "an added class starts at a pitch and a number of rows that suit it" {
+  added = after(Class.all.map(it => Change.withdraw(it)) + Class.all.map(it => Change.offer(it)))
+  expect added.in_order().map(((_, it)) => "{it.rows} {it.model.name} {it.pitch}")
+    == ["1 condor 76", "3 heron 38", "4 plover 35", "10 linnet 30"]
+}
+
 test "a class starts with a seat that its menu offers" {
   added = after(Class.all.map(it => Change.withdraw(it)) + Class.all.map(it => Change.offer(it)))
   expect added.sections.size == 4
