@@ -10,6 +10,27 @@ It runs in the browser, with no server. It's written in Stet, whose pages are ex
     stet prove          # proves the claims
     stet test           # runs the tests, a few of them in Chromium
 
+## Open questions for the owner
+
+The brief doesn't settle these. Each says what the page does today, and then the alternative.
+
+1. **May an exit passage be a row's legroom?** No seat stands in one, but a passenger's legs may.
+   Keeping legroom out of the passages too would cost seats.
+2. **Should the work list of a layout that can't be quoted be downloadable?** It is, even over the
+   passenger limit, and the file doesn't say so. It could be withheld, as the quote is.
+3. **How much may a saving give up?** It may drop the only accessible lavatory, swap flat beds for
+   standard seats, or take more than six seats from one class if another gains some. Its card names
+   the change, but gives only the total of seats. Any of these could be ruled out.
+4. **Should half a row count as a row?** It does, so emptying the first deal's right forward bay
+   takes Business from 8 seats to 4, in the same two rows. Rows that are asked for by number could
+   wait for the cabin's full width.
+5. **Should removing the class that fills the cabin hand that on?** It does, so removing the first
+   deal's Economy takes Premium from 4 rows to 22. The other classes could keep their rows.
+6. **Is the browser's ordinary storage safe enough?** A browser that's killed can lose the last
+   minute's changes. A saved deal or shortlist that can't be read is replaced without a word, and
+   one damaged option hides the whole list. Its text is kept, but the page has no way to restore it.
+   Crash-proof storage would mean moving what people have already saved.
+
 ## Using it
 
 1. Pick a returned aircraft. Then choose classes, seat models, pitch, rows, galleys and lavatories,
@@ -71,14 +92,15 @@ a wardrobe, and a *unit* is either. A *station* is a position on the floor track
 - On generated deals: lining rows up never costs a seat or a kept unit, and taking the offered
   remedies makes any layout quotable.
 - Against answers worked out by hand: every figure in the catalog, the changes to a deal, and what
-  the page draws and does, including saving, undo, two tabs at once and the printout.
+  the page draws and does, including saving, undo, two tabs at once, a tab that has missed
+  another's changes, and the printout.
 - That nothing panics. The proofs are about calls that return.
 
 **Checked at run time:** a saved deal's pitches and numbers of rows, as it's read. If one is out of
 range, the page opens with its first deal instead.
 
-**Not checked:** that **Print proposal** opens the browser's print dialog, and the exact places of
-the map's captions.
+**Not checked by any test:** that **Print proposal** opens the browser's print dialog, and the exact
+places of the map's captions.
 
 ## What was decided where the brief is silent
 
