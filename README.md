@@ -10,27 +10,6 @@ It runs in the browser, with no server. It's written in Stet, whose pages are ex
     stet prove          # proves the claims
     stet test           # runs the tests, a few of them in Chromium
 
-## Open questions for the owner
-
-The brief doesn't settle these. Each says what the page does today, and then the alternative.
-
-1. **May an exit passage be a row's legroom?** No seat stands in one, but a passenger's legs may.
-   Keeping legroom out of the passages too would cost seats.
-2. **Should the work list of a layout that can't be quoted be downloadable?** It is, even over the
-   passenger limit, and the file doesn't say so. It could be withheld, as the quote is.
-3. **How much may a saving give up?** It may drop the only accessible lavatory, swap flat beds for
-   standard seats, or take more than six seats from one class if another gains some. Its card names
-   the change, but gives only the total of seats. Any of these could be ruled out.
-4. **Should half a row count as a row?** It does, so emptying the first deal's right forward bay
-   takes Business from 8 seats to 4, in the same two rows. Rows that are asked for by number could
-   wait for the cabin's full width.
-5. **Should removing the class that fills the cabin hand that on?** It does, so removing the first
-   deal's Economy takes Premium from 4 rows to 22. The other classes could keep their rows.
-6. **Is the browser's ordinary storage safe enough?** A browser that's killed can lose the last
-   minute's changes. A saved deal or shortlist that can't be read is replaced without a word, and
-   one damaged option hides the whole list. Its text is kept, but the page has no way to restore it.
-   Crash-proof storage would mean moving what people have already saved.
-
 ## Using it
 
 1. Pick a returned aircraft. Then choose classes, seat models, pitch, rows, galleys and lavatories,
@@ -102,10 +81,25 @@ range, the page opens with its first deal instead.
 **Not checked by any test:** that **Print proposal** opens the browser's print dialog, and the exact
 places of the map's captions.
 
+## What the owner has settled
+
+- An exit passage may be a row's legroom. No seat stands in one, but a passenger's legs may.
+- Half a row counts as a row, so emptying the first deal's right forward bay takes Business from 8
+  seats to 4, in the same two rows.
+- Without a quote, the work list can be read but not downloaded, and the reason is beside the button.
+- A suggested saving never gives a class that has beds (the Albatross or the Condor) a seat that
+  isn't a bed, gives up the last accessible lavatory, or takes more than six seats from any one
+  class. Where that rules out a setting's best choice, the best that's allowed is offered. Its card
+  gives the change in each class's seats, from nose to tail. Any change can still be made by hand.
+- When the class that fills the cabin is removed, the others keep their rows and nothing fills.
+  Removing any other class leaves the filling class filling.
+- The browser's ordinary storage is safe enough. A browser that's killed can lose the last minute's
+  changes, and if two tabs save within a few milliseconds, one change can be lost.
+
 ## What was decided where the brief is silent
 
-- Classes run from First at the nose to Economy at the tail, between the two doors. An exit passage
-  may be a row's legroom. A fixture on one side leaves half rows on the other.
+- Classes run from First at the nose to Economy at the tail, between the two doors. A fixture on one
+  side leaves half rows on the other.
 - Lining up slides a row at most 8 inches from where it would have gone next. That can push a later
   row past an exit or a bay, and leave a longer gap ahead of it.
 - Fixtures go in five fixed bays, and can cross the aisle. A seat unit is built for one side, but
