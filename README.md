@@ -55,6 +55,8 @@ a wardrobe, and a *unit* is either. A *station* is a position on the floor track
   seats (`advice.stet`). How many each one serves is only tested.
 - The remedy that's offered for too many seats or rows adds no class, sets none to fill the cabin,
   and changes no seat model, pitch or fixture (`advice.stet`). Which rows it cuts is only tested.
+- Removing a class changes neither the rows that another asks for nor whether it fills the cabin
+  (`change.stet`). That its button removes it this way is only tested.
 - A suggested saving can be quoted, and changes the dollars, days and seats by just what it says. It
   loses at most six seats from the cabin's total, and leaves no more passengers without a galley,
   and no more without a lavatory. The largest comes first (`savings.stet`). Finding the savings is

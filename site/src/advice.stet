@@ -44,7 +44,7 @@ pub proof fn remedy_adds_nothing(deal: Deal, problem: Problem, cabin: Cabin) {
 }
 
 fn cut_to(class: Class, rows: Int) -> Change {
-  if RowCount.of(rows) is some(count) { :rows(class, count) } else { :do_without(class) }
+  if RowCount.of(rows) is some(count) { :rows(class, count) } else { :withdraw(class) }
 }
 
 fn rows_within_limit(class: Class, cabin: Cabin) -> Int {

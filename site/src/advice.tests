@@ -40,7 +40,7 @@ test "the remedy for too many seats cuts the rearmost class, by no more than it 
   // Premium has all 186 seats by itself.
   split =
     pack(Wishes([(:premium, section(:swift, 28, 31)), (:economy, section(:swift, 28, 1))], []))
-  expect remedy(:over_limit(6), split) == :do_without(:economy)
+  expect remedy(:over_limit(6), split) == :withdraw(:economy)
 }
 
 test "doing without the class that fills the cabin leaves the others as they were" {

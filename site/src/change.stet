@@ -13,10 +13,7 @@ pub type Change =
   | start_from(Brief)
   | start_as_returned
   | offer(Class)
-  // If the class was filling the cabin, the one ahead of it takes over.
   | withdraw(Class)
-  // Like `withdraw`, but no other class takes over the filling.
-  | do_without(Class)
   | model(Class, SeatModel)
   | pitch(Class, Inches)
   | rows(Class, RowCount)
@@ -41,8 +38,7 @@ pub fn changed(take deal: Deal, change: Change) -> Deal {
     :start_from(brief) => deal.wishes = brief.wishes()
     :start_as_returned => deal.wishes = deal.airframe.layout()
     :offer(class) => _ = deal.wishes.sections.get_or_insert(class, usual_section(class))
-    :withdraw(class) => _ = deal.wishes.sections.swap_remove(class)
-    :do_without(class) => do_without(edit deal.wishes, class)
+    :withdraw(class) => withdraw(edit deal.wishes, class)
     :model(class, model) => revise(edit deal.wishes, class, section => section.with_model(model))
     :pitch(class, pitch) => revise(edit deal.wishes, class, section => section.with_pitch(pitch))
     :rows(class, rows) => set_rows(edit deal.wishes, class, rows)
@@ -62,7 +58,16 @@ fn revise(edit wishes: Wishes, class: Class, revision: fn(Section) -> Section?) 
   wishes.sections[class] = revision(section) else return
 }
 
-fn do_without(edit wishes: Wishes, class: Class) {
+fn withdraw(edit wishes: Wishes, class: Class) {
+  // Every other class asks for the rows that it did, and fills the cabin just if it did.
+  claim not wishes.sections.has(class)
+  claim every other: Class {
+    if other != class {
+      wishes.sections.get(other) == (old wishes).sections.get(other)
+        and wishes.fills(other) == (old wishes).fills(other)
+    }
+  }
+
   if wishes.is_rearmost(class) { wishes.fills_cabin = false }
   _ = wishes.sections.swap_remove(class)
 }

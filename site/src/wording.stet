@@ -42,7 +42,7 @@ pub fn describe_change(change: Change) -> Text {
     :start_from(brief) => "Start from {brief.label}"
     :start_as_returned => "Start from the cabin as returned"
     :offer(class) => "Offer {class.label}"
-    :withdraw(class) | :do_without(class) => "Do without {class.label}"
+    :withdraw(class) => "Do without {class.label}"
     :model(class, model) => "Use the {model.label} in {class.label}"
     :pitch(class, pitch) => "Set {class.label}'s pitch to {pitch} in"
     :rows(class, count) => "Give {class.label} {rows(count)}"

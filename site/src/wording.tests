@@ -8,12 +8,11 @@ test signed {
 
 // These are on the buttons of remedies and savings, so each has to say what its button does.
 test describe_change {
-  :offer(:economy)    => "Offer Economy"
-  :withdraw(:first)   => "Do without First"
-  :do_without(:first) => "Do without First"
-  :rows(:premium, 1)  => "Give Premium 1 row"
-  :align_rows(true)   => "Line rows up with the old ones"
-  :new_covers(false)  => "Keep the old seat covers"
+  :offer(:economy)   => "Offer Economy"
+  :withdraw(:first)  => "Do without First"
+  :rows(:premium, 1) => "Give Premium 1 row"
+  :align_rows(true)  => "Line rows up with the old ones"
+  :new_covers(false) => "Keep the old seat covers"
 }
 
 test "a concession names the fixture that it gives up" {

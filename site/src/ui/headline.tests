@@ -57,6 +57,8 @@ test "a cabin with no classes says so" {
   for class in ["Business", "Premium", "Economy"] { tab.click("Remove {class}") }
   expect figures(tab) == ["0", "11%", "No quote", "No quote"]
   tab.click("Offer Economy")
+  expect figures(tab)[0] == "{10 * 6}"
+  tab.click("Fill the cabin")
   expect figures(tab)[0] == "{(11 + 1 + 16) * 6}"
 }
 

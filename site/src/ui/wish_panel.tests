@@ -37,6 +37,24 @@ test "classes can be added and removed, and stay in order" {
   expect bands(tab) == ["First 4", "Business 8", "Economy 126"]
 }
 
+test "removing the class that fills the cabin leaves the others their rows, and can be undone" {
+  tab = open_tab("/")
+  tab.click("Remove Economy")
+  expect tab.texts(css(".class-card .rows")) == ["2", "4"] and not tab.is_checked("Fill the cabin")
+  figures = tab.texts(css(".figure"))
+  expect figures[0] == "32" and figures[2..] == ["$411,090", "14 days"]
+
+  tab.click("Undo")
+  expect tab.texts(css(".figure")) == ["158", "88%", "$431,950", "16 days"]
+  expect tab.is_checked("Fill the cabin") and tab.is_disabled("Undo")
+}
+
+test "removing any other class leaves the filling class filling" {
+  tab = open_tab("/")
+  tab.click("Remove Premium")
+  expect tab.texts(css(".class-card .rows")) == ["2", "26"] and tab.is_checked("Fill the cabin")
+}
+
 test "a lavatory takes seats away, and an emptied bay gives them back" {
   tab = open_tab("/")
   tab.type("Middle bay, left", "Lavatory")
