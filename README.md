@@ -48,6 +48,8 @@ a wardrobe, and a *unit* is either. A *station* is a position on the floor track
   and a suite as one. There's a quote just when there are 1 to 186 seats and no class is short of
   rows, and otherwise a reason is given (`proposal.stet`). Counting rows, which class fills the
   cabin, and which rows are reported missing are only tested.
+- There's a file of the work list just when there's a quote (`work_order.stet`). What's in it, and
+  that the button downloads only that file, are only tested.
 - An unchanged cabin without new covers is free and takes no days, and a changed one costs both
   money and days. No line of a quote is a credit, and its stages follow one another with no gap or
   overlap (`quote.stet`). The amounts and the numbers of days are only tested.

@@ -1,8 +1,9 @@
 // A refit's jobs, as the hangar reads them.
 import csv
 import fields
-import ./cabin { Unit }
+import ./cabin { Unit, seat_count }
 import ./part { part_of }
+import ./proposal { Proposal }
 import ./refit { Job, Refit }
 
 pub data WorkOrder { number: Int, outcome: Text, part: Text, from: Text, to: Text, travel: Text }
@@ -56,7 +57,16 @@ fn travel(from: Unit, to: Unit) -> Text {
   steps.join(" and ")
 }
 
-pub fn to_csv(orders: [WorkOrder]) -> Text {
+// The work list as a file. There's none without a quote, since the hangar couldn't tell from it.
+pub fn work_list_file(proposal: Proposal) -> Text? {
+  claim (result is none) == (proposal.quote is none)
+  claim if seat_count(proposal.refit.after) > 186 { result is none }
+
+  if proposal.quote is none { return none }
+  to_csv(work_orders(proposal.refit))
+}
+
+fn to_csv(orders: [WorkOrder]) -> Text {
   var writer = csv.Writer.for_people(',')
   writer.write_row(["No.", "Outcome", "Part", "From", "To", "Travel"])
   for order in orders {

@@ -11,3 +11,11 @@ pub fn table_rows(tab: BrowserTab, selector: Str) -> List<Text> {
   width = tab.count(css("{selector} thead th"))
   List.filled_by(cells.size / width, row => cells[row * width..(row + 1) * width].join(" | "))
 }
+
+// Makes a layout of 198 seats, which is 12 over the limit.
+pub fn overfill(tab: BrowserTab) {
+  tab.type("Returned aircraft", "MSN 1587, from Zest Air")
+  start_from(tab, "Low-cost shuttle")
+  for side in ["left", "right"] { tab.type("Aft bay, {side}", "Empty") }
+  expect tab.texts(css(".figure"))[0] == "198"
+}

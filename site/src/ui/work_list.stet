@@ -5,8 +5,8 @@ import extra/data_table { DataTable, column }
 import ../aircraft { Exit }
 import ../desk
 import ../refit { Fate }
-import ../wording { describe_passage }
-import ../work_order { to_csv, work_orders }
+import ../wording { describe_passage, describe_problem }
+import ../work_order { work_list_file, work_orders }
 
 pub view WorkList() {
   live orders = work_orders(desk.proposal.refit)
@@ -28,13 +28,29 @@ pub view WorkList() {
       }
       "{@table.cell_text(order, field)}"
     }
-    view buttons() {
-      <button on.click={Files.download(File([to_csv(@orders)], "work-list.csv"))}>
-        <Icon name={icons.download}/>"Download all"
-      </button>
-    }
+    view buttons() { <DownloadButton/> }
   </DataTable>
   <ul class="passages muted" aria-label="Exit passages">
     for exit in Exit.all { <li>{describe_passage(exit)}</li> }
   </ul>
+}
+
+view DownloadButton() {
+  live file = work_list_file(desk.proposal)
+
+  <div class="download">
+    if @file is none {
+      <p id="no-download">
+        "There's no download without a quote. "
+        {desk.proposal.problems.map(describe_problem).join(" ")}
+      </p>
+    }
+    <button
+      disabled={@file is none}
+      aria-describedby={if @file is none { "no-download" } else { none }}
+      on.click={if @file is some(text) { Files.download(File([text], "work-list.csv")) }}
+    >
+      <Icon name={icons.download}/>"Download all"
+    </button>
+  </div>
 }

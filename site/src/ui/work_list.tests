@@ -1,5 +1,5 @@
 import test_tabs { css, open_tab, role, wait }
-import ./page_helpers { table_rows }
+import ./page_helpers { overfill, table_rows }
 
 with test_tabs
 
@@ -31,4 +31,44 @@ test "the download has a line for each old unit and each bought one" {
   counts =
     ["Kept", "Moved", "Removed", "Bought"].map(word => lines.count(line => line.contains(word)))
   expect counts == [15, 38, 7, 9]
+}
+
+test "a list that's over the passenger limit can be read, but not downloaded until that's mended" {
+  tab = open_tab("/")
+  overfill(tab)
+  tab.click(role(:tab, "Work list"))
+  expect table_rows(tab, ".work-list").size == 25 and tab.is_disabled("Download all")
+  expect tab.texts(css(".download p")) == [
+    "There's no download without a quote. This layout is 12 seats over the Halcyon 200's limit of 186.",
+  ]
+
+  tab.click("Give Economy 31 rows")
+  expect tab.texts(css(".figure"))[0] == "186" and tab.count(css(".download p")) == 0
+  tab.click("Download all")
+  expect tab.downloads().size == 1
+  file = tab.downloads()[0].text()
+  expect file.contains("Row 31 left") and not file.contains("Row 32 left")
+}
+
+test "whatever stops the quote stops the download, and is written beside it" {
+  tab = open_tab("/")
+  tab.click(role(:tab, "Work list"))
+  reasons = match each("no room", "no seats", "two reasons") {
+    "no room" => {
+      tab.click("More Economy rows")
+      "There's no room for 1 row of Economy."
+    }
+    "no seats" => {
+      for class in ["Business", "Premium", "Economy"] { tab.click("Remove {class}") }
+      "This cabin has no seats."
+    }
+    else => {
+      overfill(tab)
+      tab.click("More Economy rows")
+      "There's no room for 1 row of Economy. This layout is 12 seats over the Halcyon 200's limit of 186."
+    }
+  }
+
+  expect tab.is_disabled("Download all")
+  expect tab.texts(css(".download p")) == ["There's no download without a quote. {reasons}"]
 }
