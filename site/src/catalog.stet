@@ -26,6 +26,8 @@ pub table SeatModel | label: Str | seats: Abreast | depth: Inches | min_pitch: I
 
 pub SeatModel is Json
 
+pub fn SeatModel.is_bed(self) -> Bool { self is :albatross | :condor }
+
 pub type Purpose = galley | lavatory | stowage
 
 // A fixture fills one side of a bay. It `serves` that many passengers in comfort.

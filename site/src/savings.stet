@@ -27,10 +27,32 @@ spec fn is_honest(saving: Saving, current: Proposal, taken: Proposal) -> Bool {
     and shortage(:lavatory, taken.refit.after) <= shortage(:lavatory, current.refit.after)
 }
 
+// No class loses more than six seats, a class that had beds has only beds, and a cabin that had an
+// accessible lavatory still has one. The beds are named here, and not taken from the catalog.
+spec fn is_small(before: Cabin, after: Cabin) -> Bool {
+  (every class: Class { before.seats_in(class) - after.seats_in(class) <= 6 })
+    and (every was in before.units {
+      every now in after.units {
+        if was.item is :seats(had) and now.item is :seats(has) and had.class == has.class {
+          if had.model is :albatross | :condor { has.model is :albatross | :condor }
+        }
+      }
+    })
+    and (every was in before.units {
+      if was.item is :fixture(:accessible_lavatory, _) {
+        any now in after.units { now.item is :fixture(:accessible_lavatory, _) }
+      }
+    })
+}
+
 // The largest comes first. A deal that can't be quoted has none.
 pub fn savings(deal: Deal) -> List<Saving> {
   claim every found in result {
     is_honest(found, Proposal(deal), Proposal(changed(deal, found.change)))
+  }
+
+  claim every found in result {
+    is_small(Proposal(deal).refit.after, Proposal(changed(deal, found.change)).refit.after)
   }
 
   claim every i in 1..result.size { result[i - 1].dollars >= result[i].dollars }
@@ -45,7 +67,9 @@ pub fn savings(deal: Deal) -> List<Saving> {
 
 fn saving(change: Change, deal: Deal, current: Proposal) -> Saving? {
   claim if result is some(found) {
-    found.change == change and is_honest(found, current, Proposal(changed(deal, change)))
+    found.change == change
+      and is_honest(found, current, Proposal(changed(deal, change)))
+      and is_small(current.refit.after, Proposal(changed(deal, change)).refit.after)
   }
 
   before = try current.quote
@@ -54,16 +78,34 @@ fn saving(change: Change, deal: Deal, current: Proposal) -> Saving? {
   dollars = before.total() - after.total()
   seats_gained = after.passengers - before.passengers
   if dollars <= 0 or seats_gained < -max_seats_lost { return none }
-  if adds_to_shortage(:galley, current.refit.after, other.refit.after) { return none }
-  if adds_to_shortage(:lavatory, current.refit.after, other.refit.after) { return none }
+  if gives_up_too_much(current.refit.after, other.refit.after) { return none }
   Saving { change, dollars, days: before.days() - after.days(), seats_gained }
+}
+
+fn gives_up_too_much(before: Cabin, after: Cabin) -> Bool {
+  Class.all.any(class => before.seats_in(class) - after.seats_in(class) > max_seats_lost)
+    or Class.all.any(class => loses_beds(class, before, after))
+    or (has_accessible_lavatory(before) and not has_accessible_lavatory(after))
+    or adds_to_shortage(:galley, before, after)
+    or adds_to_shortage(:lavatory, before, after)
+}
+
+fn loses_beds(class: Class, before: Cabin, after: Cabin) -> Bool {
+  before.units.any(it => it.row() is some(row) and row.class == class and row.model.is_bed())
+    and after.units.any(
+      it => it.row() is some(row) and row.class == class and not row.model.is_bed()
+    )
+}
+
+fn has_accessible_lavatory(cabin: Cabin) -> Bool {
+  cabin.units.any(unit => unit.item is :fixture(:accessible_lavatory, _))
 }
 
 fn adds_to_shortage(purpose: Purpose, before: Cabin, after: Cabin) -> Bool {
   unserved(purpose, after) > unserved(purpose, before)
 }
 
-// The changes in one list all set the same thing, so only the best of them is worth showing.
+// The changes in one list all set the same thing, so only the best that's allowed is worth showing.
 fn alternatives(deal: Deal) -> List<List<Change>> {
   returned = deal.airframe.layout()
   var lists: List<List<Change>> = [[:align_rows(true)], [:new_covers(false)]]

@@ -69,10 +69,41 @@ test "a saving changes a pitch by two inches, but not by three" {
 }
 
 test "of two seat models that would each save money, only the better is suggested" {
-  deal = changed(opening_deal, :start_from(:boutique))
-  (linnets, herons) = (Change.model(:business, :linnet), Change.model(:business, :heron))
-  expect cost(changed(copy deal, linnets)) < cost(changed(copy deal, herons)) < cost(deal)
-  expect savings(deal).map(it => it.change).filter(it => it is :model(:business, _)) == [linnets]
+  deal = changed(opening_deal, :rows(:premium, 3))
+  (linnets, herons) = (Change.model(:premium, :linnet), Change.model(:premium, :heron))
+  expect cost(changed(copy deal, herons)) < cost(changed(copy deal, linnets)) < cost(deal)
+  expect saving(linnets, deal, Proposal(deal)) is not none
+  expect savings(deal).map(it => it.change).filter(it => it is :model(:premium, _)) == [herons]
+}
+
+test "a class keeps its beds, and is offered a cheaper bed when a recliner would save more" {
+  deal = Deal { customer: "", airframe: :aurelia, wishes: Brief.boutique.wishes() }
+  (flat_beds, recliners) = (Change.model(:first, :albatross), Change.model(:first, :heron))
+  expect cost(changed(copy deal, recliners)) < cost(changed(copy deal, flat_beds))
+  expect cost(changed(copy deal, :model(:business, :plover))) < cost(deal)
+  expect savings(deal).map(it => it.change).filter(it => it is :model(_, _)) == [flat_beds]
+}
+
+test "a saving may give up one of two accessible lavatories, but not the last" {
+  // Meridian left a plain lavatory in each of these bays.
+  one = changed(opening_deal, :fixture(:aft, :left, :accessible_lavatory))
+  two = changed(copy one, :fixture(:nose, :left, :accessible_lavatory))
+  keep_the_plain_one = Change.fixture(:aft, :left, :lavatory)
+  expect cost(changed(copy one, keep_the_plain_one)) < cost(one)
+  expect not savings(one).any(it => it.change == keep_the_plain_one)
+  expect savings(two).any(it => it.change == keep_the_plain_one)
+}
+
+test "a class may lose six seats, but no more, even if another gains some" {
+  holiday = changed(opening_deal, :start_from(:holiday))
+  deal = changed(changed(holiday, :fixture(:forward, :right, :wardrobe)), :rows(:premium, 6))
+  second_wardrobe = Change.fixture(:forward, :left, :wardrobe)
+  other = changed(copy deal, second_wardrobe)
+  expect cost(deal) == 467_510 and cost(other) == 467_510 - 48_040
+  (before, after) = (Proposal(deal).refit.after, Proposal(other).refit.after)
+  expect Class.all.map(it => after.seats_in(it) - before.seats_in(it)) == [0, 0, 6, -12]
+  expect not savings(deal).any(it => it.change == second_wardrobe)
+  expect savings(deal).any(it => it.change == :pitch(:premium, 36) and it.dollars == 25_140)
 }
 
 test "a seat model is suggested only if it's on board" {
@@ -115,5 +146,17 @@ test "any deal's savings do what they say, and stay within their limits" (start:
     expect found.seats_gained >= -6
     (now, then) = (plain_shortages(current.refit.after), plain_shortages(taken.refit.after))
     expect then.0 <= now.0 and then.1 <= now.1
+
+    wishes = changed(copy deal, found.change).wishes
+    for class, wished in deal.wishes.sections {
+      expect current.refit.after.seats_in(class) - taken.refit.after.seats_in(class) <= 6
+      if wished.model is :albatross | :condor {
+        expect wishes.sections[class].model is :albatross | :condor
+      }
+    }
+
+    if deal.wishes.fixtures.values().has(:accessible_lavatory) {
+      expect wishes.fixtures.values().has(:accessible_lavatory)
+    }
   }
 }
