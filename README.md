@@ -59,11 +59,11 @@ a wardrobe, and a *unit* is either. A *station* is a position on the floor track
   and changes no seat model, pitch or fixture (`advice.stet`). Which rows it cuts is only tested.
 - Removing a class changes neither the rows that another asks for nor whether it fills the cabin
   (`change.stet`). That its button removes it this way is only tested.
-- A suggested saving can be quoted, and changes the dollars, days and seats by just what it says. It
-  loses at most six seats from the cabin's total, and leaves no more passengers without a galley,
-  and no more without a lavatory. It takes at most six seats from any class, gives a class that has
-  beds only beds, and leaves an accessible lavatory if there was one. The largest comes first
-  (`savings.stet`). Finding the savings, and the best that's allowed, is only tested.
+- A suggested saving can be quoted, and changes the dollars, the days and each class's seats by just
+  what it says. It takes at most six seats from the cabin's total, and at most six from any class.
+  It gives a class that has beds only beds, leaves an accessible lavatory if there was one, and
+  leaves no more passengers without a galley, and no more without a lavatory. The largest comes
+  first (`savings.stet`). Finding the savings, and the best that's allowed, is only tested.
 - Reading the saved shortlist, or adding, removing or putting back an option, never leaves two with
   the same number, and loses no other option (`shortlist.stet`). That the page reads its list this
   way is only tested.

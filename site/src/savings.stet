@@ -12,8 +12,11 @@ import ./wishes { Section }
 const max_pitch_change = 2
 const max_seats_lost = 6
 
-pub data Saving { key change: Change, dollars: Int, days: Int, seats_gained: Int }
-  where dollars > 0 and seats_gained >= -max_seats_lost
+pub data SeatChange { class: Class, gained: Int }
+
+// `seats` has each class whose seats change, from the nose to the tail.
+pub data Saving { key change: Change, dollars: Int, days: Int, seats: List<SeatChange> }
+  where dollars > 0
 
 // Both deals have quotes, and they differ by what the saving says. It loses at most six seats in
 // all, and leaves no more passengers without a galley, and no more without a lavatory.
@@ -21,10 +24,21 @@ spec fn is_honest(saving: Saving, current: Proposal, taken: Proposal) -> Bool {
   (some(before), some(after)) = (current.quote, taken.quote) else return false
   saving.dollars == before.total() - after.total()
     and saving.days == before.days() - after.days()
-    and saving.seats_gained == seat_count(taken.refit.after) - seat_count(current.refit.after)
-    and saving.seats_gained >= -6
+    and lists_changes(saving.seats, current.refit.after, taken.refit.after)
+    and seat_count(current.refit.after) - seat_count(taken.refit.after) <= 6
     and shortage(:galley, taken.refit.after) <= shortage(:galley, current.refit.after)
     and shortage(:lavatory, taken.refit.after) <= shortage(:lavatory, current.refit.after)
+}
+
+// Just the classes whose seats change are listed, each once, in order, and with what it gains.
+spec fn lists_changes(changes: [SeatChange], before: Cabin, after: Cabin) -> Bool {
+  (every it in changes {
+    it.gained == after.seats_in(it.class) - before.seats_in(it.class)
+  })
+    and (every class: Class {
+      changes.any(it => it.class == class) == (after.seats_in(class) != before.seats_in(class))
+    })
+    and (every i in 1..changes.size { Int(changes[i - 1].class) < Int(changes[i].class) })
 }
 
 // No class loses more than six seats, a class that had beds has only beds, and a cabin that had an
@@ -76,14 +90,23 @@ fn saving(change: Change, deal: Deal, current: Proposal) -> Saving? {
   other = Proposal(changed(deal, change))
   after = try other.quote
   dollars = before.total() - after.total()
-  seats_gained = after.passengers - before.passengers
-  if dollars <= 0 or seats_gained < -max_seats_lost { return none }
-  if gives_up_too_much(current.refit.after, other.refit.after) { return none }
-  Saving { change, dollars, days: before.days() - after.days(), seats_gained }
+  if dollars <= 0 or gives_up_too_much(current.refit.after, other.refit.after) { return none }
+  seats = seat_changes(current.refit.after, other.refit.after)
+  Saving { change, dollars, days: before.days() - after.days(), seats }
+}
+
+fn seat_changes(before: Cabin, after: Cabin) -> List<SeatChange> {
+  claim lists_changes(result, before, after)
+
+  Class.all.filter_map(class => {
+    gained = after.seats_in(class) - before.seats_in(class)
+    if gained != 0 { SeatChange { class, gained } } else { none }
+  })
 }
 
 fn gives_up_too_much(before: Cabin, after: Cabin) -> Bool {
-  Class.all.any(class => before.seats_in(class) - after.seats_in(class) > max_seats_lost)
+  before.passengers() - after.passengers() > max_seats_lost
+    or Class.all.any(class => before.seats_in(class) - after.seats_in(class) > max_seats_lost)
     or Class.all.any(class => loses_beds(class, before, after))
     or (has_accessible_lavatory(before) and not has_accessible_lavatory(after))
     or adds_to_shortage(:galley, before, after)

@@ -116,7 +116,7 @@ test "a seat model is suggested only if it's on board" {
 test "keeping the old covers saves their price, their labor and their days" {
   found = savings(changed(opening_deal, :new_covers(true)))
   dollars = 134 * 380 + 134 * 110 + 3 * 3_500
-  expect found.has(Saving { change: :new_covers(false), dollars, days: 3, seats_gained: 0 })
+  expect found.has(Saving { change: :new_covers(false), dollars, days: 3, seats: [] })
 }
 
 // The passengers who have no galley, and those who have no lavatory.
@@ -142,8 +142,9 @@ test "any deal's savings do what they say, and stay within their limits" (start:
     (some(before), some(after)) = (current.quote, taken.quote) else panic("it wasn't quoted")
     expect found.dollars == before.total() - after.total()
     expect found.days == before.days() - after.days()
-    expect found.seats_gained == taken.refit.after.passengers() - current.refit.after.passengers()
-    expect found.seats_gained >= -6
+    gained = found.seats.sum(it => it.gained)
+    expect gained == taken.refit.after.passengers() - current.refit.after.passengers()
+    expect gained >= -6
     (now, then) = (plain_shortages(current.refit.after), plain_shortages(taken.refit.after))
     expect then.0 <= now.0 and then.1 <= now.1
 

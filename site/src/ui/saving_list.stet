@@ -1,6 +1,6 @@
 // What the airline could give up for a cheaper refit.
 import ../desk
-import ../savings { Saving, savings }
+import ../savings { Saving, SeatChange, savings }
 import ../wording { describe_concession, dollars }
 
 pub view SavingList() {
@@ -24,9 +24,7 @@ view SavingCard(saving: Saving) {
   <li class="saving">
     <b>{@title}</b>
     <span class="amount">"Saves {dollars(saving.dollars)}"</span>
-    <small class="muted">
-      "{effect_on_days(saving.days)} · {effect_on_seats(saving.seats_gained)}"
-    </small>
+    <small class="muted">"{effect_on_days(saving.days)} · {effect_on_seats(saving.seats)}"</small>
     <button class="small" aria-label="Take: {@title}" on.click={desk.apply(saving.change)}>
       "Take"
     </button>
@@ -38,7 +36,7 @@ fn effect_on_days(saved: Int) -> Text {
   "{wording.days(saved.abs())} {if saved > 0 { "sooner" } else { "later" }}"
 }
 
-fn effect_on_seats(gained: Int) -> Text {
-  if gained == 0 { return "same seats" }
-  "{if gained > 0 { "gains" } else { "loses" }} {wording.seats(gained.abs())}"
+fn effect_on_seats(changes: [SeatChange]) -> Text {
+  if changes.is_empty() { return "same seats" }
+  changes.map(it => "{it.class.label} {wording.signed(it.gained)}").join(", ")
 }

@@ -1,4 +1,5 @@
-import test_tabs { css, open_tab, role }
+import test_tabs { BrowserTab, css, open_tab, role }
+import ./page_helpers { start_from }
 
 with test_tabs
 
@@ -28,7 +29,50 @@ test "the largest saving comes first, and one that loses seats says so" {
   ]
 
   at = tab.texts(css(".saving b")).find("Set Economy's pitch to 31 in") else panic("not offered")
-  expect tab.texts(css(".saving small"))[at].ends_with("loses 6 seats")
+  expect tab.texts(css(".saving small"))[at].ends_with(" · Economy −6")
+}
+
+// Each card's title, amount and seats.
+fn cards(tab: BrowserTab) -> List<Text> {
+  tab.click(role(:tab, "Ways to save"))
+  (titles, amounts) = (tab.texts(css(".saving b")), tab.texts(css(".saving .amount")))
+  seats = tab.texts(css(".saving small")).map(it => Text(it.cut_text(" · ").1 else ""))
+  List.filled_by(titles.size, i => "{titles[i]} | {amounts[i]} | {seats[i]}")
+}
+
+test "a cabin of beds is offered only small concessions" {
+  tab = open_tab("/")
+  start_from(tab, "Boutique, all beds")
+  expect cards(tab) == [
+    "Set First's pitch to 78 in | Saves $355,320 | Business −6",
+    "Set Business's pitch to 62 in | Saves $118,440 | Business −2",
+    "Do without the right middle snack galley | Saves $105,300 | same seats",
+    "Lavatory in the left tail bay | Saves $22,900 | same seats",
+  ]
+
+  tab.type("Returned aircraft", "MSN 1730, from Aurelia Atlantic")
+  expect cards(tab).filter(it => it.starts_with("Use the"))
+    == ["Use the Albatross flat bed in First, at 66 in | Saves $216,000 | First +8"]
+}
+
+test "a card gives the change in each class, from the nose to the tail" {
+  tab = open_tab("/")
+  tab.type("Returned aircraft", "MSN 1730, from Aurelia Atlantic")
+  expect cards(tab)
+    .has("Do without the right forward snack galley | Saves $79,500 | Business −4, Economy +6")
+}
+
+test "a saving that would take twelve seats from one class isn't offered, but can be made by hand" {
+  tab = open_tab("/")
+  start_from(tab, "Holiday charter")
+  tab.type("Forward bay, right", "Wardrobe")
+  tab.click("More Premium rows")
+  expect tab.texts(css(".figure"))[2] == "$467,510"
+  expect cards(tab).has("Set Premium's pitch to 36 in | Saves $25,140 | Economy −6")
+  expect not cards(tab).any(it => it.starts_with("Wardrobe in the left forward bay"))
+
+  tab.type("Forward bay, left", "Wardrobe")
+  expect tab.texts(css(".figure"))[2] == "$419,470"
 }
 
 test effect_on_days {
@@ -37,8 +81,8 @@ test effect_on_days {
   -1 => "1 day later"
 }
 
-test effect_on_seats {
-  1  => "gains 1 seat"
-  0  => "same seats"
-  -1 => "loses 1 seat"
+test "seats that move from one class to another aren't called the same" {
+  swap = [SeatChange { class: :premium, gained: 6 }, SeatChange { class: :economy, gained: -6 }]
+  expect effect_on_seats(swap) == "Premium +6, Economy −6"
+  expect effect_on_seats([]) == "same seats"
 }
