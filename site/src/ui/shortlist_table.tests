@@ -1,7 +1,8 @@
 import json
 import test_tabs { BrowserTab, css, open_tab, role, wait }
+import ../briefs { Brief }
 import ../change { changed }
-import ../deal { opening_deal }
+import ../deal { Deal, opening_deal }
 import ./page_helpers { table_rows }
 
 with test_tabs
@@ -76,6 +77,14 @@ test "a saved option that's over the passenger limit has no price" {
     == ["1 | MSN 1412 for Northlight Air | 192 Economy at 28 in | 192 | No quote |  | Open"]
 }
 
+fn open_with_saved(text: Str) -> BrowserTab {
+  tab = open_tab("/")
+  tab.store(:local, "shortlist", text)
+  tab.reload()
+  tab.click(role(:tab, "Shortlist"))
+  tab
+}
+
 // Opens the page on a saved list whose options have these numbers. They're for Airline 0, 1, and so
 // on.
 fn open_with_numbers(saved_numbers: [Int], last_number: Int) -> BrowserTab {
@@ -84,15 +93,7 @@ fn open_with_numbers(saved_numbers: [Int], last_number: Int) -> BrowserTab {
     deal: changed(opening_deal, :customer("Airline {i}")),
   })
 
-  tab = open_tab("/")
-  tab.store(
-    :local,
-    "shortlist",
-    "\{\"entries\":{json.encode(entries)},\"last_number\":{last_number}}",
-  )
-  tab.reload()
-  tab.click(role(:tab, "Shortlist"))
-  tab
+  open_with_saved("\{\"entries\":{json.encode(entries)},\"last_number\":{last_number}}")
 }
 
 fn airlines(tab: BrowserTab) -> List<Text> {
@@ -123,4 +124,28 @@ test "a long list comes in pages, whose size can be changed and changed back" {
     tab.type("Rows per page", size)
     expect numbers(tab).size == shown
   }
+}
+
+// The second of three options has an impossible pitch.
+fn list_with_damage() -> Text {
+  shuttle = Deal { ..opening_deal, airframe: :zest, wishes: Brief.low_cost.wishes() }
+  options = [
+    json.encode(Entry { number: 1, deal: opening_deal }),
+    json.encode(Entry { number: 2, deal: opening_deal }).replace(`"pitch":30`, `"pitch":99`),
+    json.encode(Entry { number: 3, deal: shuttle }),
+  ]
+
+  "\{\"entries\":[{options.join(",")}],\"last_number\":3}"
+}
+
+test "a damaged option hides no other, and the numbers go on from where they were" {
+  tab = open_with_saved(list_with_damage())
+  expect numbers(tab) == ["1", "3"]
+  expect tab.texts(css(".shortlist tbody tr > :nth-child(5)")) == ["$431,950", "$143,200"]
+
+  tab.click("Fewer Economy rows")
+  tab.click("Add to shortlist")
+  tab.reload()
+  tab.click(role(:tab, "Shortlist"))
+  expect numbers(tab) == ["1", "3", "4"]
 }
