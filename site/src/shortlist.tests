@@ -28,3 +28,56 @@ test "an option that's put back on a list that has started over shares no number
   late.put_back(removed)
   expect listed(late) == ["1 Kite", "2 Fjord"]
 }
+
+type Damage =
+  | bad_pitch
+  | unknown_seat
+  | repeated_name
+  | deal_of(json.Sample)
+  | no_deal
+  | bad_number
+  | all_of(json.Sample)
+
+type Counter = kept | missing | spoiled
+
+fn damaged(entry: Entry, damage: Damage) -> Text {
+  text = json.encode(entry)
+  match damage {
+    :bad_pitch => text.replace(`"pitch":30`, `"pitch":99`)
+    :unknown_seat => text.replace("linnet", "dodo")
+    :repeated_name => text.replace(`"pitch":30`, `"pitch":30,"pitch":30`)
+    :deal_of(junk) => json.fill(`{"number": ?, "deal": ?}`, entry.number, junk.tree())
+    :no_deal => json.fill(`{"number": ?}`, entry.number)
+    :bad_number => json.fill(`{"number": "two", "deal": ?}`, entry.deal)
+    :all_of(junk) => json.encode([junk.tree()])
+  }
+}
+
+test "whichever options are damaged, and however, the rest are read and no number comes again" (
+  damages: List<Damage?>,
+  counter: Counter,
+) {
+  var texts = List<Text>(), whole = List<Entry>(), highest = 0
+  for i, damage in damages {
+    // The gaps are where options have been removed.
+    entry = Entry { number: 2 * i + 1, deal: deal_for("Airline {i}") }
+    texts.push(damage.map(it => damaged(entry, it)) else json.encode(entry))
+    if damage is none { whole.push(entry) }
+    if damage is not some(:bad_number | :all_of(_)) { highest = entry.number }
+  }
+
+  ending = match counter {
+    :kept => ",\"last_number\":{2 * damages.size}"
+    :missing => ""
+    :spoiled => ",\"last_number\":\"many\""
+  }
+
+  found = Shortlist.from_saved("\{\"entries\":[{texts.join(",")}]{ending}}")
+  expect found?.entries == whole
+
+  // The damaged options' numbers are remembered through a save.
+  var list = Shortlist.from_saved(json.encode(found)) else panic("it didn't read back")
+  list.add(deal_for("Newcomer"))
+  next = if counter == :kept { 2 * damages.size + 1 } else { highest + 1 }
+  expect list.entries == whole + [Entry { number: next, deal: deal_for("Newcomer") }]
+}
