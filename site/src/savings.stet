@@ -18,16 +18,15 @@ pub data SeatChange { class: Class, gained: Int }
 pub data Saving { key change: Change, dollars: Int, days: Int, seats: List<SeatChange> }
   where dollars > 0
 
-// Both deals have quotes, and they differ by what the saving says. It loses at most six seats in
-// all, and leaves no more passengers without a galley, and no more without a lavatory.
+// Both deals have quotes, they differ by what the saving says, and it's a small concession.
 spec fn is_honest(saving: Saving, current: Proposal, taken: Proposal) -> Bool {
+  opaque
+
   (some(before), some(after)) = (current.quote, taken.quote) else return false
   saving.dollars == before.total() - after.total()
     and saving.days == before.days() - after.days()
     and lists_changes(saving.seats, current.refit.after, taken.refit.after)
-    and seat_count(current.refit.after) - seat_count(taken.refit.after) <= 6
-    and shortage(:galley, taken.refit.after) <= shortage(:galley, current.refit.after)
-    and shortage(:lavatory, taken.refit.after) <= shortage(:lavatory, current.refit.after)
+    and is_small(current.refit.after, taken.refit.after)
 }
 
 // Just the classes whose seats change are listed, each once, in order, and with what it gains.
@@ -41,32 +40,41 @@ spec fn lists_changes(changes: [SeatChange], before: Cabin, after: Cabin) -> Boo
     and (every i in 1..changes.size { Int(changes[i - 1].class) < Int(changes[i].class) })
 }
 
-// No class loses more than six seats, a class that had beds has only beds, and a cabin that had an
-// accessible lavatory still has one. The beds are named here, and not taken from the catalog.
+// At most six seats are lost, in all and from any one class. A class that had beds has only beds, a
+// cabin that had an accessible lavatory still has one, and no more passengers are left without a
+// galley, or without a lavatory.
 spec fn is_small(before: Cabin, after: Cabin) -> Bool {
-  (every class: Class { before.seats_in(class) - after.seats_in(class) <= 6 })
-    and (every was in before.units {
-      every now in after.units {
-        if was.item is :seats(had) and now.item is :seats(has) and had.class == has.class {
-          if had.model is :albatross | :condor { has.model is :albatross | :condor }
-        }
-      }
-    })
-    and (every was in before.units {
-      if was.item is :fixture(:accessible_lavatory, _) {
-        any now in after.units { now.item is :fixture(:accessible_lavatory, _) }
-      }
-    })
+  seat_count(before) - seat_count(after) <= 6
+    and (every class: Class { before.seats_in(class) - after.seats_in(class) <= 6 })
+    and (every class: Class { keeps_beds(class, before, after) })
+    and keeps_access(before, after)
+    and shortage(:galley, after) <= shortage(:galley, before)
+    and shortage(:lavatory, after) <= shortage(:lavatory, before)
+}
+
+// The beds are named here, so that a slip in the catalog can't change both the code and the claim.
+spec fn keeps_beds(class: Class, before: Cabin, after: Cabin) -> Bool {
+  had_beds = any unit in before.units {
+    unit.item is :seats(row) and row.class == class and row.model is :albatross | :condor
+  }
+
+  not had_beds or every unit in after.units {
+    if unit.item is :seats(row) and row.class == class { row.model is :albatross | :condor }
+  }
+}
+
+spec fn keeps_access(before: Cabin, after: Cabin) -> Bool {
+  every was in before.units {
+    if was.item is :fixture(:accessible_lavatory, _) {
+      any now in after.units { now.item is :fixture(:accessible_lavatory, _) }
+    }
+  }
 }
 
 // The largest comes first. A deal that can't be quoted has none.
 pub fn savings(deal: Deal) -> List<Saving> {
   claim every found in result {
     is_honest(found, Proposal(deal), Proposal(changed(deal, found.change)))
-  }
-
-  claim every found in result {
-    is_small(Proposal(deal).refit.after, Proposal(changed(deal, found.change)).refit.after)
   }
 
   claim every i in 1..result.size { result[i - 1].dollars >= result[i].dollars }
@@ -81,9 +89,7 @@ pub fn savings(deal: Deal) -> List<Saving> {
 
 fn saving(change: Change, deal: Deal, current: Proposal) -> Saving? {
   claim if result is some(found) {
-    found.change == change
-      and is_honest(found, current, Proposal(changed(deal, change)))
-      and is_small(current.refit.after, Proposal(changed(deal, change)).refit.after)
+    found.change == change and is_honest(found, current, Proposal(changed(deal, change)))
   }
 
   before = try current.quote
@@ -105,6 +111,8 @@ fn seat_changes(before: Cabin, after: Cabin) -> List<SeatChange> {
 }
 
 fn gives_up_too_much(before: Cabin, after: Cabin) -> Bool {
+  claim result == not is_small(before, after)
+
   before.passengers() - after.passengers() > max_seats_lost
     or Class.all.any(class => before.seats_in(class) - after.seats_in(class) > max_seats_lost)
     or Class.all.any(class => loses_beds(class, before, after))
@@ -114,6 +122,8 @@ fn gives_up_too_much(before: Cabin, after: Cabin) -> Bool {
 }
 
 fn loses_beds(class: Class, before: Cabin, after: Cabin) -> Bool {
+  claim result == not keeps_beds(class, before, after)
+
   before.units.any(it => it.row() is some(row) and row.class == class and row.model.is_bed())
     and after.units.any(
       it => it.row() is some(row) and row.class == class and not row.model.is_bed()
