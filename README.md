@@ -67,6 +67,9 @@ a wardrobe, and a *unit* is either. A *station* is a position on the floor track
 - Reading the saved shortlist, or adding, removing or putting back an option, never leaves two with
   the same number, and loses no other option (`shortlist.stet`). That the page reads its list this
   way is only tested.
+- In a damaged shortlist, every option that can be read by itself is kept, with its number unless an
+  earlier one has that too. New numbers start above every one that can be read, even a damaged
+  option's (`shortlist.stet`). Splitting the saved text into options is only tested.
 
 **Only tested,** besides what's named above:
 

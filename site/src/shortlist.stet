@@ -1,5 +1,5 @@
 // Deals that have been put aside, to be compared.
-import json { Json }
+import json { Json, RawJson }
 import ./deal { Deal }
 
 pub data Entry { key number: Int, deal: Deal }
@@ -22,24 +22,85 @@ pub fn Shortlist.new() -> Shortlist {
   Shortlist {}
 }
 
+// Leaves out the options that can't be read, and returns none if the text isn't a list at all.
 pub fn Shortlist.from_saved(text: Str) -> Shortlist? {
   claim if result is some(list) { is_well_numbered(list) }
-  claim if json.try_decode<Shortlist>(text) is some(saved) { result == saved.renumbered() }
+  claim if json.try_decode<Shortlist>(text) is some(saved) {
+    result == saved.renumbered()
+  } else if json.try_decode<SavedParts>(text) is some(parts) {
+    result is some(list) and recovers(list, parts)
+  }
 
-  saved = try json.try_decode<Shortlist>(text)
-  saved.renumbered()
+  if json.try_decode<Shortlist>(text) is some(saved) { return saved.renumbered() }
+  salvage(try json.try_decode<SavedParts>(text))
+}
+
+// A saved Shortlist whose parts haven't been read yet, so that damage to one spoils no other.
+data SavedParts is Json { entries: List<RawJson> = [], last_number: RawJson? = none }
+
+// What may still be read of a damaged option.
+data Numbered is Json { number: Int }
+
+fn salvage(saved: SavedParts) -> Shortlist {
+  claim is_well_numbered(result) and recovers(result, saved)
+
+  entries = saved.entries.filter_map(part => json.try_decode<Entry>(part.text()))
+  var last_number = 0
+  if saved.last_number is some(part) and json.try_decode<Int>(part.text()) is some(number) {
+    last_number = number
+  }
+
+  for at, part in saved.entries {
+    invariant every done in saved.entries[..at] {
+      if json.try_decode<Numbered>(done.text()) is some(option) { option.number <= last_number }
+    }
+
+    if json.try_decode<Numbered>(part.text()) is some(option) {
+      last_number = max(last_number, option.number)
+    }
+  }
+
+  Shortlist { entries, last_number }.renumbered()
+}
+
+// The list has just the options that can be read, each by itself. Its next number is above every
+// one that can be read, even a damaged option's.
+spec fn recovers(list: Shortlist, saved: SavedParts) -> Bool {
+  keeps_options(list.entries, saved.entries.filter_map(part => json.try_decode<Entry>(part.text())))
+    and (every part in saved.entries {
+      if json.try_decode<Numbered>(part.text()) is some(option) {
+        option.number <= list.last_number
+      }
+    })
+    and (if saved.last_number is some(part) and json.try_decode<Int>(part.text()) is some(number) {
+      number <= list.last_number
+    })
+}
+
+// The deals are the same, and each has its number unless an earlier option had that too.
+spec fn keeps_options(after: [Entry], before: [Entry]) -> Bool {
+  after.size == before.size and every i, entry in before {
+    after[i].deal == entry.deal
+      and (after[i].number == entry.number or any j in 0..i { before[j].number == entry.number })
+  }
 }
 
 // An option whose number is already taken gets a new one.
 fn Shortlist.renumbered(self) -> Shortlist {
   claim is_well_numbered(result)
-  claim result.entries.size == @entries.size
-  claim every i, entry in @entries { result.entries[i].deal == entry.deal }
+  claim keeps_options(result.entries, @entries) and result.last_number >= @last_number
   claim if is_well_numbered(self) { result == self }
 
   var list = Shortlist { last_number: @last_number }
   for entry in @entries { list.last_number = max(list.last_number, entry.number) }
-  for entry in @entries {
+  for at, entry in @entries {
+    invariant is_well_numbered(list) and keeps_options(list.entries, @entries[..at])
+    invariant every other in @entries { other.number <= list.last_number }
+    invariant every kept in list.entries {
+      (any j in 0..at { @entries[j].number == kept.number })
+        or every other in @entries { other.number < kept.number }
+    }
+
     is_taken = list.entries.any(other => other.number == entry.number)
     if is_taken { list.last_number += 1 }
     list.entries.push(if is_taken { Entry { ..entry, number: list.last_number } } else { entry })
