@@ -1,4 +1,5 @@
 import test_tabs { BoundingBox, BrowserTab, css, open_blank_tab, open_tab, role, wait }
+import ./ui/page_helpers { warnings }
 
 with test_tabs
 
@@ -155,6 +156,29 @@ test "a saved deal with an impossible pitch gives way to the opening one" {
   expect seats(tab) == "158"
 }
 
+test "a saved deal that can't be read is reported, until that's dismissed" {
+  tab = open_blank_tab()
+  tab.store(:local, "deal", `{"customer":`)
+  tab.visit("/")
+  expect tab.texts(css(".figure")) == ["158", "88%", "$431,950", "16 days"]
+  wait(10m)
+  expect warnings(tab)
+    == ["The saved deal couldn't be read, so the page has started with its first deal."]
+  tab.click("Dismiss")
+  tab.click("Fewer Economy rows")
+  wait(1s)
+  expect warnings(tab).is_empty()
+}
+
+test "nothing is reported on a first visit, or when all that's saved can be read" {
+  tab = open_tab("/")
+  expect warnings(tab).is_empty()
+  tab.click("Fewer Economy rows")
+  tab.click("Add to shortlist")
+  tab.reload()
+  expect warnings(tab).is_empty()
+}
+
 test "the page still works when nothing can be saved" {
   tab = open_tab("/")
   tab.set_storage_full(true)
@@ -214,6 +238,16 @@ test "the browser's own Print gives the same sheet, whatever was being looked at
   tab.click(
     each(role(:tab, "Ways to save"), role(:tab, "Work list"), role(:tab, "Shortlist"), "Zoom in")
   )
+  expect printout(tab) == plain
+}
+
+test "what couldn't be read is never printed" {
+  tab = open_tab("/")
+  plain = printout(tab)
+  tab.store(:local, "deal", `{"customer":`)
+  tab.store(:local, "shortlist", each(`{"entries":`, `{"entries":[{"number":1}]}`))
+  tab.reload()
+  expect warnings(tab).size == 2
   expect printout(tab) == plain
 }
 

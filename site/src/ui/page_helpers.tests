@@ -19,3 +19,8 @@ pub fn overfill(tab: BrowserTab) {
   for side in ["left", "right"] { tab.type("Aft bay, {side}", "Empty") }
   expect tab.texts(css(".figure"))[0] == "198"
 }
+
+// What the page has said about saved data that it couldn't read.
+pub fn warnings(tab: BrowserTab) -> List<Text> {
+  tab.texts(css(".toast[data-kind=warning]")).map(it => it.replace(" ×", ""))
+}

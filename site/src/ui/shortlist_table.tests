@@ -3,7 +3,7 @@ import test_tabs { BrowserTab, css, open_tab, role, wait }
 import ../briefs { Brief }
 import ../change { changed }
 import ../deal { Deal, opening_deal }
-import ./page_helpers { table_rows }
+import ./page_helpers { table_rows, warnings }
 
 with test_tabs
 
@@ -148,4 +148,26 @@ test "a damaged option hides no other, and the numbers go on from where they wer
   tab.reload()
   tab.click(role(:tab, "Shortlist"))
   expect numbers(tab) == ["1", "3", "4"]
+}
+
+test "the page says how many options couldn't be read, until the list is next saved" {
+  tab = open_with_saved(list_with_damage())
+  expect warnings(tab) == ["1 option couldn't be read from the saved shortlist."]
+
+  text = list_with_damage().replace("zest", "dodo")
+  tab.store(:local, "shortlist", text)
+  tab.reload()
+  expect warnings(tab) == ["2 options couldn't be read from the saved shortlist."]
+
+  tab.click("Fewer Economy rows")
+  tab.click("Add to shortlist")
+  tab.reload()
+  expect warnings(tab).is_empty() and tab.stored(:local, "shortlist.replaced") == text
+}
+
+test "a shortlist that can't be read at all starts afresh, and the page says so" {
+  tab = open_with_saved(each(`{"entries":[`, `{"entries":7}`, ""))
+  expect warnings(tab) == ["The saved shortlist couldn't be read, so it has started afresh."]
+  tab.click("Add to shortlist")
+  expect numbers(tab) == ["1"]
 }
