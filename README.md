@@ -68,8 +68,9 @@ a wardrobe, and a *unit* is either. A *station* is a position on the floor track
   the same number, and loses no other option (`shortlist.stet`). That the page reads its list this
   way is only tested.
 - In a damaged shortlist, every option that can be read by itself is kept, with its number unless an
-  earlier one has that too. New numbers start above every one that can be read, even a damaged
-  option's (`shortlist.stet`). Splitting the saved text into options is only tested.
+  earlier one has that too, and the rest are counted. New numbers start above every one that can be
+  read, even a damaged option's (`shortlist.stet`). Splitting the saved text into options is only
+  tested.
 
 **Only tested,** besides what's named above:
 
@@ -80,11 +81,11 @@ a wardrobe, and a *unit* is either. A *station* is a position on the floor track
   remedies makes any layout quotable.
 - Against answers worked out by hand: every figure in the catalog, the changes to a deal, and what
   the page draws and does, including saving, undo, two tabs at once, a tab that has missed
-  another's changes, and the printout.
+  another's changes, the messages about damage, and the printout.
 - That nothing panics. The proofs are about calls that return.
 
-**Checked at run time:** a saved deal's pitches and numbers of rows, as it's read. If one is out of
-range, the page opens with its first deal instead.
+**Checked at run time:** the pitches and numbers of rows in a saved deal or option, as it's read. If
+one is out of range, that deal or option counts as damaged.
 
 **Not checked by any test:** that **Print proposal** opens the browser's print dialog, and the exact
 places of the map's captions.
@@ -101,8 +102,13 @@ places of the map's captions.
   gives the change in each class's seats, from nose to tail. Any change can still be made by hand.
 - When the class that fills the cabin is removed, the others keep their rows and nothing fills.
   Removing any other class leaves the filling class filling.
+- A damaged option never hides or loses another, and its number isn't used again if that can be
+  read. The page says how many options couldn't be read. If the whole shortlist or the saved deal
+  can't be read, it starts afresh, and the page says which. These messages show when the page opens,
+  stay until they're dismissed, and are never printed.
 - The browser's ordinary storage is safe enough. A browser that's killed can lose the last minute's
-  changes, and if two tabs save within a few milliseconds, one change can be lost.
+  changes, and if two tabs save within a few milliseconds, one change can be lost. Text that
+  couldn't be read is kept in the browser under another key, but the page has no way to restore it.
 
 ## What was decided where the brief is silent
 
@@ -122,6 +128,10 @@ places of the map's captions.
 - An option that's put back on the shortlist gets a new number if its own has been taken, which can
   happen after the browser's storage is cleared. So does the later of two that were saved with one
   number.
+- An option whose number can't be read counts as damaged. A shortlist whose text is no longer JSON,
+  as when it's cut short, can't be read at all.
+- A message about damage comes back each time the page opens, until that deal or shortlist is next
+  changed. That save leaves the damaged part out.
 
 ## The code
 

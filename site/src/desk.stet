@@ -1,12 +1,20 @@
 // The deal that's being worked on, which is saved in the browser, and its history.
 import storage
 import extra/undo { History }
+import widgets/toasts
 import ./change { Change, changed }
 import ./deal { Deal, opening_deal }
 import ./proposal { Proposal }
 
 // Undo mustn't erase another tab's work.
 live saved = storage.slot("deal", opening_deal, on.outside_change: forget_history())
+
+task report_damage {
+  if @saved.is_unreadable {
+    message = "The saved deal couldn't be read, so the page has started with its first deal."
+    toasts.show(message, kind: :warning, duration: 0s)
+  }
+}
 
 var history = History<Deal>.new()
 

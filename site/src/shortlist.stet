@@ -5,8 +5,14 @@ import ./deal { Deal }
 pub data Entry { key number: Int, deal: Deal }
 pub Entry is Json
 
-pub type Shortlist { pub readonly entries: List<Entry> = [], last_number: Int = 0 }
-pub Shortlist is Json
+pub type Shortlist {
+  pub readonly entries: List<Entry> = [],
+  last_number: Int = 0,
+  // How many damaged options were left out when this list was read.
+  pub readonly left_out: Int = 0,
+}
+
+pub Shortlist is Json { skip left_out }
 
 // No two options share a number, so opening or removing one can't touch another. As a claim on the
 // type, this would make a whole saved list unreadable if an earlier version had repeated a number.
@@ -60,13 +66,14 @@ fn salvage(saved: SavedParts) -> Shortlist {
     }
   }
 
-  Shortlist { entries, last_number }.renumbered()
+  Shortlist { entries, last_number, left_out: saved.entries.size - entries.size }.renumbered()
 }
 
-// The list has just the options that can be read, each by itself. Its next number is above every
-// one that can be read, even a damaged option's.
+// The list has just the options that can be read, each by itself, and counts the rest. Its next
+// number is above every one that can be read, even a damaged option's.
 spec fn recovers(list: Shortlist, saved: SavedParts) -> Bool {
   keeps_options(list.entries, saved.entries.filter_map(part => json.try_decode<Entry>(part.text())))
+    and list.left_out == saved.entries.size - list.entries.size
     and (every part in saved.entries {
       if json.try_decode<Numbered>(part.text()) is some(option) {
         option.number <= list.last_number
@@ -89,9 +96,10 @@ spec fn keeps_options(after: [Entry], before: [Entry]) -> Bool {
 fn Shortlist.renumbered(self) -> Shortlist {
   claim is_well_numbered(result)
   claim keeps_options(result.entries, @entries) and result.last_number >= @last_number
+  claim result.left_out == @left_out
   claim if is_well_numbered(self) { result == self }
 
-  var list = Shortlist { last_number: @last_number }
+  var list = Shortlist { last_number: @last_number, left_out: @left_out }
   for entry in @entries { list.last_number = max(list.last_number, entry.number) }
   for at, entry in @entries {
     invariant is_well_numbered(list) and keeps_options(list.entries, @entries[..at])

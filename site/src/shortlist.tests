@@ -73,7 +73,7 @@ test "whichever options are damaged, and however, the rest are read and no numbe
   }
 
   found = Shortlist.from_saved("\{\"entries\":[{texts.join(",")}]{ending}}")
-  expect found?.entries == whole
+  expect found?.entries == whole and found?.left_out == damages.count(it => it is not none)
 
   // The damaged options' numbers are remembered through a save.
   var list = Shortlist.from_saved(json.encode(found)) else panic("it didn't read back")

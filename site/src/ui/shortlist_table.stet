@@ -11,6 +11,19 @@ import ../wording { dollars }
 
 live saved = storage.slot("shortlist", Shortlist(), from_text: Shortlist.from_saved)
 
+task report_damage {
+  left_out = @saved.value.left_out
+  message = if @saved.is_unreadable {
+    "The saved shortlist couldn't be read, so it has started afresh."
+  } else if left_out > 0 {
+    "{left_out.with_noun("option", "options")} couldn't be read from the saved shortlist."
+  } else {
+    return
+  }
+
+  toasts.show(message, kind: :warning, duration: 0s)
+}
+
 pub view ShortlistButton() {
   live is_listed = @saved.value.has(desk.deal)
 
