@@ -71,6 +71,8 @@ a wardrobe, and a *unit* is either. A *station* is a position on the floor track
   earlier one has that too, and the rest are counted. New numbers start above every one that can be
   read, even a damaged option's (`shortlist.stet`). Splitting the saved text into options is only
   tested.
+- The page's printer asks the browser to print once each time it's called (`printer.stet`). That
+  each click of **Print proposal** calls it once is only tested.
 
 **Only tested,** besides what's named above:
 
@@ -87,8 +89,8 @@ a wardrobe, and a *unit* is either. A *station* is a position on the floor track
 **Checked at run time:** the pitches and numbers of rows in a saved deal or option, as it's read. If
 one is out of range, that deal or option counts as damaged.
 
-**Not checked by any test:** that **Print proposal** opens the browser's print dialog, and the exact
-places of the map's captions.
+**Not checked by any test:** that the browser shows its print dialog when it's asked to, and the
+exact places of the map's captions.
 
 ## What the owner has settled
 

@@ -4,11 +4,14 @@ import widgets/toasts
 import widgets/tooltips
 import ./aircraft { model_name, passenger_limit }
 import ./desk
+import ./printer { BrowserPrinter, Printer }
 import ./ui/details { Details }
 import ./ui/headline { Headline, Notices }
 import ./ui/seat_map { SeatMap }
 import ./ui/shortlist_table { ShortlistButton }
 import ./ui/wish_panel { WishPanel }
+
+with Printer = BrowserPrinter {}
 
 type Shortcut = undo | redo
 
@@ -66,7 +69,7 @@ view TopBar() {
         <Icon name={icons.redo_2}/>
       </button>
       <ShortlistButton/>
-      <button class="primary" disabled={desk.proposal.quote is none} on.click={Window.print()}>
+      <button class="primary" disabled={desk.proposal.quote is none} on.click={Printer.print()}>
         <Icon name={icons.printer}/><span class="wide-label">"Print proposal"</span>
       </button>
     </div>

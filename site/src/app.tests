@@ -1,5 +1,5 @@
 import test_tabs { BoundingBox, BrowserTab, css, open_blank_tab, open_tab, role, wait }
-import ./ui/page_helpers { warnings }
+import ./ui/page_helpers { overfill, warnings }
 
 with test_tabs
 
@@ -249,6 +249,28 @@ test "what couldn't be read is never printed" {
   tab.reload()
   expect warnings(tab).size == 2
   expect printout(tab) == plain
+}
+
+type FakePrinter {}
+
+FakePrinter is Printer {
+  fn print(self) {}
+}
+
+test "Print proposal asks the browser to print, once for each click" with Printer = FakePrinter {} {
+  tab = open_tab("/")
+  expect Printer.print.calls.size == 0
+  for clicks in 1..=2 {
+    tab.click("Print proposal")
+    wait(1s)
+    expect Printer.print.calls.size == clicks
+  }
+}
+
+test "the browser isn't asked to print 198 seats" with Printer = FakePrinter {} {
+  tab = open_tab("/")
+  overfill(tab)
+  expect tab.is_disabled("Print proposal") and Printer.print.calls.size == 0
 }
 
 test "there's no proposal to print without a quote" {
