@@ -10,6 +10,12 @@ It runs in the browser, with no server. It's written in Stet, whose pages are ex
     stet prove          # proves the claims
     stet test           # runs the tests, a few of them in Chromium
 
+## Open question for the owner
+
+**Is a shortlist whose text is no longer JSON lost whole?** It is, even if the stray or missing
+character is inside one option, and the page says that the shortlist couldn't be read. The page
+could instead guess where each option begins and ends, but might then miscount those that were lost.
+
 ## Using it
 
 1. Pick a returned aircraft. Then choose classes, seat models, pitch, rows, galleys and lavatories,
@@ -67,9 +73,9 @@ a wardrobe, and a *unit* is either. A *station* is a position on the floor track
 - Reading the saved shortlist, or adding, removing or putting back an option, never leaves two with
   the same number, and loses no other option (`shortlist.stet`). That the page reads its list this
   way is only tested.
-- In a damaged shortlist, every option that can be read by itself is kept, with its number unless an
-  earlier one has that too, and the rest are counted. New numbers start above every one that can be
-  read, even a damaged option's (`shortlist.stet`). Splitting the saved text into options is only
+- In a damaged shortlist that can still be split into options, each that can be read is kept, with
+  its number unless an earlier one has that too, and the rest are counted. New numbers start above
+  every one that can be read, even a damaged option's (`shortlist.stet`). The splitting is only
   tested.
 - The page's printer asks the browser to print once each time it's called (`printer.stet`). That
   each click of **Print proposal** calls it once is only tested.
@@ -97,7 +103,7 @@ exact places of the map's captions.
 - An exit passage may be a row's legroom. No seat stands in one, but a passenger's legs may.
 - Half a row counts as a row, so emptying the first deal's right forward bay takes Business from 8
   seats to 4, in the same two rows.
-- Without a quote, the work list can be read but not downloaded, and the reason is beside the button.
+- Without a quote, the work list can be read but not downloaded. The reason is beside its button.
 - A suggested saving never gives a class that has beds (the Albatross or the Condor) a seat that
   isn't a bed, gives up the last accessible lavatory, or takes more than six seats from any one
   class. Where that rules out a setting's best choice, the best that's allowed is offered. Its card
@@ -130,8 +136,7 @@ exact places of the map's captions.
 - An option that's put back on the shortlist gets a new number if its own has been taken, which can
   happen after the browser's storage is cleared. So does the later of two that were saved with one
   number.
-- An option whose number can't be read counts as damaged. A shortlist whose text is no longer JSON,
-  as when it's cut short, can't be read at all.
+- An option whose number can't be read counts as damaged.
 - A message about damage comes back each time the page opens, until that deal or shortlist is next
   changed. That save leaves the damaged part out.
 

@@ -102,6 +102,7 @@ fn Shortlist.renumbered(self) -> Shortlist {
   var list = Shortlist { last_number: @last_number, left_out: @left_out }
   for entry in @entries { list.last_number = max(list.last_number, entry.number) }
   for at, entry in @entries {
+    // The options so far are kept. A new number is above all the saved ones, so it's nobody's.
     invariant is_well_numbered(list) and keeps_options(list.entries, @entries[..at])
     invariant every other in @entries { other.number <= list.last_number }
     invariant every kept in list.entries {
