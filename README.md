@@ -10,12 +10,6 @@ It runs in the browser, with no server. It's written in Stet, whose pages are ex
     stet prove          # proves the claims
     stet test           # runs the tests, a few of them in Chromium
 
-## Open question for the owner
-
-**Is a shortlist whose text is no longer JSON lost whole?** It is, even if the stray or missing
-character is inside one option, and the page says that the shortlist couldn't be read. The page
-could instead guess where each option begins and ends, but might then miscount those that were lost.
-
 ## Using it
 
 1. Pick a returned aircraft. Then choose classes, seat models, pitch, rows, galleys and lavatories,
@@ -98,6 +92,42 @@ one is out of range, that deal or option counts as damaged.
 **Not checked by any test:** that the browser shows its print dialog when it's asked to, and the
 exact places of the map's captions.
 
+## Surveys and worn-out units
+
+A *survey* is a returned cabin as a CSV file. After the serial, the last airline and the headings,
+each line is one unit, named as on the page.
+
+    Aircraft,MSN 2044,Kestrel Air
+    Station,Side,Part,Class,Condition
+    0,left,Lavatory,,sound
+    83,left,Swift slimline,Economy,worn out
+
+- A download runs from nose to tail, left first, and loading it again changes no figure. Loading
+  leaves the wishes alone. It takes units in any order, and ignores capitals, spaces around cells,
+  empty trailing cells and blank lines. An empty condition means sound.
+- Units stand exactly where the survey says. Seat units at one station form a row, numbered from the
+  nose. A returned cabin's pitch, class order and passenger limit aren't checked.
+- A survey with no seats, or any bad line, is refused whole, and nothing changes. The page gives the
+  first ten bad lines, by number and reason, and counts the rest. These are bad:
+  - a missing, extra or unknown value, or a station that isn't whole;
+  - a seat unit that's in an exit passage, isn't between the doors, or isn't offered in its class;
+  - a fixture that has a class, or isn't at a bay's station;
+  - a unit that overlaps one on an earlier good line.
+- Starting from a survey's cabin takes its fixtures, and nothing fills. Each class gets its number
+  of rows, its front unit's model (left first), and the least distance between its rows as pitch,
+  within 40 rows and the model's pitches. A single row gets its model's least pitch.
+- Any returned unit can be marked worn out, on a built-in aircraft too. It's then always removed,
+  and a sound spare of the same part is used before one is bought.
+- Replacing a unit is priced and scheduled like any other work. But if both cabins have the same
+  parts in the same places, there's no layout certification or fixture engineering to pay.
+- Lining up keeps the most sound units. Among equally good choices, it puts the most replacements
+  where the same worn-out parts stood.
+- **Ways to save** counts a seat model as on board only if a sound unit of it is, and treats a
+  worn-out fixture's bay as returned empty.
+- The survey and its marks are saved with the deal, and with each shortlisted option. Each load or
+  mark is one step of Undo. Choosing a built-in aircraft starts it all sound. A saved survey that
+  would be refused makes its deal or option damaged.
+
 ## What the owner has settled
 
 - An exit passage may be a row's legroom. No seat stands in one, but a passenger's legs may.
@@ -114,6 +144,8 @@ exact places of the map's captions.
   read. The page says how many options couldn't be read. If the whole shortlist or the saved deal
   can't be read, it starts afresh, and the page says which. These messages show when the page opens,
   stay until they're dismissed, and are never printed.
+- A shortlist whose text is no longer JSON is lost whole, even if the stray or missing character is
+  inside one option.
 - The browser's ordinary storage is safe enough. A browser that's killed can lose the last minute's
   changes, and if two tabs save within a few milliseconds, one change can be lost. Text that
   couldn't be read is kept in the browser under another key, but the page has no way to restore it.
