@@ -14,6 +14,10 @@ pub type Station = Int where 0 <= it <= track_length
 pub type Side = left | right
 pub Side is Json
 
+// Where a unit's front stands. No two units of a cabin have the same place.
+pub data Place { station: Station, side: Side }
+pub Place is Json
+
 // Each exit has a passage, which crosses the whole cabin.
 pub table Exit | label: Str        | start: Station | end: Station {
   front_door   | "Door 1"          | 40             | 76

@@ -1,6 +1,6 @@
 // A cabin is the units that are bolted to the floor. The rules about where a unit may stand are
 // claims on these types, so they hold for any cabin, however it was made.
-import ./aircraft { Bay, Exit, Side, Station, bay_length, is_clear_of_exits, track_length }
+import ./aircraft { Bay, Exit, Place, Side, Station, bay_length, is_clear_of_exits, track_length }
 import ./catalog { Class, Fixture, Inches, SeatModel }
 
 pub data Row { number: Int, class: Class, model: SeatModel }
@@ -27,7 +27,13 @@ pub fn Item.depth(self) -> Inches {
   }
 }
 
-pub type Unit { pub readonly item: Item, pub readonly side: Side, pub readonly station: Station }
+pub type Unit {
+  pub readonly item: Item,
+  pub readonly side: Side,
+  pub readonly station: Station,
+  // A worn-out unit can't fly again. Only a returned cabin has any.
+  pub readonly is_worn: Bool = false,
+}
   claim @station + @item.depth() <= track_length
   // No inch of an exit passage is under a unit.
   claim every exit: Exit {
@@ -40,7 +46,7 @@ pub fn Unit.at(item: Item, side: Side, station: Station) -> Unit? {
   claim (result is none)
     == (end > track_length or any exit: Exit { station < exit.end and exit.start < end })
   claim if result is some(unit) {
-    unit.item == item and unit.side == side and unit.station == station
+    unit.item == item and unit.side == side and unit.station == station and not unit.is_worn
   }
 
   back = station + item.depth()
@@ -53,6 +59,8 @@ pub fn Unit.end(self) -> Station {
 
   @station + @item.depth()
 }
+
+pub fn Unit.place(self) -> Place { Place { station: @station, side: @side } }
 
 pub fn Unit.row(self) -> Row? {
   if @item is :seats(row) { row } else { none }
@@ -100,6 +108,19 @@ pub fn Cabin.install(edit self, unit: Unit) {
 
   @units.push(unit)
 }
+
+// The same cabin, in which just the units at these places are worn out.
+pub fn Cabin.marked(self, worn: Set<Place>) -> Cabin {
+  claim result.units.size == @units.size
+  claim every i, unit in result.units {
+    (unit.item, unit.side, unit.station) == (@units[i].item, @units[i].side, @units[i].station)
+      and unit.is_worn == worn.has(Place { station: unit.station, side: unit.side })
+  }
+
+  Cabin { units: @units.map(unit => Unit { ..unit, is_worn: worn.has(unit.place()) }) }
+}
+
+pub fn Cabin.worn_units(self) -> Int { @units.count(unit => unit.is_worn) }
 
 pub spec fn seat_count(cabin: Cabin) -> Int { cabin.units.sum(seats_on) }
 

@@ -1,5 +1,5 @@
 // Each way in which the deal team can change a deal.
-import ./aircraft { Bay, Side }
+import ./aircraft { Bay, Place, Side }
 import ./briefs { Brief }
 import ./catalog { Class, Fixture, Inches, SeatModel }
 import ./deal { Deal }
@@ -10,6 +10,7 @@ import ./wishes { RowCount, Section, Wishes }
 pub type Change =
   | customer(Text)
   | airframe(Airframe)
+  | mark(Place, is_worn: Bool)
   | start_from(Brief)
   | start_as_returned
   | offer(Class)
@@ -30,11 +31,13 @@ table usual_section(class: Class) -> Section {
 }
 
 // A change to a class that isn't offered does nothing, and nor does a pitch that its seat can't
-// have.
+// have, or a mark where no unit stands.
 pub fn changed(take deal: Deal, change: Change) -> Deal {
   match change {
     :customer(name) => deal.customer = name
-    :airframe(airframe) => deal.airframe = airframe
+    :airframe(airframe) => (deal.airframe, deal.worn) = (airframe, Set())
+    :mark(place, true) => if has_unit_at(deal.airframe, place) { _ = deal.worn.add(place) }
+    :mark(place, false) => _ = deal.worn.swap_remove(place)
     :start_from(brief) => deal.wishes = brief.wishes()
     :start_as_returned => deal.wishes = deal.airframe.layout()
     :offer(class) => _ = deal.wishes.sections.get_or_insert(class, usual_section(class))
@@ -51,6 +54,10 @@ pub fn changed(take deal: Deal, change: Change) -> Deal {
   }
 
   deal
+}
+
+fn has_unit_at(airframe: Airframe, place: Place) -> Bool {
+  airframe.returned_cabin().units.any(unit => unit.place() == place)
 }
 
 fn revise(edit wishes: Wishes, class: Class, revision: fn(Section) -> Section?) {

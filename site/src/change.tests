@@ -60,3 +60,12 @@ test "a class starts with a seat that its menu offers" {
     expect wishes.sections.all((class, section) => models_for(class).has(section.model))
   }
 }
+
+test "a mark can be taken back, needs a unit, and ends when an aircraft is chosen" {
+  (row_one, gap) = (Place { station: 124, side: :left }, Place { station: 125, side: :left })
+  marked = changed(opening_deal, :mark(row_one, true))
+  expect marked.returned_cabin().units.filter(it => it.is_worn).map(it => it.place()) == [row_one]
+  expect changed(copy marked, :mark(row_one, false)) == opening_deal
+  expect changed(copy marked, :mark(gap, true)) == marked
+  expect changed(marked, :airframe(:meridian)) == opening_deal
+}

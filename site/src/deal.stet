@@ -1,12 +1,16 @@
 // Everything that the deal team chooses. The rest of the page is worked out from this.
 import json { Json }
+import ./aircraft { Place }
 import ./briefs { Brief }
+import ./cabin { Cabin }
 import ./fleet { Airframe }
 import ./wishes { Wishes }
 
 pub data Deal {
   customer: Text,
   airframe: Airframe,
+  // Where the aircraft's worn-out units stand.
+  worn: Set<Place> = Set(),
   wishes: Wishes,
   aligns_rows: Bool = false,
   new_covers: Bool = false,
@@ -19,6 +23,8 @@ pub const opening_deal = Deal {
   airframe: :meridian,
   wishes: Brief.three_class.wishes(),
 }
+
+pub fn Deal.returned_cabin(self) -> Cabin { @airframe.returned_cabin().marked(@worn) }
 
 pub fn Deal.customer_name(self) -> Text {
   if @customer.is_blank() { "the next airline" } else { @customer.trim() }

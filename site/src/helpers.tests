@@ -1,10 +1,11 @@
 import ./advice { remedy }
-import ./aircraft { Side }
+import ./aircraft { Place, Side, Station }
 import ./cabin { Cabin }
 import ./catalog { Inches, SeatModel }
 import ./change { changed }
 import ./deal { Deal }
 import ./proposal { Proposal }
+import ./refit { Fate }
 import ./wishes { RowCount, Section, Wishes }
 
 pub fn section(model: SeatModel, pitch: Inches, rows: RowCount) -> Section {
@@ -30,6 +31,29 @@ pub fn expect_legroom(wishes: Wishes, cabin: Cabin) {
       free_from = max(free_from, unit.end())
     }
   }
+}
+
+// Marks the units at these stations, on one side, as worn out.
+pub fn worn_at(take deal: Deal, side: Side, worn_stations: [Station]) -> Deal {
+  for station in worn_stations { deal = changed(deal, :mark(Place { station, side }, true)) }
+  deal
+}
+
+// A generated place seldom has a unit, so this repeats a generated pattern along the cabin.
+pub fn worn_by(pattern: [Bool], cabin: Cabin) -> Set<Place> {
+  var worn = Set<Place>()
+  for i, unit in cabin.units {
+    if not pattern.is_empty() and pattern[i % pattern.size] { _ = worn.add(unit.place()) }
+  }
+
+  worn
+}
+
+// The seat units that are kept, moved, removed and bought, and then the cost and the days.
+pub fn outcome(deal: Deal) -> (List<Int>, Int, Int) {
+  proposal = Proposal(deal)
+  quote = proposal.quote else panic("it wasn't quoted")
+  (Fate.all.map(fate => proposal.refit.seat_units(fate)), quote.total(), quote.days())
 }
 
 // Most generated deals ask for too many rows, so this takes their remedies.

@@ -26,19 +26,25 @@ pub fn pair_up(before: [Unit], after: [Unit]) -> Pairing {
   proved require are_apart(before) and are_apart(after)
   claim result.destinations.size == before.size and result.origins.size == after.size
   claim every from, destination in result.destinations {
-    if destination is some(to) { part_of(before[from]) == part_of(after[to]) }
+    if destination is some(to) {
+      not before[from].is_worn and part_of(before[from]) == part_of(after[to])
+    }
   }
 
   claim every from, destination in result.destinations {
     every to, origin in result.origins {
-      if destination is none and origin is none { part_of(before[from]) != part_of(after[to]) }
+      if destination is none and origin is none {
+        before[from].is_worn or part_of(before[from]) != part_of(after[to])
+      }
     }
   }
 
   // A unit that could stay is paired with the one in its place.
   claim every from, a in before {
     every to, b in after {
-      if is_same_place(a, b) and part_of(a) == part_of(b) { result.destinations[from] == to }
+      if not a.is_worn and is_same_place(a, b) and part_of(a) == part_of(b) {
+        result.destinations[from] == to
+      }
     }
   }
 
@@ -54,7 +60,9 @@ pub fn pair_up(before: [Unit], after: [Unit]) -> Pairing {
 }
 
 fn can_become(old_unit: Unit, new_unit: Unit, may_move: Bool) -> Bool {
-  (may_move or is_same_place(old_unit, new_unit)) and part_of(old_unit) == part_of(new_unit)
+  not old_unit.is_worn
+    and (may_move or is_same_place(old_unit, new_unit))
+    and part_of(old_unit) == part_of(new_unit)
 }
 
 fn Pairing.pair_spare_units(edit self, before: [Unit], after: [Unit], may_move: Bool) {

@@ -25,10 +25,17 @@ pub type Proposal {
 
 pub fn Proposal.new(deal: Deal) -> Proposal {
   // The refit goes from the cabin that the last airline left to the one that the next wishes for.
-  claim result.refit.before == pack(deal.airframe.layout())
+  claim result.refit.before == pack(deal.airframe.layout()).marked(deal.worn)
   claim result.refit.after
     == if deal.aligns_rows { align(deal.wishes, result.refit.before) } else { pack(deal.wishes) }
   claim grants(result.refit.after, deal.wishes)
+
+  // Nothing that the team has marked worn out flies again.
+  claim every job in result.refit.jobs {
+    if job is :keep(from, _) | :move(from, _) {
+      not deal.worn.has(result.refit.before.units[from].place())
+    }
+  }
 
   // There's a quote just when the rows fit, and have from 1 to 186 seats.
   claim (result.quote is not none)
@@ -36,7 +43,7 @@ pub fn Proposal.new(deal: Deal) -> Proposal {
   claim result.problems == find_problems(deal.wishes, result.refit.after)
   claim if result.quote is not none { result.quote == quote_for(result.refit, deal.new_covers) }
 
-  returned = deal.airframe.returned_cabin()
+  returned = deal.returned_cabin()
   proposed = if deal.aligns_rows { align(deal.wishes, returned) } else { pack(deal.wishes) }
   refit = Refit(returned, proposed)
   problems = find_problems(deal.wishes, refit.after)

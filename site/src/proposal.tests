@@ -1,7 +1,9 @@
 import ./briefs { Brief }
+import ./change { changed }
 import ./deal { opening_deal }
 import ./fleet { Airframe }
-import ./helpers { section }
+import ./helpers { outcome, section, worn_at }
+import ./refit { Fate }
 
 fn proposal_for(wishes: Wishes) -> Proposal { Proposal(Deal { ..opening_deal, wishes }) }
 
@@ -33,4 +35,39 @@ test "rows that don't fit stop the quote" {
 
 test "a cabin with no seats isn't quoted" {
   expect proposal_for(Wishes([], [])).problems == [:no_seats]
+}
+
+test "a sound spare takes a worn-out unit's place, and one is bought when its side has no more" {
+  one = worn_at(opening_deal, :left, [124])
+  expect outcome(one) == ([9, 37, 7, 8], 432_720, 16)
+
+  three = worn_at(one, :left, [162, 200])
+  expect outcome(three) == ([8, 37, 8, 9], 464_490, 16)
+  expect Proposal(three).refit.percent_reused() == 86
+}
+
+test "a worn-out wardrobe isn't moved to the tail, so one is bought" {
+  refit = Proposal(worn_at(opening_deal, :right, [76])).refit
+  expect Fate.all.map(fate => refit.fixtures(fate)) == [5, 1, 1, 2]
+  expect outcome(worn_at(opening_deal, :right, [76])).1 == 468_950
+}
+
+test "like is replaced with like without certification or engineering, but takes its days" {
+  as_returned = Deal { customer: "", airframe: :zest, wishes: Airframe.zest.layout() }
+  deal = worn_at(as_returned, :left, [0, 83])
+  expect outcome(deal) == ([59, 0, 1, 1], 151_070, 9)
+  expect Proposal(deal).quote?.lines.map(it => (it.charge, it.quantity, it.amount))
+    == [(:seats, 1, 9_600), (:fixtures, 1, 96_000), (:labor, 127, 13_970), (:hangar, 9, 31_500)]
+
+  covered = changed(deal, :new_covers(true))
+  expect outcome(covered) == ([59, 0, 1, 1], 248_300, 12)
+  expect Proposal(covered).quote?.lines[2].quantity == 177
+}
+
+test "once anything else changes, the layout is certified and a replaced fixture is engineered" {
+  as_returned = Deal { customer: "", airframe: :zest, wishes: Airframe.zest.layout() }
+  deal = changed(worn_at(as_returned, :left, [0]), :rows(:economy, 29))
+  quote = Proposal(deal).quote else panic("it wasn't quoted")
+  expect quote.lines[2..4].map(it => (it.charge, it.amount))
+    == [(:layout_approval, 45_000), (:fixture_approval, 30_000)]
 }

@@ -47,18 +47,29 @@ pub fn quote_for(refit: Refit, new_covers: Bool) -> Quote? {
     quote.total() > 0 and quote.days() > 0
   }
 
+  // A layout is certified just if it's new, and replacing like with like needs no engineering.
+  claim if result is some(quote) {
+    quote.lines.any(line => line.charge == :layout_approval) == not refit.has_same_layout()
+  }
+
+  claim if result is some(quote) and refit.has_same_layout() {
+    every line in quote.lines { line.charge != :fixture_approval }
+  }
+
   passengers = refit.after.passengers()
   if passengers > passenger_limit { return none }
 
   covers = if new_covers { schedule.reused_seats(refit) } else { 0 }
   phases = schedule.phases(refit, covers)
+  is_new_layout = not refit.has_same_layout()
+  engineered = if is_new_layout { schedule.changed_fixtures(refit) } else { 0 }
   lines = [
     purchase(:seats, refit),
     purchase(:fixtures, refit),
     at_rate(:covers, covers, cover_price),
     at_rate(:labor, schedule.labor_hours(refit, covers), hourly_rate),
-    at_rate(:layout_approval, if schedule.changes_layout(refit) { 1 } else { 0 }, layout_fee),
-    at_rate(:fixture_approval, schedule.changed_fixtures(refit), fixture_fee),
+    at_rate(:layout_approval, if is_new_layout { 1 } else { 0 }, layout_fee),
+    at_rate(:fixture_approval, engineered, fixture_fee),
     at_rate(:hangar, phases.sum(phase => phase.days), hangar_rate),
   ]
   Quote { passengers, lines: lines.filter(line => line.quantity > 0), phases }

@@ -6,7 +6,7 @@ import ./cabin { Cabin, Unit }
 import ./catalog { Fixture, SeatModel }
 import ./change { Change, changed }
 import ./deal { Deal }
-import ./helpers { quotable }
+import ./helpers { quotable, worn_by }
 import ./planner { pack }
 import ./proposal { Proposal }
 import ./quote { Charge, Quote, quote_for }
@@ -19,12 +19,16 @@ data Work {
   bought: Int = 0,
   spent: Int = 0,
   reused_seats: Int = 0,
+  // The places that have this part in just one of the cabins.
+  rearranged: Int = 0,
 }
 
 // Adds the work on one part, given its units in each cabin.
 fn Work.add(edit self, before: [Unit], after: [Unit], price: Int, seats: Int) {
-  staying = before.count(a => after.any(b => (a.side, a.station) == (b.side, b.station)))
-  reused = min(before.size, after.size)
+  in_place = before.filter(a => after.any(b => (a.side, a.station) == (b.side, b.station)))
+  staying = in_place.count(it => not it.is_worn)
+  reused = min(before.count(it => not it.is_worn), after.size)
+  @rearranged += before.size + after.size - 2 * in_place.size
   @lifted += before.size - staying
   @fitted += after.size - staying
   @bought += after.size - reused
@@ -63,9 +67,11 @@ fn fixture_work(before: Cabin, after: Cabin) -> Work {
 fn expect_quote(quote: Quote, before: Cabin, after: Cabin, new_covers: Bool) {
   (seats, fixtures) = (seat_work(before, after), fixture_work(before, after))
   covers = if new_covers { seats.reused_seats } else { 0 }
-  engineered = fixtures.lifted + fixtures.bought
-  layouts = min(seats.lifted + seats.fitted + engineered, 1)
-  survey = min(layouts + covers, 1)
+  fixture_jobs = fixtures.lifted + fixtures.bought
+  refits = min(seats.lifted + seats.fitted + fixture_jobs, 1)
+  layouts = min(seats.rearranged + fixtures.rearranged, 1)
+  engineered = layouts * fixture_jobs
+  survey = min(refits + covers, 1)
   hours = [3 * seats.lifted + 40 * fixtures.lifted, 80 * fixtures.fitted, 4 * seats.fitted, covers]
 
   stages: List<(Stage, Int)> = [
@@ -74,7 +80,7 @@ fn expect_quote(quote: Quote, before: Cabin, after: Cabin, new_covers: Bool) {
     (:fixtures, (hours[1] + 63) / 64),
     (:seats, (hours[2] + 63) / 64),
     (:covers, (hours[3] + 63) / 64),
-    (:sign_off, if engineered > 0 { 4 } else { survey + layouts }),
+    (:sign_off, if fixture_jobs > 0 { 4 } else { survey + refits }),
   ]
   days = stages.sum(stage => stage.1)
   expect quote.phases.map(it => (it.stage, it.days)) == stages.filter(stage => stage.1 > 0)
@@ -93,17 +99,23 @@ fn expect_quote(quote: Quote, before: Cabin, after: Cabin, new_covers: Bool) {
   expect quote.total() == lines.sum(line => line.2)
 }
 
-test "any deal is quoted as the plain model says" (start: Deal) {
-  deal = quotable(start)
+test "any deal is quoted as the plain model says" (start: Deal, wear: List<Bool>) {
+  returned = pack(start.airframe.layout())
+  deal = quotable(Deal { ..start, worn: worn_by(wear, returned) })
   proposal = Proposal(deal)
   quote = proposal.quote else panic("it wasn't quoted")
-  expect_quote(quote, pack(deal.airframe.layout()), proposal.refit.after, deal.new_covers)
+  expect_quote(quote, returned.marked(deal.worn), proposal.refit.after, deal.new_covers)
 }
 
 // Two cabins that are drawn at random have little in common, so this one makes small refits.
-test "one change to a cabin is quoted as the plain model says" (start: Deal, change: Change) {
+test "one change to a cabin is quoted as the plain model says" (
+  start: Deal,
+  change: Change,
+  wear: List<Bool>,
+) {
   deal = quotable(start)
-  (before, after) = (pack(changed(copy deal, change).wishes), pack(deal.wishes))
+  (sound, after) = (pack(changed(copy deal, change).wishes), pack(deal.wishes))
+  before = sound.marked(worn_by(wear, sound))
   quote = quote_for(Refit(before, after), deal.new_covers) else panic("it wasn't quoted")
   expect_quote(quote, before, after, deal.new_covers)
 }

@@ -45,7 +45,7 @@ pub fn Job.destination(self) -> Size? {
 }
 
 // A kept unit is the same part in the same place, and a moved one is the same part somewhere else.
-spec fn is_sound(job: Job, before: [Unit], after: [Unit]) -> Bool {
+spec fn is_valid(job: Job, before: [Unit], after: [Unit]) -> Bool {
   match job {
     :keep(from, to) | :move(from, to) => from < before.size
       and to < after.size
@@ -57,7 +57,7 @@ spec fn is_sound(job: Job, before: [Unit], after: [Unit]) -> Bool {
 }
 
 spec fn could_stay(unit: Unit, after: [Unit]) -> Bool {
-  any other in after {
+  not unit.is_worn and any other in after {
     is_same_place(unit, other) and part_of(unit) == part_of(other)
   }
 }
@@ -71,17 +71,21 @@ pub type Refit {
   claim every from in 0..@before.units.size { @jobs.count(job => job.origin() == from) == 1 }
   // Every new unit is kept, moved or bought exactly once.
   claim every to in 0..@after.units.size { @jobs.count(job => job.destination() == to) == 1 }
-  claim every job in @jobs { is_sound(job, @before.units, @after.units) }
-  // A unit that could stay does stay.
+  claim every job in @jobs { is_valid(job, @before.units, @after.units) }
+  // A worn-out unit is never kept or moved.
+  claim every job in @jobs {
+    if job.origin() is some(from) and @before.units[from].is_worn { job is :remove(_) }
+  }
+  // A sound unit that could stay does stay.
   claim every job in @jobs {
     if job.origin() is some(from) and could_stay(@before.units[from], @after.units) {
       job is :keep(_, _)
     }
   }
-  // Nobody pays for a part while one just like it is taken away.
+  // Nobody pays for a part while a sound one just like it is taken away.
   claim every a in @jobs {
     every b in @jobs {
-      if a is :remove(from) and b is :buy(to) {
+      if a is :remove(from) and not @before.units[from].is_worn and b is :buy(to) {
         part_of(@before.units[from]) != part_of(@after.units[to])
       }
     }
@@ -141,6 +145,18 @@ pub fn Refit.new(before: Cabin, after: Cabin) -> Refit {
 
 pub spec fn is_unchanged(refit: Refit) -> Bool {
   every job in refit.jobs { job is :keep(_, _) }
+}
+
+// Whether both cabins have the same parts in the same places, worn out or not.
+pub fn Refit.has_same_layout(self) -> Bool {
+  claim if is_unchanged(self) { result }
+
+  @before.units.all(unit => has_twin(unit, @after))
+    and @after.units.all(unit => has_twin(unit, @before))
+}
+
+fn has_twin(unit: Unit, cabin: Cabin) -> Bool {
+  cabin.units.any(other => is_same_place(unit, other) and part_of(unit) == part_of(other))
 }
 
 pub fn Refit.old_unit(self, job: Job) -> Unit? { @before.units[try job.origin()] }

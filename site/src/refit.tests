@@ -1,4 +1,4 @@
-import ./helpers { section }
+import ./helpers { section, worn_by }
 import ./planner { pack }
 import ./wishes { Wishes }
 
@@ -45,11 +45,12 @@ test "an unchanged cabin keeps everything" (wishes: Wishes) {
   expect between(wishes, wishes).jobs.all(job => job.fate() == :kept)
 }
 
-test "a unit is kept just when the new cabin has its part in its place" (
+test "a unit is kept just when it's sound, and the new cabin has its part in its place" (
   before: Wishes,
   after: Wishes,
+  wear: List<Bool>,
 ) {
-  refit = between(before, after)
+  refit = Refit(pack(before).marked(worn_by(wear, pack(before))), pack(after))
   for job in refit.jobs {
     unit = refit.old_unit(job) else continue
     can_stay = refit.after.units.any(
@@ -57,7 +58,8 @@ test "a unit is kept just when the new cabin has its part in its place" (
         and other.side == unit.side
         and part_of(other) == part_of(unit)
     )
-    expect can_stay == (job.fate() == :kept)
+    expect (can_stay and not unit.is_worn) == (job.fate() == :kept)
+    if unit.is_worn { expect job.fate() == :removed }
   }
 }
 

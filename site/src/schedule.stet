@@ -30,7 +30,7 @@ pub fn changed_fixtures(refit: Refit) -> Int {
   refit.fixtures(:moved) + refit.fixtures(:removed) + refit.fixtures(:bought)
 }
 
-pub fn changes_layout(refit: Refit) -> Bool { refit.jobs.any(job => job.fate() != :kept) }
+fn changes_units(refit: Refit) -> Bool { refit.jobs.any(job => job.fate() != :kept) }
 
 // A unit that moves is both lifted and fitted. Inspectors do the first and last stages.
 fn crew_hours(stage: Stage, refit: Refit, covers: Size) -> Int {
@@ -53,10 +53,10 @@ pub fn labor_hours(refit: Refit, covers: Size) -> Int {
 }
 
 fn days_for(stage: Stage, refit: Refit, covers: Size) -> Int {
-  if not changes_layout(refit) and covers == 0 { return 0 }
+  if not changes_units(refit) and covers == 0 { return 0 }
   match stage {
     :survey => 1
-    :sign_off => if changed_fixtures(refit) > 0 { 4 } else if changes_layout(refit) { 2 } else { 1 }
+    :sign_off => if changed_fixtures(refit) > 0 { 4 } else if changes_units(refit) { 2 } else { 1 }
     :strip_out | :fixtures | :seats | :covers =>
       crew_hours(stage, refit, covers).ceil_div(crew_hours_a_day)
   }

@@ -39,6 +39,8 @@ pub fn describe_change(change: Change) -> Text {
   match change {
     :customer(_) => "Rename the airline"
     :airframe(airframe) => "Use {airframe.serial}"
+    :mark(_, true) => "Mark a unit worn out"
+    :mark(_, false) => "Mark a unit sound"
     :start_from(brief) => "Start from {brief.label}"
     :start_as_returned => "Start from the cabin as returned"
     :offer(class) => "Offer {class.label}"
