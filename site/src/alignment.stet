@@ -13,15 +13,19 @@ import ./wishes { Section, Wishes }
 // A longer slide would leave a gap that looks like a missing row.
 pub const max_slide = 8
 
-data Candidate { draft: Draft, kept: Int }
+// `replaced` counts the units that stand where the same worn-out parts stood.
+data Candidate { draft: Draft, kept: Int = 0, replaced: Int = 0 }
+
+// Keeping one more sound unit is better than any number of replacements in place.
+fn Candidate.score(self) -> (Int, Int) { (@kept, @replaced) }
 
 // Like `pack`, with the same rows and seats in each class, but keeps as many of the returned
-// cabin's seat units in place as sliding can.
+// cabin's sound seat units in place as sliding can.
 pub fn align(wishes: Wishes, returned: Cabin) -> Cabin {
   claim grants(result, wishes)
 
   packed = pack(wishes)
-  var candidates: List<Candidate> = [Candidate { draft: Draft(wishes), kept: 0 }]
+  var candidates: List<Candidate> = [Candidate { draft: Draft(wishes) }]
   for (class, section) in wishes.in_order() {
     invariant every candidate in candidates { grants(candidate.draft.cabin, wishes) }
 
@@ -34,7 +38,8 @@ pub fn align(wishes: Wishes, returned: Cabin) -> Cabin {
     candidates.retain(it => it.draft.cabin.seats_in(class) == packed.seats_in(class))
   }
 
-  best = candidates.min_by(it => (-it.kept, it.draft.back)) else panic("the packed cabin was lost")
+  best = candidates.min_by(it => (-it.kept, -it.replaced, it.draft.back))
+    else panic("the packed cabin was lost")
   best.draft.cabin
 }
 
@@ -61,7 +66,11 @@ fn with_next_row(
     if slid.add_row_at(class, section, station) { drafts.push(slid) }
   }
 
-  drafts.map(draft => Candidate { draft, kept: from.kept + kept_in_last_row(draft, returned) })
+  drafts.map(draft => Candidate {
+    draft,
+    kept: from.kept + twins_of_last_row(draft, returned, is_worn: false),
+    replaced: from.replaced + twins_of_last_row(draft, returned, is_worn: true),
+  })
 }
 
 fn old_row_behind(station: Int, model: SeatModel, returned: Cabin) -> Int? {
@@ -71,23 +80,26 @@ fn old_row_behind(station: Int, model: SeatModel, returned: Cabin) -> Int? {
   unit.station
 }
 
-fn kept_in_last_row(draft: Draft, returned: Cabin) -> Int {
+// The last row's units that stand where the same part stood, in this condition.
+fn twins_of_last_row(draft: Draft, returned: Cabin, is_worn: Bool = false) -> Int {
   draft.cabin.units.count(
     unit => unit.end() == draft.back
       and unit.seats() > 0
-      and returned.units.any(it => is_same_place(it, unit) and part_of(it) == part_of(unit))
+      and returned.units.any(
+        it => is_same_place(it, unit) and it.is_worn == is_worn and part_of(it) == part_of(unit)
+      )
   )
 }
 
 // Drafts that end at the same station with the same number of seats can go on in the same ways, so
-// only the one that has kept the most is needed.
+// only the one with the best score is needed.
 fn merged(take candidates: List<Candidate>) -> List<Candidate> {
   claim every candidate in result { (old candidates).has(candidate) }
 
   var best = Map<(Int, Int), Candidate>()
   for candidate in take candidates {
     future = (Int(candidate.draft.back), candidate.draft.cabin.passengers())
-    if best.get(future) is some(rival) and rival.kept >= candidate.kept { continue }
+    if best.get(future) is some(rival) and rival.score() >= candidate.score() { continue }
     best[future] = candidate
   }
 

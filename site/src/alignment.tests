@@ -1,7 +1,7 @@
-import ./aircraft { Bay, Side }
+import ./aircraft { Bay, Place, Side }
 import ./catalog { Fixture }
 import ./fleet { Airframe }
-import ./helpers { expect_legroom, section, stations }
+import ./helpers { expect_legroom, section, stations, worn_by }
 import ./refit { Refit }
 
 fn economy(pitch: Int, rows: Int) -> Wishes {
@@ -37,6 +37,27 @@ test "a slide can push a later row past an exit, and leave a longer gap" {
   expect stations(cabin, :left)[10..] == [404 + 5, 484]
 }
 
+fn worn_rows(cabin: Cabin, at: [Int]) -> Cabin {
+  cabin.marked(Set.of(cabin.units.filter(it => at.has(it.station)).map(it => it.place())))
+}
+
+test "a row slides onto a worn-out one if that costs no sound unit" {
+  returned = worn_rows(pack(economy(32, 3)), [84, 148])
+  expect stations(align(economy(30, 3), returned), :left) == [84, 116, 148]
+}
+
+test "one sound unit is kept rather than two replaced in place" {
+  // The old rows are at 84 and 113. A slide to 84 would push the second row to 114.
+  sections = [(Class.premium, section(:linnet, 32, 1)), (Class.economy, section(:linnet, 29, 1))]
+  worn = [
+    Place { station: 84, side: :left },
+    Place { station: 84, side: :right },
+    Place { station: 113, side: :left },
+  ]
+  expect stations(align(economy(30, 2), pack(Wishes(sections, [])).marked(Set.of(worn))), :left)
+    == [82, 113]
+}
+
 fn expect_no_loss(wishes: Wishes, returned: Cabin) {
   (packed, aligned) = (pack(wishes), align(wishes, returned))
   for class in Class.all {
@@ -63,41 +84,64 @@ fn widened(take wishes: Wishes, slack: Slack) -> Cabin {
   pack(wishes)
 }
 
-test "aligning costs none of those when most rows could slide" (wishes: Wishes, slack: Slack) {
-  expect_no_loss(wishes, widened(wishes, slack))
+test "aligning costs none of those when most rows could slide" (
+  wishes: Wishes,
+  slack: Slack,
+  wear: List<Bool>,
+) {
+  returned = widened(wishes, slack)
+  expect_no_loss(wishes, returned.marked(worn_by(wear, returned)))
 }
 
-// The most units that any choice of slides keeps. It tries them all, and merges none.
-fn most_kept(draft: Draft, rows: [(Class, Section)], packed: Cabin, returned: Cabin) -> Int? {
+// The units that are kept, and the worn-out ones that have the same part put in their places.
+fn merit(returned: Cabin, proposed: Cabin) -> (Int, Int) {
+  replaced = returned.units.count(
+    old_unit => old_unit.is_worn
+      and proposed.units.any(
+        it => it.place() == old_unit.place() and part_of(it) == part_of(old_unit)
+      )
+  )
+
+  (Refit(returned, proposed).units(:kept), replaced)
+}
+
+// The best that any choice of slides does. It tries them all, and merges none.
+fn best_merit(
+  draft: Draft,
+  rows: [(Class, Section)],
+  packed: Cabin,
+  returned: Cabin,
+) -> (Int, Int)? {
   (class, wished) = rows.first() else {
     if Class.all.any(it => draft.cabin.seats_in(it) != packed.seats_in(it)) { return none }
-    return Refit(returned, draft.cabin).units(:kept)
+    return merit(returned, draft.cabin)
   }
 
   var tight = draft
   if not tight.add_row(class, wished) { return none }
   earliest = tight.back - wished.model.depth
-  var counts = List<Int>()
+  var merits = List<(Int, Int)>()
   for station in earliest..=earliest + 8 {
     is_old_row = returned.units.any(it => it.station == station and it.row()?.model == wished.model)
     if station != earliest and not is_old_row { continue }
     var next = draft
     if not next.add_row_at(class, wished, station) { continue }
-    counts.push(most_kept(next, rows[1..], packed, returned) else continue)
+    merits.push(best_merit(next, rows[1..], packed, returned) else continue)
   }
 
-  counts.max()
+  merits.max()
 }
 
 type SuiteRows = Int where 1 <= it <= 11
 
 // Trying every choice takes twice as long for each row that can slide, so only five can here. The
 // suites push those five along the cabin, and the last class takes whatever room they leave.
-test "no other choice of slides keeps more" (
+test "no other choice of slides keeps more, or keeps as many and replaces more in place" (
   suites: SuiteRows,
   roominess: Slack,
   slack: Slack,
   fixtures: Map<(Bay, Side), Fixture>,
+  wear: List<Bool>,
 ) {
   first = (Class.first, section(:condor, 72, suites))
   premium = section(:linnet, 29 + roominess, 5)
@@ -110,12 +154,13 @@ test "no other choice of slides keeps more" (
     fixtures,
   }
 
-  returned = pack(Wishes([first, (:premium, section(:linnet, 32 + slack, 5))], []))
+  sound = pack(Wishes([first, (:premium, section(:linnet, 32 + slack, 5))], []))
+  returned = sound.marked(worn_by(wear, sound))
 
   packed = pack(wishes)
   rows = wishes.in_order().flat_map(it => List.filled(packed.rows_in(it.0), it))
-  expect most_kept(Draft(wishes), rows, packed, returned)
-    == Refit(returned, align(wishes, returned)).units(:kept)
+  expect best_merit(Draft(wishes), rows, packed, returned)
+    == merit(returned, align(wishes, returned))
 }
 
 test "a row of any model slides" {
