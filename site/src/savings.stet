@@ -1,8 +1,8 @@
 // Finds small concessions that would make a refit cheaper, by quoting each one in full.
 import ./advice { shortage, unserved }
 import ./aircraft { Bay, Side }
-import ./cabin { Cabin, seat_count }
-import ./catalog { Class, Inches, Purpose, models_for }
+import ./cabin { Cabin, Unit, seat_count }
+import ./catalog { Class, Fixture, Inches, Purpose, models_for }
 import ./change { Change, changed }
 import ./deal { Deal }
 import ./proposal { Proposal }
@@ -140,22 +140,29 @@ fn adds_to_shortage(purpose: Purpose, before: Cabin, after: Cabin) -> Bool {
 
 // The changes in one list all set the same thing, so only the best that's allowed is worth showing.
 fn alternatives(deal: Deal) -> List<List<Change>> {
-  returned = deal.airframe.layout()
+  sound = deal.returned_cabin().units.filter(unit => not unit.is_worn)
   var lists: List<List<Change>> = [[:align_rows(true)], [:new_covers(false)]]
   for (class, section) in deal.wishes.in_order() {
-    on_board =
-      models_for(class).filter(model => returned.sections.any((_, it) => it.model == model))
+    on_board = models_for(class).filter(model => sound.any(unit => unit.row()?.model == model))
     lists.push(on_board.map(model => Change.model(class, model)))
     lists.push(nearby_pitches(class, section))
   }
 
   for bay in Bay.all {
     for side in Side.all {
-      lists.push([:fixture(bay, side, returned.fixtures.get((bay, side)))])
+      lists.push([:fixture(bay, side, fixture_in(bay, side, sound))])
     }
   }
 
   lists.map(changes => changes.filter(change => changed(copy deal, change) != deal))
+}
+
+fn fixture_in(bay: Bay, side: Side, units: [Unit]) -> Fixture? {
+  for unit in units {
+    if unit.item is :fixture(fixture, at) and at == bay and unit.side == side { return fixture }
+  }
+
+  none
 }
 
 fn nearby_pitches(class: Class, section: Section) -> List<Change> {

@@ -1,7 +1,7 @@
 import ./briefs { Brief }
 import ./deal { opening_deal }
 import ./fleet { Airframe }
-import ./helpers { quotable, section }
+import ./helpers { quotable, section, worn_at, worn_by }
 import ./wishes { Wishes }
 
 test "no saving leaves the passengers short of galleys or lavatories" {
@@ -113,6 +113,30 @@ test "a seat model is suggested only if it's on board" {
     == [:model(:economy, :swift), :model(:premium, :swift)]
 }
 
+fn offered_models(deal: Deal) -> List<(Change, Int)> {
+  savings(deal).filter(it => it.change is :model(_, _)).map(it => (it.change, it.dollars))
+}
+
+test "a seat model is on board only while a unit of it is sound" {
+  deal = Deal { customer: "", airframe: :zest, wishes: Brief.holiday.wishes() }
+  expect cost(deal) == 1_489_120
+  expect offered_models(deal)
+    == [(:model(:economy, :swift), 655_000), (:model(:premium, :swift), 129_000)]
+
+  seats = deal.returned_cabin().units.filter(it => it.seats() > 0).map(it => it.place())
+  all_worn = Deal { ..deal, worn: Set.of(seats) }
+  expect seats.size == 60 and cost(all_worn) == 1_489_120
+  expect offered_models(all_worn).is_empty()
+  expect offered_models(changed(all_worn, :mark(seats[59], false))).size == 2
+}
+
+test "a worn-out fixture's bay counts as returned empty" {
+  found = savings(worn_at(opening_deal, :right, [76]))
+  in_bay = found.filter(it => it.change is :fixture(:forward, :right, _))
+  expect in_bay.map(it => (it.change, it.dollars)) == [(:fixture(:forward, :right, none), 97_180)]
+  expect in_bay[0].seats.map(it => (it.class, it.gained)) == [(:business, -4), (:economy, 6)]
+}
+
 test "keeping the old covers saves their price, their labor and their days" {
   found = savings(changed(opening_deal, :new_covers(true)))
   dollars = 134 * 380 + 134 * 110 + 3 * 3_500
@@ -134,8 +158,11 @@ fn plain_shortages(cabin: Cabin) -> (Int, Int) {
   (max(hungry, 0), max(waiting, 0))
 }
 
-test "any deal's savings do what they say, and stay within their limits" (start: Deal) {
-  deal = quotable(start)
+test "any deal's savings do what they say, and stay within their limits" (
+  start: Deal,
+  wear: List<Bool>,
+) {
+  deal = quotable(Deal { ..start, worn: worn_by(wear, start.returned_cabin()) })
   current = Proposal(deal)
   for found in savings(deal) {
     taken = Proposal(changed(copy deal, found.change))
