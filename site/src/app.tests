@@ -236,7 +236,13 @@ test "the browser's own Print gives the same sheet, whatever was being looked at
   tab.click("Add to shortlist")
   plain = printout(tab)
   tab.click(
-    each(role(:tab, "Ways to save"), role(:tab, "Work list"), role(:tab, "Shortlist"), "Zoom in")
+    each(
+      role(:tab, "Condition"),
+      role(:tab, "Ways to save"),
+      role(:tab, "Work list"),
+      role(:tab, "Shortlist"),
+      "Zoom in",
+    )
   )
   expect printout(tab) == plain
 }

@@ -120,6 +120,11 @@ pub fn Cabin.marked(self, worn: Set<Place>) -> Cabin {
   Cabin { units: @units.map(unit => Unit { ..unit, is_worn: worn.has(unit.place()) }) }
 }
 
+// The units from the nose to the tail, left first.
+pub fn Cabin.from_nose(self) -> List<Unit> {
+  @units.sorted_by(unit => (unit.station, Int(unit.side)))
+}
+
 pub fn Cabin.worn_units(self) -> Int { @units.count(unit => unit.is_worn) }
 
 pub spec fn seat_count(cabin: Cabin) -> Int { cabin.units.sum(seats_on) }

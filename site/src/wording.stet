@@ -1,6 +1,7 @@
 // How the page puts things into words.
 import ./advice { Strain }
 import ./aircraft { Exit, model_name, passenger_limit }
+import ./cabin { Unit }
 import ./change { Change }
 import ./proposal { Problem }
 import ./wishes { Wishes }
@@ -16,6 +17,19 @@ pub fn seats(count: Int) -> Text { count.with_noun("seat", "seats") }
 pub fn rows(count: Int) -> Text { count.with_noun("row", "rows") }
 
 pub fn days(count: Int) -> Text { count.with_noun("day", "days") }
+
+pub fn describe_place(unit: Unit) -> Text {
+  name = match unit.item {
+    :seats(row) => "Row {row.number}"
+    :fixture(_, bay) => "{bay.label} bay"
+  }
+
+  "{name} {unit.side.name}, station {unit.station}"
+}
+
+pub fn describe_condition(is_worn: Bool) -> Text {
+  if is_worn { "worn out" } else { "sound" }
+}
 
 pub fn describe_passage(exit: Exit) -> Text {
   "{exit.label}: stations {exit.start} to {exit.end} stay clear"

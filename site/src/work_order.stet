@@ -5,6 +5,7 @@ import ./cabin { Unit, seat_count }
 import ./part { part_of }
 import ./proposal { Proposal }
 import ./refit { Job, Refit }
+import ./wording { describe_place }
 
 pub data WorkOrder { number: Int, outcome: Text, part: Text, from: Text, to: Text, travel: Text }
 pub WorkOrder is fields.Fields
@@ -21,8 +22,8 @@ fn order_for(job: Job, number: Int, refit: Refit) -> WorkOrder {
     number,
     outcome: job.fate().label,
     part: part_of(refit.unit(job)).label(),
-    from: before.map(place) else "",
-    to: after.map(place) else "",
+    from: before.map(describe_place) else "",
+    to: after.map(describe_place) else "",
     travel: if before is some(from) and after is some(to) { travel(from, to) } else { "" },
   }
 }
@@ -30,22 +31,13 @@ fn order_for(job: Job, number: Int, refit: Refit) -> WorkOrder {
 pub fn describe_job(job: Job, refit: Refit) -> Text {
   unit = refit.unit(job)
   outcome = match job {
-    :keep(_, _) => "stays, as {place(unit)}"
-    :move(from, _) => "moves {travel(refit.before.units[from], unit)}, to {place(unit)}"
-    :remove(_) => "is removed from {place(unit)}"
-    :buy(_) => "is bought for {place(unit)}"
+    :keep(_, _) => "stays, as {describe_place(unit)}"
+    :move(from, _) => "moves {travel(refit.before.units[from], unit)}, to {describe_place(unit)}"
+    :remove(_) => "is removed from {describe_place(unit)}"
+    :buy(_) => "is bought for {describe_place(unit)}"
   }
 
   "{part_of(unit).label()} {outcome}."
-}
-
-fn place(unit: Unit) -> Text {
-  name = match unit.item {
-    :seats(row) => "Row {row.number}"
-    :fixture(_, bay) => "{bay.label} bay"
-  }
-
-  "{name} {unit.side.name}, station {unit.station}"
 }
 
 // This is empty for a unit that stays where it is.

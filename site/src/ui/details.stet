@@ -1,5 +1,6 @@
 // The tabs below the map.
 import widgets/tabs
+import ./condition_list { ConditionList }
 import ./proposal_sheet { ProposalSheet }
 import ./saving_list { SavingList }
 import ./shortlist_table { ShortlistTable }
@@ -7,6 +8,7 @@ import ./work_list { WorkList }
 
 table Topic | label: Str {
   proposal  | "Proposal"
+  condition | "Condition"
   savings   | "Ways to save"
   work_list | "Work list"
   shortlist | "Shortlist"
@@ -28,6 +30,7 @@ pub view Details() {
     <tabs.Panel id="details">
       match @topic {
         :proposal => <ProposalSheet/>
+        :condition => <ConditionList/>
         :savings => <SavingList/>
         :work_list => <WorkList/>
         :shortlist => <ShortlistTable/>

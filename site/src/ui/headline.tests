@@ -7,10 +7,9 @@ import ../deal { Deal, opening_deal }
 import ../helpers { section }
 import ../proposal { Proposal }
 import ../wishes { Wishes }
+import ./page_helpers { figures }
 
 with test_tabs
-
-fn figures(tab: BrowserTab) -> List<Text> { tab.texts(css(".figure")) }
 
 test "the opening deal's figures" {
   tab = open_tab("/")

@@ -1,8 +1,21 @@
-import test_tabs { BrowserTab, css }
+import test_tabs { BrowserTab, css, role }
 
 pub fn start_from(tab: BrowserTab, brief: Str) {
   tab.click("Start from")
   tab.click(brief)
+}
+
+// Ticks or unticks a returned unit, such as "Row 1 left, station 124".
+pub fn mark(tab: BrowserTab, place: Str) {
+  tab.click(role(:tab, "Condition"))
+  tab.click("Worn out: {place}")
+}
+
+pub fn figures(tab: BrowserTab) -> List<Text> { tab.texts(css(".figure")) }
+
+// The seat units that are kept, moved, removed and bought.
+pub fn tallies(tab: BrowserTab) -> List<Int> {
+  tab.texts(css(".legend b")).filter_map(it => it.to_int())
 }
 
 // The rows of the table that's inside `selector`, with a bar between the cells.
