@@ -5,9 +5,9 @@ import ./cabin { Unit, seat_count }
 import ./part { part_of }
 import ./proposal { Proposal }
 import ./refit { Job, Refit }
-import ./wording { describe_place }
+import ./wording { describe_condition, describe_place }
 
-pub data WorkOrder { number: Int, outcome: Text, part: Text, from: Text, to: Text, travel: Text }
+pub data WorkOrder { number: Int, outcome: Text, part: Text, from: Text, to: Text, travel: Text, condition: Text }
 pub WorkOrder is fields.Fields
 
 // The jobs are numbered from the nose to the tail.
@@ -25,6 +25,7 @@ fn order_for(job: Job, number: Int, refit: Refit) -> WorkOrder {
     from: before.map(describe_place) else "",
     to: after.map(describe_place) else "",
     travel: if before is some(from) and after is some(to) { travel(from, to) } else { "" },
+    condition: before.map(unit => describe_condition(unit.is_worn)) else "",
   }
 }
 
@@ -33,6 +34,7 @@ pub fn describe_job(job: Job, refit: Refit) -> Text {
   outcome = match job {
     :keep(_, _) => "stays, as {describe_place(unit)}"
     :move(from, _) => "moves {travel(refit.before.units[from], unit)}, to {describe_place(unit)}"
+    :remove(_) if unit.is_worn => "is worn out, and is removed from {describe_place(unit)}"
     :remove(_) => "is removed from {describe_place(unit)}"
     :buy(_) => "is bought for {describe_place(unit)}"
   }
@@ -60,7 +62,7 @@ pub fn work_list_file(proposal: Proposal) -> Text? {
 
 fn to_csv(orders: [WorkOrder]) -> Text {
   var writer = csv.Writer.for_people(',')
-  writer.write_row(["No.", "Outcome", "Part", "From", "To", "Travel"])
+  writer.write_row(["No.", "Outcome", "Part", "From", "To", "Travel", "Condition"])
   for order in orders {
     writer.write_row([
       "{order.number}",
@@ -69,6 +71,7 @@ fn to_csv(orders: [WorkOrder]) -> Text {
       order.from,
       order.to,
       order.travel,
+      order.condition,
     ])
   }
 

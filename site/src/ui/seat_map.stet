@@ -1,4 +1,5 @@
 // The returned cabin above the proposed one, with a ribbon from each reused unit to its new place.
+import icons { Icon }
 import extra/zoomable { Zoomable }
 import ../catalog { Class }
 import ../desk
@@ -87,6 +88,7 @@ view Legend(refit: Refit, coloring: Coloring) {
         }
       }
     }
+    if refit.before.worn_units() > 0 { <li><Icon name={icons.x}/>"Worn out"</li> }
   </ul>
 }
 

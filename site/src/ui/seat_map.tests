@@ -1,4 +1,5 @@
 import test_tabs { BrowserTab, css, open_tab }
+import ./page_helpers { mark }
 
 with test_tabs
 
@@ -72,6 +73,17 @@ test "a removed unit's story says where it was" {
   tab = open_tab("/")
   tab.hover(css(".plan-returned .unit[transform='translate(200 -71)']"))
   expect tab.texts(css(".story")) == ["Heron recliner is removed from Row 3 right, station 200."]
+}
+
+test "a worn-out unit is crossed out in either coloring, and its story says so" {
+  tab = open_tab("/")
+  mark(tab, "Row 1 left, station 124")
+  tab.click(each("What happens", "Classes"))
+  expect tab.count(css(".unit:has(.cross)")) == 1
+  expect tab.texts(css(".legend li")).last() == "Worn out"
+  tab.hover(css(".plan-returned .unit[transform='translate(124 11)']:has(.cross)"))
+  expect tab.texts(css(".story"))
+    == ["Heron recliner is worn out, and is removed from Row 1 left, station 124."]
 }
 
 test "a row's number is level with its middle" {

@@ -4,6 +4,9 @@
 .outline { fill: transparent }
 .traced .outline { stroke: white; stroke-width: 3 }
 
+.cross { stroke: var(--foreground); stroke-width: 2.5; stroke-linecap: round }
+.cross.halo { stroke: var(--map-floor); stroke-width: 6 }
+
 [data-tone="removed"] .body { fill-opacity: 0.16; stroke: var(--tone); stroke-width: 1.2 }
 [data-tone="removed"] .detail { fill: var(--tone) }
 [data-tone="removed"] .symbol { color: var(--tone) }

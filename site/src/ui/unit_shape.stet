@@ -23,8 +23,16 @@ pub view UnitShape(unit: Unit, ...g) {
         <g class="symbol" transform="translate(8 18)"><FixtureIcon fixture={fixture}/></g>
       }
     }
+    if unit.is_worn { <Cross width={unit.item.depth()}/> }
     <rect class="outline" width={unit.item.depth()} height={unit_width} rx="5"/>
   </g>
+}
+
+// The wider stroke behind keeps it clear on any color, and on paper.
+view Cross(width: Int) {
+  for is_halo in [true, false] {
+    <path class="cross" class.halo={is_halo} d="M2 3 L{width - 2} {unit_width - 3} M{width - 2} 3 L2 {unit_width - 3}"/>
+  }
 }
 
 view Seats(model: SeatModel) {

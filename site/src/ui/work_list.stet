@@ -17,6 +17,7 @@ pub view WorkList() {
     column("from", "From"),
     column("to", "To"),
     column("travel", "Travel", sortable: false),
+    column("condition", "Condition", filter: true),
   ]
   live table = data_table.table(@orders, order => "{order.number}", @columns)
 
