@@ -1,4 +1,5 @@
 // What a refit costs, in whole dollars. Only this file can make a Quote.
+import fields
 import ./aircraft { passenger_limit }
 import ./cabin { seat_count }
 import ./part { Part, part_of }
@@ -64,8 +65,8 @@ pub fn quote_for(refit: Refit, new_covers: Bool) -> Quote? {
   is_new_layout = not refit.has_same_layout()
   engineered = if is_new_layout { schedule.changed_fixtures(refit) } else { 0 }
   lines = [
-    purchase(:seats, refit),
-    purchase(:fixtures, refit),
+    bought_line(:seats, refit),
+    bought_line(:fixtures, refit),
     at_rate(:covers, covers, cover_price),
     at_rate(:labor, schedule.labor_hours(refit, covers), hourly_rate),
     at_rate(:layout_approval, if is_new_layout { 1 } else { 0 }, layout_fee),
@@ -79,12 +80,31 @@ fn at_rate(charge: Charge, quantity: Int, rate: Int) -> Line {
   Line { charge, quantity, amount: quantity * rate }
 }
 
-fn purchase(charge: Charge, refit: Refit) -> Line {
+fn bought_line(charge: Charge, refit: Refit) -> Line {
   claim if result.quantity > 0 { result.amount > 0 and not is_unchanged(refit) }
 
-  bought = refit.jobs.filter(job => job.fate() == :bought).map(job => part_of(refit.unit(job)))
-  parts = bought.filter(part => charge_for(part) == charge)
+  parts = bought_parts(refit).filter(part => charge_for(part) == charge)
   Line { charge, quantity: parts.size, amount: parts.sum(part => part.price()) }
+}
+
+fn bought_parts(refit: Refit) -> List<Part> {
+  refit.jobs.filter(job => job.fate() == :bought).map(job => part_of(refit.unit(job)))
+}
+
+pub data Purchase { name: Text, quantity: Int, amount: Int }
+pub Purchase is fields.Fields
+
+// What's bought, by seat model and then by fixture. A model's two sides are counted together.
+pub fn purchases(refit: Refit) -> List<Purchase> {
+  var by_name = Map<Text, Purchase>()
+  for part in bought_parts(refit).sorted_by(part => Int(charge_for(part))) {
+    name = part.label()
+    edit item = by_name.get_or_insert(name, Purchase { name, quantity: 0, amount: 0 })
+    item.quantity += 1
+    item.amount += part.price()
+  }
+
+  by_name.values()
 }
 
 table charge_for(part: Part) -> Charge {

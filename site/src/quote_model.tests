@@ -9,7 +9,7 @@ import ./deal { Deal }
 import ./helpers { quotable, worn_by }
 import ./planner { pack }
 import ./proposal { Proposal }
-import ./quote { Charge, Quote, quote_for }
+import ./quote { Charge, Quote, purchases, quote_for }
 import ./refit { Refit }
 import ./schedule { Stage }
 
@@ -105,6 +105,11 @@ test "any deal is quoted as the plain model says" (start: Deal, wear: List<Bool>
   proposal = Proposal(deal)
   quote = proposal.quote else panic("it wasn't quoted")
   expect_quote(quote, returned.marked(deal.worn), proposal.refit.after, deal.new_covers)
+
+  bought = purchases(proposal.refit)
+  charged = quote.lines.filter(line => line.charge is :seats | :fixtures)
+  expect bought.sum(it => it.quantity) == charged.sum(it => it.quantity)
+  expect bought.sum(it => it.amount) == charged.sum(it => it.amount)
 }
 
 // Two cabins that are drawn at random have little in common, so this one makes small refits.

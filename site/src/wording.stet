@@ -31,6 +31,11 @@ pub fn describe_condition(is_worn: Bool) -> Text {
   if is_worn { "worn out" } else { "sound" }
 }
 
+pub fn describe_wear(worn_units: Int) -> Text {
+  if worn_units == 0 { return "No units are worn out." }
+  "{worn_units.with_noun("unit is", "units are")} worn out."
+}
+
 pub fn describe_passage(exit: Exit) -> Text {
   "{exit.label}: stations {exit.start} to {exit.end} stay clear"
 }

@@ -7,7 +7,16 @@ import ./proposal { Proposal }
 import ./refit { Job, Refit }
 import ./wording { describe_condition, describe_place }
 
-pub data WorkOrder { number: Int, outcome: Text, part: Text, from: Text, to: Text, travel: Text, condition: Text }
+pub data WorkOrder {
+  number: Int,
+  outcome: Text,
+  part: Text,
+  from: Text,
+  to: Text,
+  travel: Text,
+  condition: Text,
+}
+
 pub WorkOrder is fields.Fields
 
 // The jobs are numbered from the nose to the tail.

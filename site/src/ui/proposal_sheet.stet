@@ -3,13 +3,21 @@ import fields
 import extra/data_table { column }
 import ../catalog { Class }
 import ../desk
-import ../quote { Line, Quote, cover_price, fixture_fee, hangar_rate, hourly_rate }
-import ../wording { dollars }
+import ../quote {
+  Line, Purchase, Quote, cover_price, fixture_fee, hangar_rate, hourly_rate, purchases,
+}
+import ../wording { describe_wear, dollars }
 import ./timeline { Timeline }
 
 pub view ProposalSheet() {
+  live bought = purchases(desk.proposal.refit)
+
   <div class="sheet">
-    <section class="seating"><h2>"Seats"</h2><SeatTable/></section>
+    <section class="seating">
+      <h2>"Seats"</h2>
+      <SeatTable/>
+      <p class="wear">{describe_wear(desk.proposal.refit.before.worn_units())}</p>
+    </section>
     if desk.proposal.quote is some(quote) {
       if quote.lines.is_empty() {
         <p class="empty">
@@ -18,6 +26,11 @@ pub view ProposalSheet() {
       } else {
         <section class="cost"><h2>"Refit cost"</h2><CostTable quote={quote}/></section>
         <section><h2>"Days out of service"</h2><Timeline quote={quote}/></section>
+        if not @bought.is_empty() {
+          <section class="bought">
+            <h2>"What's bought"</h2><PurchaseTable bought={@bought}/>
+          </section>
+        }
       }
     } else {
       <p class="empty">"There's no cost or schedule until this layout can be quoted."</p>
@@ -95,4 +108,19 @@ view CostTable(quote: Quote) {
   live table = data_table.table(cost_lines(quote), line => line.name, @columns)
 
   <data_table.Table table={@table} label="Refit cost" cards={false} class="totaled"/>
+}
+
+view PurchaseTable(bought: List<Purchase>) {
+  live columns = [
+    column("name", "Part", sortable: false),
+    column("quantity", "Units", sortable: false),
+    column("amount", "Amount", sortable: false),
+  ]
+  live table = data_table.table(bought, item => item.name, @columns)
+
+  <data_table.Table table={@table} label="What's bought" cards={false}>
+    view cell(item, field) {
+      if field == "amount" { {dollars(item.amount)} } else { {@table.cell_text(item, field)} }
+    }
+  </data_table.Table>
 }

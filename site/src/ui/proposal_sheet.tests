@@ -1,5 +1,5 @@
-import test_tabs { BrowserTab, css, open_tab }
-import ./page_helpers { start_from, table_rows }
+import test_tabs { BrowserTab, css, open_tab, role }
+import ./page_helpers { mark, start_from, table_rows }
 
 with test_tabs
 
@@ -28,6 +28,26 @@ test "the cost is itemized" {
   ]
   tab.click("New covers in the airline's colors")
   expect table_rows(tab, ".cost")[2] == "New seat covers | 134 at $380 | $50,920"
+}
+
+test "the proposal counts what's worn out and names what's bought, on paper too" {
+  tab = open_tab("/")
+  expect tab.is_visible("No units are worn out.")
+  expect table_rows(tab, ".bought")
+    == ["Plover comfort | 8 | $139,200", "Snack galley | 1 | $78,000"]
+
+  mark(tab, "Row 1 left, station 124")
+  tab.click(role(:tab, "Proposal"))
+  expect tab.texts(css(".wear")) == ["1 unit is worn out."]
+  mark(tab, "Row 2 left, station 162")
+  mark(tab, "Row 3 left, station 200")
+  tab.set_printing(true)
+  expect tab.is_visible("3 units are worn out.")
+  expect table_rows(tab, ".bought") == [
+    "Heron recliner | 1 | $31,000",
+    "Plover comfort | 8 | $139,200",
+    "Snack galley | 1 | $78,000",
+  ]
 }
 
 fn busy_days(tab: BrowserTab, stage: Str) -> List<Int> {

@@ -54,7 +54,16 @@ action remove(entry: Entry) {
   }
 }
 
-data Summary { number: Int, parties: Text, layout: Text, seats: Int, cost: Int?, days: Int? }
+data Summary {
+  number: Int,
+  parties: Text,
+  layout: Text,
+  seats: Int,
+  cost: Int?,
+  days: Int?,
+  worn: Int,
+}
+
 pub Summary is fields.Fields
 
 fn summarize(entry: Entry) -> Summary {
@@ -75,6 +84,7 @@ fn summarize(entry: Entry) -> Summary {
     seats: cabin.passengers(),
     cost: proposal.quote?.total(),
     days: proposal.quote?.days(),
+    worn: proposal.refit.before.worn_units(),
   }
 }
 
@@ -87,6 +97,7 @@ pub view ShortlistTable() {
     column("seats", "Seats"),
     column("cost", "Cost"),
     column("days", "Days"),
+    column("worn", "Worn out"),
     data_table.actions_column("Actions", width: 120),
   ]
   live table = data_table.table(@entries.map(summarize), it => "{it.number}", @columns)

@@ -3,7 +3,7 @@ import test_tabs { BrowserTab, css, open_tab, role, wait }
 import ../briefs { Brief }
 import ../change { changed }
 import ../deal { Deal, opening_deal }
-import ./page_helpers { table_rows, warnings }
+import ./page_helpers { mark, table_rows, warnings }
 
 with test_tabs
 
@@ -24,14 +24,24 @@ test "each option has its own figures, and can be opened again" {
   same =
     "MSN 1412 for Northlight Air | 8 Business at 38 in, 24 Premium at 35 in, 126 Economy at 30 in"
   expect table_rows(tab, ".shortlist") == [
-    "1 | {same} | 158 | $431,950 | 16 | Open",
-    "2 | {same}, rows lined up | 158 | $396,390 | 12 | Open",
+    "1 | {same} | 158 | $431,950 | 16 | 0 | Open",
+    "2 | {same}, rows lined up | 158 | $396,390 | 12 | 0 | Open",
   ]
 
   tab.click("Open option 1")
   expect tab.texts(css(".figure"))[2] == "$431,950"
   tab.click("Undo")
   expect tab.texts(css(".figure"))[2] == "$396,390"
+}
+
+test "each option keeps its own marks, and counts them" {
+  tab = open_with_two_options()
+  mark(tab, "Row 1 left, station 124")
+  mark(tab, "Nose bay left, station 0")
+  tab.click("Add to shortlist")
+  mark(tab, "Row 1 left, station 124")
+  tab.click(role(:tab, "Shortlist"))
+  expect tab.texts(css(".shortlist tbody tr > :nth-child(7)")) == ["0", "0", "2"]
 }
 
 test "a deal can't be listed twice, or without a quote" {
@@ -74,7 +84,7 @@ test "a saved option that's over the passenger limit has no price" {
   tab.reload()
   tab.click(role(:tab, "Shortlist"))
   expect table_rows(tab, ".shortlist")
-    == ["1 | MSN 1412 for Northlight Air | 192 Economy at 28 in | 192 | No quote |  | Open"]
+    == ["1 | MSN 1412 for Northlight Air | 192 Economy at 28 in | 192 | No quote |  | 0 | Open"]
 }
 
 fn open_with_saved(text: Str) -> BrowserTab {

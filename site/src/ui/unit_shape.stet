@@ -31,7 +31,11 @@ pub view UnitShape(unit: Unit, ...g) {
 // The wider stroke behind keeps it clear on any color, and on paper.
 view Cross(width: Int) {
   for is_halo in [true, false] {
-    <path class="cross" class.halo={is_halo} d="M2 3 L{width - 2} {unit_width - 3} M{width - 2} 3 L2 {unit_width - 3}"/>
+    <path
+      class="cross"
+      class.halo={is_halo}
+      d="M2 3 L{width - 2} {unit_width - 3} M{width - 2} 3 L2 {unit_width - 3}"
+    />
   }
 }
 
