@@ -1,5 +1,4 @@
 // What a refit costs, in whole dollars. Only this file can make a Quote.
-import fields
 import ./aircraft { passenger_limit }
 import ./cabin { seat_count }
 import ./part { Part, part_of }
@@ -83,21 +82,21 @@ fn at_rate(charge: Charge, quantity: Int, rate: Int) -> Line {
 fn bought_line(charge: Charge, refit: Refit) -> Line {
   claim if result.quantity > 0 { result.amount > 0 and not is_unchanged(refit) }
 
-  parts = bought_parts(refit).filter(part => charge_for(part) == charge)
+  parts = bought_parts(charge, refit)
   Line { charge, quantity: parts.size, amount: parts.sum(part => part.price()) }
 }
 
-fn bought_parts(refit: Refit) -> List<Part> {
-  refit.jobs.filter(job => job.fate() == :bought).map(job => part_of(refit.unit(job)))
+fn bought_parts(charge: Charge, refit: Refit) -> List<Part> {
+  bought = refit.jobs.filter(job => job.fate() == :bought).map(job => part_of(refit.unit(job)))
+  bought.filter(part => charge_for(part) == charge)
 }
 
 pub data Purchase { name: Text, quantity: Int, amount: Int }
-pub Purchase is fields.Fields
 
-// What's bought, by seat model and then by fixture. A model's two sides are counted together.
-pub fn purchases(refit: Refit) -> List<Purchase> {
+// What a line of the quote buys, by seat model or fixture. A model's two sides are counted together.
+pub fn purchases(charge: Charge, refit: Refit) -> List<Purchase> {
   var by_name = Map<Text, Purchase>()
-  for part in bought_parts(refit).sorted_by(part => Int(charge_for(part))) {
+  for part in bought_parts(charge, refit) {
     name = part.label()
     edit item = by_name.get_or_insert(name, Purchase { name, quantity: 0, amount: 0 })
     item.quantity += 1

@@ -106,10 +106,11 @@ test "any deal is quoted as the plain model says" (start: Deal, wear: List<Bool>
   quote = proposal.quote else panic("it wasn't quoted")
   expect_quote(quote, returned.marked(deal.worn), proposal.refit.after, deal.new_covers)
 
-  bought = purchases(proposal.refit)
-  charged = quote.lines.filter(line => line.charge is :seats | :fixtures)
-  expect bought.sum(it => it.quantity) == charged.sum(it => it.quantity)
-  expect bought.sum(it => it.amount) == charged.sum(it => it.amount)
+  for line in quote.lines.filter(it => it.charge is :seats | :fixtures) {
+    bought = purchases(line.charge, proposal.refit)
+    expect (bought.sum(it => it.quantity), bought.sum(it => it.amount))
+      == (line.quantity, line.amount)
+  }
 }
 
 // Two cabins that are drawn at random have little in common, so this one makes small refits.

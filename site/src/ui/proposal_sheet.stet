@@ -3,20 +3,18 @@ import fields
 import extra/data_table { column }
 import ../catalog { Class }
 import ../desk
-import ../quote {
-  Line, Purchase, Quote, cover_price, fixture_fee, hangar_rate, hourly_rate, purchases,
-}
+import ../quote { Line, Quote, cover_price, fixture_fee, hangar_rate, hourly_rate, purchases }
 import ../wording { describe_wear, dollars }
 import ./timeline { Timeline }
 
 pub view ProposalSheet() {
-  live bought = purchases(desk.proposal.refit)
-
   <div class="sheet">
     <section class="seating">
-      <h2>"Seats"</h2>
+      <header>
+        <h2>"Seats"</h2>
+        <p class="wear">{describe_wear(desk.proposal.refit.before.worn_units())}</p>
+      </header>
       <SeatTable/>
-      <p class="wear">{describe_wear(desk.proposal.refit.before.worn_units())}</p>
     </section>
     if desk.proposal.quote is some(quote) {
       if quote.lines.is_empty() {
@@ -26,11 +24,6 @@ pub view ProposalSheet() {
       } else {
         <section class="cost"><h2>"Refit cost"</h2><CostTable quote={quote}/></section>
         <section><h2>"Days out of service"</h2><Timeline quote={quote}/></section>
-        if not @bought.is_empty() {
-          <section class="bought">
-            <h2>"What's bought"</h2><PurchaseTable bought={@bought}/>
-          </section>
-        }
       }
     } else {
       <p class="empty">"There's no cost or schedule until this layout can be quoted."</p>
@@ -90,7 +83,9 @@ fn cost_lines(quote: Quote) -> List<CostLine> {
 fn basis(line: Line) -> Text {
   count = line.quantity
   match line.charge {
-    :seats | :fixtures => "{count} at list price"
+    :seats | :fixtures => purchases(line.charge, desk.proposal.refit)
+      .map(it => "{it.quantity} {it.name} ({dollars(it.amount)})")
+      .join(", ")
     :covers => "{count} at {dollars(cover_price)}"
     :labor => "{count.with_noun("hour", "hours")} at {dollars(hourly_rate)}"
     :layout_approval => "Flat fee"
@@ -108,19 +103,4 @@ view CostTable(quote: Quote) {
   live table = data_table.table(cost_lines(quote), line => line.name, @columns)
 
   <data_table.Table table={@table} label="Refit cost" cards={false} class="totaled"/>
-}
-
-view PurchaseTable(bought: List<Purchase>) {
-  live columns = [
-    column("name", "Part", sortable: false),
-    column("quantity", "Units", sortable: false),
-    column("amount", "Amount", sortable: false),
-  ]
-  live table = data_table.table(bought, item => item.name, @columns)
-
-  <data_table.Table table={@table} label="What's bought" cards={false}>
-    view cell(item, field) {
-      if field == "amount" { {dollars(item.amount)} } else { {@table.cell_text(item, field)} }
-    }
-  </data_table.Table>
 }

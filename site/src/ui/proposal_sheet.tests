@@ -18,8 +18,8 @@ test "seats are counted by class, before and after" {
 test "the cost is itemized" {
   tab = open_tab("/")
   expect table_rows(tab, ".cost") == [
-    "New seat units | 8 at list price | $139,200",
-    "New fixtures | 1 at list price | $78,000",
+    "New seat units | 8 Plover comfort ($139,200) | $139,200",
+    "New fixtures | 1 Snack galley ($78,000) | $78,000",
     "Labor | 625 hours at $110 | $68,750",
     "Layout certification | Flat fee | $45,000",
     "Fixture engineering | 3 at $15,000 | $45,000",
@@ -33,8 +33,6 @@ test "the cost is itemized" {
 test "the proposal counts what's worn out and names what's bought, on paper too" {
   tab = open_tab("/")
   expect tab.is_visible("No units are worn out.")
-  expect table_rows(tab, ".bought")
-    == ["Plover comfort | 8 | $139,200", "Snack galley | 1 | $78,000"]
 
   mark(tab, "Row 1 left, station 124")
   tab.click(role(:tab, "Proposal"))
@@ -43,10 +41,9 @@ test "the proposal counts what's worn out and names what's bought, on paper too"
   mark(tab, "Row 3 left, station 200")
   tab.set_printing(true)
   expect tab.is_visible("3 units are worn out.")
-  expect table_rows(tab, ".bought") == [
-    "Heron recliner | 1 | $31,000",
-    "Plover comfort | 8 | $139,200",
-    "Snack galley | 1 | $78,000",
+  expect table_rows(tab, ".cost")[..2] == [
+    "New seat units | 1 Heron recliner ($31,000), 8 Plover comfort ($139,200) | $170,200",
+    "New fixtures | 1 Snack galley ($78,000) | $78,000",
   ]
 }
 
