@@ -80,6 +80,6 @@ view TopBar() {
 view Letterhead() {
   <hgroup class="letterhead">
     <h1>"Cabin refit proposal for {desk.deal.customer_name()}"</h1>
-    <p>"{model_name}, {desk.deal.airframe.serial}, returned by {desk.deal.airframe.airline}"</p>
+    <p>"{model_name}, {desk.deal.airframe.serial()}, returned by {desk.deal.airframe.airline()}"</p>
   </hgroup>
 }

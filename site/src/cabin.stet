@@ -62,6 +62,10 @@ pub fn Unit.end(self) -> Station {
 
 pub fn Unit.place(self) -> Place { Place { station: @station, side: @side } }
 
+pub fn Unit.overlaps(self, other: Unit) -> Bool {
+  @side == other.side and @station < other.end() and other.station < @end()
+}
+
 pub fn Unit.row(self) -> Row? {
   if @item is :seats(row) { row } else { none }
 }

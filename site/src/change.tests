@@ -1,5 +1,6 @@
 import ./catalog { models_for }
 import ./deal { opening_deal }
+import ./fleet { built_in }
 
 fn after(changes: [Change]) -> Wishes {
   var deal = opening_deal
@@ -56,7 +57,7 @@ test "an added class starts at a pitch and a number of rows that suit it" {
 test "a class starts with a seat that its menu offers" {
   added = after(Class.all.map(it => Change.withdraw(it)) + Class.all.map(it => Change.offer(it)))
   expect added.sections.size == 4
-  for wishes in Brief.all.map(it => it.wishes()) + Airframe.all.map(it => it.layout()) + [added] {
+  for wishes in Brief.all.map(it => it.wishes()) + built_in.map(it => it.layout()) + [added] {
     expect wishes.sections.all((class, section) => models_for(class).has(section.model))
   }
 }

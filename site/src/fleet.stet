@@ -2,15 +2,31 @@
 import json { Json }
 import ./cabin { Cabin }
 import ./planner { pack }
+import ./survey { Survey }
 import ./wishes { Section, Wishes }
 
-pub table Airframe | serial: Str | airline: Str {
-  meridian         | "MSN 1412"  | "Meridian Airways"
-  zest             | "MSN 1587"  | "Zest Air"
-  aurelia          | "MSN 1730"  | "Aurelia Atlantic"
+pub type Airframe = meridian | zest | aurelia | surveyed(Survey)
+pub Airframe is Json
+
+pub const built_in: List<Airframe> = [:meridian, :zest, :aurelia]
+
+pub fn Airframe.serial(self) -> Text {
+  match self {
+    :meridian => "MSN 1412"
+    :zest => "MSN 1587"
+    :aurelia => "MSN 1730"
+    :surveyed(survey) => survey.serial
+  }
 }
 
-pub Airframe is Json
+pub fn Airframe.airline(self) -> Text {
+  match self {
+    :meridian => "Meridian Airways"
+    :zest => "Zest Air"
+    :aurelia => "Aurelia Atlantic"
+    :surveyed(survey) => survey.airline
+  }
+}
 
 const meridian_layout = Wishes(
   [
@@ -62,7 +78,12 @@ pub fn Airframe.layout(self) -> Wishes {
     :meridian => meridian_layout
     :zest => zest_layout
     :aurelia => aurelia_layout
+    :surveyed(survey) => survey.layout()
   }
 }
 
-pub fn Airframe.returned_cabin(self) -> Cabin { pack(@layout()) }
+pub fn Airframe.returned_cabin(self) -> Cabin {
+  claim result == if self is :surveyed(survey) { survey.cabin } else { pack(@layout()) }
+
+  if self is :surveyed(survey) { survey.cabin } else { pack(@layout()) }
+}

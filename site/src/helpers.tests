@@ -6,6 +6,7 @@ import ./change { changed }
 import ./deal { Deal }
 import ./proposal { Proposal }
 import ./refit { Fate }
+import ./survey { Finding, Survey }
 import ./wishes { RowCount, Section, Wishes }
 
 pub fn section(model: SeatModel, pitch: Inches, rows: RowCount) -> Section {
@@ -31,6 +32,10 @@ pub fn expect_legroom(wishes: Wishes, cabin: Cabin) {
       free_from = max(free_from, unit.end())
     }
   }
+}
+
+pub fn survey_of(findings: [Finding]) -> Survey {
+  Survey.of("MSN 2044", "Kestrel Air", findings) else panic("it was refused")
 }
 
 // Marks the units at these stations, on one side, as worn out.

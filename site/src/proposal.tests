@@ -1,7 +1,7 @@
 import ./briefs { Brief }
 import ./change { changed }
 import ./deal { opening_deal }
-import ./fleet { Airframe }
+import ./fleet { Airframe, built_in }
 import ./helpers { outcome, section, worn_at }
 import ./refit { Fate }
 
@@ -9,12 +9,12 @@ fn proposal_for(wishes: Wishes) -> Proposal { Proposal(Deal { ..opening_deal, wi
 
 test "the returned cabins have the seats that their layouts say" {
   // Meridian's last row has a lavatory on one side.
-  expect Airframe.all.map(airframe => airframe.returned_cabin().passengers())
+  expect built_in.map(airframe => airframe.returned_cabin().passengers())
     == [16 + 135, 180, 12 + 16 + 90]
 }
 
 test "every brief can be quoted on every aircraft, and a cabin as it was returned is free" {
-  for airframe in Airframe.all {
+  for airframe in built_in {
     expect Proposal(Deal { customer: "", airframe, wishes: airframe.layout() }).quote?.total() == 0
     for brief in Brief.all {
       expect Proposal(Deal { customer: "", airframe, wishes: brief.wishes() }).quote is not none

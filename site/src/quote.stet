@@ -93,7 +93,8 @@ fn bought_parts(charge: Charge, refit: Refit) -> List<Part> {
 
 pub data Purchase { name: Text, quantity: Int, amount: Int }
 
-// What a line of the quote buys, by seat model or fixture. A model's two sides are counted together.
+// What a line of the quote buys, by seat model or fixture. A model's two sides are counted
+// together.
 pub fn purchases(charge: Charge, refit: Refit) -> List<Purchase> {
   var by_name = Map<Text, Purchase>()
   for part in bought_parts(charge, refit) {

@@ -100,7 +100,7 @@ fn expect_quote(quote: Quote, before: Cabin, after: Cabin, new_covers: Bool) {
 }
 
 test "any deal is quoted as the plain model says" (start: Deal, wear: List<Bool>) {
-  returned = pack(start.airframe.layout())
+  returned = start.airframe.returned_cabin()
   deal = quotable(Deal { ..start, worn: worn_by(wear, returned) })
   proposal = Proposal(deal)
   quote = proposal.quote else panic("it wasn't quoted")

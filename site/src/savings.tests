@@ -1,6 +1,6 @@
 import ./briefs { Brief }
 import ./deal { opening_deal }
-import ./fleet { Airframe }
+import ./fleet { built_in }
 import ./helpers { quotable, section, worn_at, worn_by }
 import ./wishes { Wishes }
 
@@ -24,7 +24,7 @@ test "no saving trades the only lavatory for a galley" {
 }
 
 test "there's nothing to save on a free refit, or on one that has no quote" {
-  for airframe in Airframe.all {
+  for airframe in built_in {
     expect savings(Deal { customer: "", airframe, wishes: airframe.layout() }).is_empty()
   }
 

@@ -57,7 +57,7 @@ pub fn describe_strain(strain: Strain, passengers: Int) -> Text {
 pub fn describe_change(change: Change) -> Text {
   match change {
     :customer(_) => "Rename the airline"
-    :airframe(airframe) => "Use {airframe.serial}"
+    :airframe(airframe) => "Use {airframe.serial()}"
     :mark(_, true) => "Mark a unit worn out"
     :mark(_, false) => "Mark a unit sound"
     :start_from(brief) => "Start from {brief.label}"

@@ -37,7 +37,7 @@ pub view SeatMap() {
         <CabinPlan
           plan={:returned}
           refit={@refit}
-          airline={desk.deal.airframe.airline}
+          airline={desk.deal.airframe.airline()}
           coloring={@coloring}
         />
         <CabinPlan

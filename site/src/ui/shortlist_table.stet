@@ -79,7 +79,7 @@ fn summarize(entry: Entry) -> Summary {
 
   Summary {
     number: entry.number,
-    parties: "{entry.deal.airframe.serial} for {entry.deal.customer_name()}",
+    parties: "{entry.deal.airframe.serial()} for {entry.deal.customer_name()}",
     layout: features.join(", "),
     seats: cabin.passengers(),
     cost: proposal.quote?.total(),

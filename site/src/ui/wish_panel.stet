@@ -5,21 +5,14 @@ import ../alignment { max_slide }
 import ../briefs { Brief }
 import ../catalog { Class }
 import ../desk
-import ../fleet { Airframe }
+import ./aircraft_picker { AircraftPicker }
 import ./bay_grid { BayGrid }
 import ./class_card { ClassCard }
 
 pub view WishPanel() {
   <aside aria-label="The airline's wishes">
     <section>
-      <label>
-        "Returned aircraft"
-        <select value={desk.deal.airframe} on.change={desk.apply(:airframe(value))}>
-          for airframe in Airframe.all {
-            <option value={airframe.name}>"{airframe.serial}, from {airframe.airline}"</option>
-          }
-        </select>
-      </label>
+      <AircraftPicker/>
       <label>
         "Next airline"
         <input

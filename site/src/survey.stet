@@ -1,0 +1,140 @@
+// A returned cabin as it was found, which no wishes need have laid out. Whether a survey comes from
+// a file or from the browser's storage, it's built here, by the same rules.
+import json { Json }
+import unicode
+import ./aircraft { Bay, Exit, Side }
+import ./cabin { Cabin, Item, Row, Unit, seat_count }
+import ./catalog { Class, Fixture, SeatModel, models_for }
+import ./wishes { Section, Wishes, max_rows }
+
+// A serial or an airline, which has to fit on one line of a file.
+pub type Name = Text where not unicode.trim(it).is_empty() and not it.has('\n') and not it.has('\r')
+
+pub type Kind = seats(SeatModel, Class) | fixture(Fixture)
+
+// What a survey says of one unit, which may not be possible.
+pub data Finding { station: Int, side: Side, kind: Kind }
+pub Finding is Json
+
+pub fn finding_of(unit: Unit) -> Finding {
+  kind: Kind = match unit.item {
+    :seats(row) => :seats(row.model, row.class)
+    :fixture(fixture, _) => :fixture(fixture)
+  }
+
+  Finding { station: unit.station, side: unit.side, kind }
+}
+
+pub type Misfit =
+  | in_passage(Exit)
+  | outside_doors
+  | not_offered(SeatModel, Class)
+  | not_at_bay
+  | overlap(Unit)
+
+// A seat unit is between the doors and is offered in its class, and a fixture is at its bay.
+spec fn is_allowed(unit: Unit) -> Bool {
+  match unit.item {
+    :seats(row) =>
+      76 <= unit.station and unit.end() <= 1056 and models_for(row.class).has(row.model)
+    :fixture(_, bay) => unit.station == bay.start
+  }
+}
+
+// Stands a unit in the cabin, just where it was found.
+pub fn install(edit cabin: Cabin, finding: Finding, row_number: Int = 0) {
+  claim if fails { cabin == old cabin }
+  claim if succeeds {
+    cabin.units.last() is some(unit)
+      and cabin.units == (old cabin).units + [unit]
+      and finding_of(unit) == finding
+      and is_allowed(unit)
+      and not unit.is_worn
+  }
+
+  item = item_for(finding, row_number)
+  unit = Unit.at(item, finding.side, finding.station) else panic("a bay blocks an exit")
+  if cabin.units.first_where(other => other.overlaps(unit)) is some(other) {
+    fail Misfit.overlap(other)
+  }
+
+  cabin.install(unit)
+}
+
+fn item_for(finding: Finding, number: Int) -> Item {
+  station = finding.station
+  match finding.kind {
+    :seats(model, class) => {
+      passage = Exit.all.first_where(exit => exit.start - model.depth < station < exit.end)
+      if passage is some(exit) { fail Misfit.in_passage(exit) }
+      if not (Exit.front_door.end <= station <= Exit.rear_door.start - model.depth) {
+        fail Misfit.outside_doors
+      }
+
+      if not models_for(class).has(model) { fail Misfit.not_offered(model, class) }
+      :seats(Row { number, class, model })
+    }
+    :fixture(fixture) => {
+      bay = Bay.all.first_where(it => it.start == station) else fail Misfit.not_at_bay
+      :fixture(fixture, bay)
+    }
+  }
+}
+
+// Which of its units are worn out is kept in the deal, as it is for a built-in aircraft.
+pub type Survey { pub readonly serial: Name, pub readonly airline: Name, pub readonly cabin: Cabin }
+  claim every unit in @cabin.units { is_allowed(unit) and not unit.is_worn }
+  claim seat_count(@cabin) > 0
+
+// Returns none if a unit can't stand where it was found, or if there are no seats.
+pub fn Survey.of(serial: Name, airline: Name, findings: [Finding]) -> Survey? {
+  claim if result is some(survey) {
+    survey.serial == serial
+      and survey.airline == airline
+      and is_permutation(survey.cabin.units.map(finding_of), findings)
+  }
+
+  var cabin = Cabin(), rows = Set<Int>()
+  for finding in findings.sorted_by(it => (it.station, Int(it.side))) {
+    if finding.kind is :seats(_, _) { _ = rows.add(finding.station) }
+    install(edit cabin, finding, row_number: rows.size) catch _ { return none }
+  }
+
+  if cabin.passengers() == 0 { return none }
+  Survey { serial, airline, cabin }
+}
+
+pub data SavedSurvey is Json { serial: Name, airline: Name, units: List<Finding> }
+
+pub Survey is StandIn {
+  fn stand_in(self) -> SavedSurvey {
+    SavedSurvey { serial: @serial, airline: @airline, units: @cabin.units.map(finding_of) }
+  }
+
+  fn from_stand_in(take saved: SavedSurvey) -> Survey? {
+    Survey.of(saved.serial, saved.airline, saved.units)
+  }
+}
+
+// The wishes that come nearest to this cabin.
+pub fn Survey.layout(self) -> Wishes {
+  var fixtures = List<(Bay, Side, Fixture)>()
+  for unit in @cabin.units {
+    if unit.item is :fixture(fixture, bay) { fixtures.push((bay, unit.side, fixture)) }
+  }
+
+  Wishes(Class.all.filter_map(class => (class, try section_like(class, @cabin))), fixtures)
+}
+
+fn section_like(class: Class, cabin: Cabin) -> Section? {
+  units = cabin.from_nose().filter(unit => unit.row()?.class == class)
+  model = (try (try units.first()).row()).model
+  var gaps = List<Int>()
+  for i in 1..units.size {
+    gap = units[i].station - units[i - 1].station
+    if gap > 0 { gaps.push(gap) }
+  }
+
+  pitch = (gaps.min() else model.min_pitch).clamp(model.min_pitch, model.max_pitch)
+  Section { model, pitch, rows: min(gaps.size + 1, max_rows) }
+}
