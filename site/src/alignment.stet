@@ -61,7 +61,7 @@ fn with_next_row(
 
   earliest = tight.back - section.model.depth
   var drafts: List<Draft> = [tight]
-  if old_row_behind(earliest, section.model, returned) is some(station) {
+  for station in old_rows_behind(earliest, section.model, returned) {
     var slid = from.draft
     if slid.add_row_at(class, section, station) { drafts.push(slid) }
   }
@@ -73,11 +73,12 @@ fn with_next_row(
   })
 }
 
-fn old_row_behind(station: Int, model: SeatModel, returned: Cabin) -> Int? {
-  unit = try returned.units.first_where(
+// There can be two, where a surveyed cabin's sides don't line up.
+fn old_rows_behind(station: Int, model: SeatModel, returned: Cabin) -> Set<Int> {
+  units = returned.units.filter(
     it => station < it.station <= station + max_slide and it.row()?.model == model
   )
-  unit.station
+  Set.of(units.map(unit => Int(unit.station)))
 }
 
 // The last row's units that stand where the same part stood, in this condition.

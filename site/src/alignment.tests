@@ -1,8 +1,9 @@
 import ./aircraft { Bay, Place, Side }
 import ./catalog { Fixture }
 import ./fleet { Airframe }
-import ./helpers { expect_legroom, section, stations, worn_by }
+import ./helpers { expect_legroom, section, stations, survey_of, worn_by }
 import ./refit { Refit }
+import ./survey { Finding }
 
 fn economy(pitch: Int, rows: Int) -> Wishes {
   Wishes([(:economy, section(:linnet, pitch, rows))], [])
@@ -56,6 +57,16 @@ test "one sound unit is kept rather than two replaced in place" {
   ]
   expect stations(align(economy(30, 2), pack(Wishes(sections, [])).marked(Set.of(worn))), :left)
     == [82, 113]
+}
+
+fn linnet_at(station: Int, side: Side) -> Finding {
+  Finding { station, side, kind: :seats(:linnet, :economy) }
+}
+
+test "where a survey's two sides don't line up, a row can slide onto either" {
+  cabin = survey_of([linnet_at(84, :left), linnet_at(87, :right)]).cabin
+  expect stations(align(economy(30, 1), cabin), :left) == [84]
+  expect stations(align(economy(30, 1), worn_rows(cabin, [84])), :left) == [87]
 }
 
 fn expect_no_loss(wishes: Wishes, returned: Cabin) {
@@ -160,6 +171,20 @@ test "no other choice of slides keeps more, or keeps as many and replaces more i
   packed = pack(wishes)
   rows = wishes.in_order().flat_map(it => List.filled(packed.rows_in(it.0), it))
   expect best_merit(Draft(wishes), rows, packed, returned)
+    == merit(returned, align(wishes, returned))
+}
+
+test "nor does any other choice do better on a survey whose sides don't line up" (
+  offsets: [Slack; 8],
+  wear: List<Bool>,
+) {
+  sound = survey_of(
+    List.filled_by(8, i => linnet_at(82 + 32 * (i / 2) + offsets[i], Side.all[i % 2]))
+  ).cabin
+  returned = sound.marked(worn_by(wear, sound))
+  wishes = economy(30, 4)
+  rows = List.filled(4, wishes.in_order()[0])
+  expect best_merit(Draft(wishes), rows, pack(wishes), returned)
     == merit(returned, align(wishes, returned))
 }
 
