@@ -60,6 +60,10 @@ pub fn Unit.end(self) -> Station {
   @station + @item.depth()
 }
 
+pub fn condition_name(is_worn: Bool) -> Text {
+  if is_worn { "worn out" } else { "sound" }
+}
+
 pub fn Unit.place(self) -> Place { Place { station: @station, side: @side } }
 
 pub fn Unit.overlaps(self, other: Unit) -> Bool {

@@ -5,11 +5,13 @@ import ./catalog { Class, Fixture, Inches, SeatModel }
 import ./deal { Deal }
 import ./fleet { Airframe }
 import ./planner { pack }
+import ./survey { Survey }
 import ./wishes { RowCount, Section, Wishes }
 
 pub type Change =
   | customer(Text)
   | airframe(Airframe)
+  | load(Survey, worn: List<Place>)
   | mark(Place, is_worn: Bool)
   | start_from(Brief)
   | start_as_returned
@@ -36,6 +38,7 @@ pub fn changed(take deal: Deal, change: Change) -> Deal {
   match change {
     :customer(name) => deal.customer = name
     :airframe(airframe) => (deal.airframe, deal.worn) = (airframe, Set())
+    :load(survey, worn) => (deal.airframe, deal.worn) = (:surveyed(survey), Set.of(worn))
     :mark(place, true) => if has_unit_at(deal.airframe, place) { _ = deal.worn.add(place) }
     :mark(place, false) => _ = deal.worn.swap_remove(place)
     :start_from(brief) => deal.wishes = brief.wishes()

@@ -3,10 +3,11 @@ import ./aircraft { Place, Side, Station }
 import ./cabin { Cabin }
 import ./catalog { Inches, SeatModel }
 import ./change { changed }
-import ./deal { Deal }
+import ./deal { Deal, opening_deal }
 import ./proposal { Proposal }
 import ./refit { Fate }
 import ./survey { Finding, Survey }
+import ./survey_file { read_survey, survey_file }
 import ./wishes { RowCount, Section, Wishes }
 
 pub fn section(model: SeatModel, pitch: Inches, rows: RowCount) -> Section {
@@ -36,6 +37,18 @@ pub fn expect_legroom(wishes: Wishes, cabin: Cabin) {
 
 pub fn survey_of(findings: [Finding]) -> Survey {
   Survey.of("MSN 2044", "Kestrel Air", findings) else panic("it was refused")
+}
+
+pub fn loaded(take deal: Deal, text: Str) -> Deal {
+  (survey, worn) = read_survey(text) catch _ { panic("it was refused") }
+  changed(deal, :load(survey, worn))
+}
+
+// MSN 1587's survey under other names, with its first 13 rows 5 inches further aft.
+pub fn kestrel_file() -> Text {
+  var text = survey_file(changed(opening_deal, :airframe(:zest)))
+  for station in 83..=431 by 29 { text = text.replace("\n{station},", "\n{station + 5},") }
+  text.replace("MSN 1587,Zest Air", "MSN 2044,Kestrel Air")
 }
 
 // Marks the units at these stations, on one side, as worn out.

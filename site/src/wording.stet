@@ -27,10 +27,6 @@ pub fn describe_place(unit: Unit) -> Text {
   "{name} {unit.side.name}, station {unit.station}"
 }
 
-pub fn describe_condition(is_worn: Bool) -> Text {
-  if is_worn { "worn out" } else { "sound" }
-}
-
 pub fn describe_wear(worn_units: Int) -> Text {
   if worn_units == 0 { return "No units are worn out." }
   "{worn_units.with_noun("unit is", "units are")} worn out."
@@ -58,6 +54,7 @@ pub fn describe_change(change: Change) -> Text {
   match change {
     :customer(_) => "Rename the airline"
     :airframe(airframe) => "Use {airframe.serial()}"
+    :load(survey, _) => "Load the survey of {survey.serial}"
     :mark(_, true) => "Mark a unit worn out"
     :mark(_, false) => "Mark a unit sound"
     :start_from(brief) => "Start from {brief.label}"

@@ -1,11 +1,11 @@
 // A refit's jobs, as the hangar reads them.
 import csv
 import fields
-import ./cabin { Unit, seat_count }
+import ./cabin { Unit, condition_name, seat_count }
 import ./part { part_of }
 import ./proposal { Proposal }
 import ./refit { Job, Refit }
-import ./wording { describe_condition, describe_place }
+import ./wording { describe_place }
 
 pub data WorkOrder {
   number: Int,
@@ -34,7 +34,7 @@ fn order_for(job: Job, number: Int, refit: Refit) -> WorkOrder {
     from: before.map(describe_place) else "",
     to: after.map(describe_place) else "",
     travel: if before is some(from) and after is some(to) { travel(from, to) } else { "" },
-    condition: before.map(unit => describe_condition(unit.is_worn)) else "",
+    condition: before.map(unit => condition_name(unit.is_worn)) else "",
   }
 }
 

@@ -1,10 +1,10 @@
 // Every returned unit, with a box that marks it worn out.
 import fields
 import extra/data_table { DataTable, column }
-import ../cabin { Unit }
+import ../cabin { Unit, condition_name }
 import ../desk
 import ../part { part_of }
-import ../wording { describe_condition, describe_place }
+import ../wording { describe_place }
 
 data UnitLine { position: Size, location: Text, part: Text, condition: Text }
 pub UnitLine is fields.Fields
@@ -14,7 +14,7 @@ fn unit_lines(units: [Unit]) -> List<UnitLine> {
     position,
     location: describe_place(units[position]),
     part: part_of(units[position]).label(),
-    condition: describe_condition(units[position].is_worn),
+    condition: condition_name(units[position].is_worn),
   })
 }
 
@@ -49,6 +49,6 @@ view WornBox(unit: Unit) {
       checked={unit.is_worn}
       on.change={desk.apply(:mark(unit.place(), checked))}
     />
-    {describe_condition(unit.is_worn)}
+    {condition_name(unit.is_worn)}
   </label>
 }
