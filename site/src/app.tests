@@ -96,6 +96,23 @@ test "the deal outlasts a reload" {
   expect tab.value("Next airline") == "Fjord Air" and seats(tab) == "155"
 }
 
+test "a deal and an option that were saved before there were surveys open as they did" {
+  saved = `{"customer":"Fjord Air","airframe":"zest","wishes":{"sections":[["economy",`
+    + `{"model":"swift","pitch":28,"rows":31}]],"fixtures":[[["nose","left"],"lavatory"],`
+    + `[["nose","right"],"snack_galley"],[["aft","left"],"lavatory"],[["aft","right"],"lavatory"],`
+    + `[["tail","right"],"snack_galley"]],"fills_cabin":true},"aligns_rows":false,"new_covers":false}`
+  tab = open_blank_tab()
+  tab.store(:local, "deal", saved)
+  tab.store(
+    :local,
+    "shortlist",
+    "\{\"entries\":[\{\"number\":1,\"deal\":{saved}}],\"last_number\":1}",
+  )
+  tab.visit("/")
+  expect tab.texts(css(".figure")) == ["186", "100%", "$143,200", "10 days"]
+  expect tab.is_disabled("On the shortlist") and warnings(tab).is_empty()
+}
+
 test "undo can't erase another tab's work" {
   (first, second) = (open_tab("/"), open_tab("/"))
   first.click("Fewer Economy rows")

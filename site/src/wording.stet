@@ -1,9 +1,12 @@
 // How the page puts things into words.
 import ./advice { Strain }
-import ./aircraft { Exit, model_name, passenger_limit }
+import ./aircraft { Bay, Exit, model_name, passenger_limit }
 import ./cabin { Unit }
 import ./change { Change }
+import ./part { part_of }
 import ./proposal { Problem }
+import ./survey { Misfit }
+import ./survey_file { Fault }
 import ./wishes { Wishes }
 
 pub fn dollars(amount: Int) -> Text { "${amount.with_commas()}" }
@@ -48,6 +51,36 @@ pub fn describe_problem(problem: Problem) -> Text {
 pub fn describe_strain(strain: Strain, passengers: Int) -> Text {
   if strain.served == 0 { return "There's no {strain.purpose.name} on board." }
   "There's {strain.purpose.name} capacity for only {strain.served} of the {passengers} passengers."
+}
+
+pub fn describe_fault(fault: Fault) -> Text {
+  match fault {
+    :bad_quotes => "Its quotation marks don't pair up."
+    :not_aircraft => "A survey starts with “Aircraft”, the serial and the last airline."
+    :not_headings => "The headings should be Station, Side, Part, Class and Condition."
+    :missing(field) => "The {field.name} is missing."
+    :unknown(field, cell) => "{quoted(cell)} isn't a known {field.name}."
+    :extra(cell) => "{quoted(cell)} is an extra value."
+    :not_whole(cell) => "The station {quoted(cell)} isn't a whole number."
+    :fixture_with_class => "A fixture can't have a class."
+    :misfit(misfit) => describe_misfit(misfit)
+  }
+}
+
+fn describe_misfit(misfit: Misfit) -> Text {
+  match misfit {
+    :in_passage(exit) =>
+      "It intrudes on the exit passage of {exit.label}, at stations {exit.start} to {exit.end}."
+    :outside_doors => "It isn't between the two doors."
+    :not_offered(model, class) => "The {model.label} isn't offered in {class.label}."
+    :not_at_bay => "It isn't at a bay's station: {Bay.all.map(bay => "{bay.start}").join(", ")}."
+    :overlap(other) => "It overlaps the {part_of(other).label()} at station {other.station}."
+  }
+}
+
+// A cell can be of any length, and its start is enough to find it by.
+fn quoted(cell: Str) -> Text {
+  "“{cell.first_bytes(40)}{if cell.size > 40 { "…" } else { "" }}”"
 }
 
 pub fn describe_change(change: Change) -> Text {

@@ -1,6 +1,11 @@
 // Which aircraft came back: a built-in one, or one that a survey describes.
+import browser
+import icons { Icon }
+import uploads
 import ../desk
 import ../fleet { built_in }
+import ../survey_file { Refusal, read_survey, survey_file }
+import ../wording { describe_fault }
 
 pub view AircraftPicker() {
   live chosen = desk.deal.airframe
@@ -21,4 +26,62 @@ pub view AircraftPicker() {
       }
     </select>
   </label>
+}
+
+// Why the last file wasn't loaded, which shows until it's dismissed or another is chosen.
+var reasons = List<Text>()
+
+action load(file: File) {
+  queue if running
+
+  @reasons = []
+  text = await Files.read_text(file) else {
+    @reasons = ["It couldn't be read as text. Save it as CSV, in UTF-8."]
+    return
+  }
+
+  (survey, worn) = read_survey(text) catch refusal {
+    @reasons = reasons_for(refusal)
+    return
+  }
+
+  @reasons = []
+  desk.apply(:load(survey, worn))
+}
+
+fn reasons_for(refusal: Refusal) -> List<Text> {
+  if refusal.listed.is_empty() { return ["It has no seats."] }
+  var lines = refusal.listed.map(bad => "Line {bad.number}: {describe_fault(bad.fault)}")
+  if refusal.unlisted > 0 {
+    lines.push("{refusal.unlisted.with_noun("more line is", "more lines are")} bad.")
+  }
+
+  lines
+}
+
+pub view SurveyButtons() {
+  <div class="survey" tabindex="-1">
+    <uploads.FileButton
+      class="small"
+      accept=".csv,text/csv"
+      multiple={false}
+      on.files={for file in value { load(file) }}
+    >
+      <Icon name={icons.upload}/>"Load survey"
+    </uploads.FileButton>
+    <button class="small" on.click={Files.download(File([survey_file(desk.deal)], "survey.csv"))}>
+      <Icon name={icons.download}/>"Download survey"
+    </button>
+    if not @reasons.is_empty() {
+      <div class="refusal" role="alert">
+        <b>"The survey was refused, and nothing has changed."</b>
+        <button class="ghost icon small" aria-label="Dismiss the refusal" on.click={@reasons = []}>
+          <Icon name={icons.x}/>
+        </button>
+        <ul>
+          for i, reason in @reasons key i { <li>{reason}</li> }
+        </ul>
+      </div>
+    }
+  </div>
 }

@@ -5,6 +5,11 @@ pub fn start_from(tab: BrowserTab, brief: Str) {
   tab.click(brief)
 }
 
+pub fn load_survey(tab: BrowserTab, bytes: [u8]) {
+  tab.add_file("survey.csv", "text/csv", bytes)
+  tab.type(css("input[type=file]"), "survey.csv")
+}
+
 // Ticks or unticks a returned unit, such as "Row 1 left, station 124".
 pub fn mark(tab: BrowserTab, place: Str) {
   tab.click(role(:tab, "Condition"))

@@ -5,7 +5,7 @@ import ../alignment { max_slide }
 import ../briefs { Brief }
 import ../catalog { Class }
 import ../desk
-import ./aircraft_picker { AircraftPicker }
+import ./aircraft_picker { AircraftPicker, SurveyButtons }
 import ./bay_grid { BayGrid }
 import ./class_card { ClassCard }
 
@@ -13,6 +13,7 @@ pub view WishPanel() {
   <aside aria-label="The airline's wishes">
     <section>
       <AircraftPicker/>
+      <SurveyButtons/>
       <label>
         "Next airline"
         <input

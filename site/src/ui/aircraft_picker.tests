@@ -1,0 +1,135 @@
+import test_tabs { BrowserTab, css, open_tab, role }
+import ../helpers { kestrel_file }
+import ./page_helpers { figures, load_survey, mark, start_from, table_rows, tallies, warnings }
+
+with test_tabs
+
+const faulty = """
+  Aircraft,MSN 2044,Kestrel Air,,
+  Station,Side,Part,Class,Condition
+  0,LEFT, lavatory
+  83,left,Swift slimline,Economy,
+  104,left,Swift slimline,Economy,sound
+  112.5,right,Swift slimline,Economy,sound
+  443,right,Swift slimline,Economy,worn out
+  1000,right,Wardrobe,,sound
+  600,left,Condor suite,Economy,sound
+  """
+
+fn refusal(tab: BrowserTab) -> List<Text> { tab.texts(css(".refusal li")) }
+
+fn chosen(tab: BrowserTab) -> Text {
+  tab.texts(css("aside section:first-child option:checked"))[0]
+}
+
+test "a downloaded survey has the marks, and loads as one step with the same figures" {
+  tab = open_tab("/")
+  mark(tab, "Row 1 left, station 124")
+  tab.click("Download survey")
+  file = tab.downloads()[0].text()
+  expect file.lines()[6] == "124,left,Heron recliner,Business,worn out"
+
+  tab.type("Returned aircraft", "MSN 1730, from Aurelia Atlantic")
+  load_survey(tab, file)
+  expect chosen(tab) == "MSN 1412, from Meridian Airways (survey)"
+  expect figures(tab) == ["158", "88%", "$432,720", "16 days"]
+  tab.click("Undo")
+  expect chosen(tab) == "MSN 1730, from Aurelia Atlantic"
+  tab.click("Redo")
+  expect chosen(tab) == "MSN 1412, from Meridian Airways (survey)"
+}
+
+test "a bad survey is refused by line, changes nothing, and loads once it's mended" {
+  tab = open_tab("/")
+  for step in ["Fewer Economy rows", "Undo"] { tab.click(step) }
+  load_survey(tab, faulty)
+  expect refusal(tab) == [
+    "Line 5: It overlaps the Swift slimline at station 83.",
+    "Line 6: The station “112.5” isn't a whole number.",
+    "Line 7: It intrudes on the exit passage of Overwing exit 1, at stations 464 to 484.",
+    "Line 8: It isn't at a bay's station: 0, 76, 424, 1016, 1092.",
+    "Line 9: The Condor suite isn't offered in Economy.",
+  ]
+  expect figures(tab)[2] == "$431,950" and tab.is_disabled("Undo") and tab.is_enabled("Redo")
+
+  mended = faulty.replace("104", "105").replace("112.5", "112").replace("443", "442")
+  load_survey(tab, mended.replace("1000", "1016").replace("Condor suite", "Linnet standard"))
+  expect refusal(tab).is_empty() and tab.is_visible("1 unit is worn out.")
+  expect tab.texts(css(".caption"))[0] == "Returned Kestrel Air · 15 seats"
+  expect tab.texts(css(".plan-returned .row-number")) == ["1", "2", "3", "4", "5"]
+}
+
+test "a refusal counts the lines past ten, says when there are no seats or no text, and is dismissed" {
+  tab = open_tab("/")
+  load_survey(tab, faulty + "\n1".repeat(7))
+  expect refusal(tab)[9..] == ["Line 14: The side is missing.", "2 more lines are bad."]
+  load_survey(tab, faulty.lines()[..3].join("\n"))
+  expect refusal(tab) == ["It has no seats."]
+  load_survey(tab, [0xff, 0xfe, 0x41])
+  expect refusal(tab) == ["It couldn't be read as text. Save it as CSV, in UTF-8."]
+  tab.click("Dismiss the refusal")
+  expect refusal(tab).is_empty()
+}
+
+// Loads MSN 2044, lines its rows up, and marks both units of its first row.
+fn quote_kestrel(tab: BrowserTab) {
+  load_survey(tab, kestrel_file())
+  start_from(tab, "The cabin as returned")
+  tab.click("Line rows up with the old ones")
+  for side in ["left", "right"] { mark(tab, "Row 1 {side}, station 88") }
+}
+
+test "the printout names a surveyed aircraft and its airline" {
+  tab = open_tab("/")
+  quote_kestrel(tab)
+  expect tallies(tab) == [58, 0, 2, 2] and figures(tab)[2..] == ["$38,240", "5 days"]
+  tab.set_printing(true)
+  expect tab.is_visible("Halcyon 200, MSN 2044, returned by Kestrel Air")
+}
+
+test "each shortlisted option keeps its own survey and marks" {
+  tab = open_tab("/")
+  tab.click("Add to shortlist")
+  for place in ["1 left, station 124", "2 left, station 162", "3 left, station 200"] {
+    mark(tab, "Row {place}")
+  }
+
+  tab.click("Add to shortlist")
+  quote_kestrel(tab)
+  tab.click("Add to shortlist")
+  tab.type("Returned aircraft", "MSN 1730, from Aurelia Atlantic")
+  tab.reload()
+  tab.click(role(:tab, "Shortlist"))
+  expect tab.texts(css(".shortlist tbody tr > :nth-child(5)"))
+    == ["$431,950", "$464,490", "$38,240"]
+  expect tab.texts(css(".shortlist tbody tr > :nth-child(7)")) == ["0", "3", "2"]
+
+  tab.click("Open option 3")
+  expect chosen(tab) == "MSN 2044, from Kestrel Air (survey)"
+    and tab.count(css(".unit:has(.cross)")) == 2
+  tab.type("Returned aircraft", "MSN 1412, from Meridian Airways")
+  expect tab.count(css(".unit:has(.cross)")) == 0
+}
+
+test "a saved survey that would be refused damages its deal and its option, and no other" {
+  tab = open_tab("/")
+  tab.click("Add to shortlist")
+  quote_kestrel(tab)
+  tab.click("Add to shortlist")
+  tab.reload()
+  expect figures(tab)[2] == "$38,240" and warnings(tab).is_empty()
+
+  for slot in ["deal", "shortlist"] {
+    text = tab.stored(:local, slot) else panic("nothing was saved")
+    tab.store(:local, slot, text.replace(`"station":436`, `"station":443`))
+  }
+
+  tab.reload()
+  expect figures(tab)[2] == "$431,950"
+  expect warnings(tab).sorted() == [
+    "1 option couldn't be read from the saved shortlist.",
+    "The saved deal couldn't be read, so the page has started with its first deal.",
+  ]
+  tab.click(role(:tab, "Shortlist"))
+  expect table_rows(tab, ".shortlist").size == 1
+}
