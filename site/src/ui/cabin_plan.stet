@@ -64,23 +64,49 @@ fn tone(unit: Unit, job: Job, coloring: Coloring) -> Literal {
   }
 }
 
+// Where a surveyed cabin's sides don't line up, two numbers can be too close to share a line. Each
+// then moves toward its own side.
 view RowNumbers(cabin: Cabin) {
-  rows = cabin.units.filter_map(unit => ((try unit.row()).number, (unit.station + unit.end()) / 2))
+  rows = Map.of(cabin.units.filter_map(unit => ((try unit.row()).number, unit)), row => row)
 
-  for number, x in Map.of(rows, row => row) {
-    <text class="row-number" x={x}>"{number}"</text>
+  for number, unit in rows {
+    is_crowded = rows.any((_, it) => it != unit and (middle(it) - middle(unit)).abs() < 16)
+    y = if not is_crowded { 0 } else if unit.side == :left { 5 } else { -5 }
+    <text class="row-number" x={middle(unit)} y={y}>"{number}"</text>
   }
 }
 
+fn middle(unit: Unit) -> Int { (unit.station + unit.end()) / 2 }
+
 view ClassBands(cabin: Cabin, outward: Int) {
-  for class in Class.all {
-    (start, end) = cabin.extent_of(class) else continue
-    name = class.label.first_bytes(letters_that_fit(end - start))
-    <g class="band" data-tone={class.name}>
-      <line x1={start} x2={end} y1={outward * 98} y2={outward * 98}/>
-      <text x={start} y={outward * 112}>"{name} {cabin.seats_in(class)}"</text>
+  for band in bands(cabin) {
+    <g class="band" data-tone={band.class.name}>
+      <line x1={band.start} x2={band.end} y1={outward * 98} y2={outward * 98}/>
+      <text x={band.label_start} y={outward * 112}>{band.label}</text>
     </g>
   }
+}
+
+data Band { key class: Class, start: Int, end: Int, label: Text, label_start: Int }
+
+const letter_width = 8
+
+// A surveyed cabin's classes can be mixed. One that starts within another is drawn over it, and its
+// label goes after the other's.
+fn bands(cabin: Cabin) -> List<Band> {
+  extents = Class.all.filter_map(class => (class, try cabin.extent_of(class)))
+  var drawn = List<Band>()
+  for (class, (start, end)) in extents.sorted_by(((_, it)) => (Int(it.0), -Int(it.1))) {
+    label = "{class.label.first_bytes(letters_that_fit(end - start))} {cabin.seats_in(class)}"
+    var label_start = Int(start)
+    for other in drawn.filter(it => start < it.end) {
+      label_start = max(label_start, other.label_start + other.label.size * letter_width)
+    }
+
+    drawn.push(Band { class, start, end, label, label_start })
+  }
+
+  drawn
 }
 
 // A short class has room only for the start of its name.

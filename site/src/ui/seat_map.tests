@@ -1,5 +1,5 @@
 import test_tabs { BrowserTab, css, open_tab }
-import ./page_helpers { mark }
+import ./page_helpers { load_survey, mark }
 
 with test_tabs
 
@@ -89,6 +89,23 @@ test "a worn-out unit is crossed out in either coloring, and its story says so" 
 test "a row's number is level with its middle" {
   tab = open_tab("/")
   expect tab.texts(css(".plan-proposed .row-number[x='{338 + 12}']")) == ["7"]
+}
+
+test "a survey's staggered rows and mixed classes get labels that don't cover one another" {
+  tab = open_tab("/")
+  load_survey(tab, """
+    Aircraft,MSN 2044,Kestrel Air
+    Station,Side,Part,Class,Condition
+    100,left,Swift slimline,Economy
+    103,right,Swift slimline,Premium
+    200,left,Heron recliner,First
+    300,left,Swift slimline,Economy
+    """)
+  expect tab.texts(css(".plan-returned .row-number[y='5']")) == ["1"]
+  expect tab.texts(css(".plan-returned .row-number[y='-5']")) == ["2"]
+  expect tab.texts(css(".plan-returned .band")) == ["Economy 6", "P 3", "F 2"]
+  expect tab.texts(css(".plan-returned .band text[x='172']")) == ["P 3"]
+  expect tab.texts(css(".plan-returned .band text[x='200']")) == ["F 2"]
 }
 
 test "passages, seats and class bands are drawn to scale" {
