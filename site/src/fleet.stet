@@ -83,7 +83,5 @@ pub fn Airframe.layout(self) -> Wishes {
 }
 
 pub fn Airframe.returned_cabin(self) -> Cabin {
-  claim result == if self is :surveyed(survey) { survey.cabin } else { pack(@layout()) }
-
   if self is :surveyed(survey) { survey.cabin } else { pack(@layout()) }
 }

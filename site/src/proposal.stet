@@ -25,7 +25,11 @@ pub type Proposal {
 
 pub fn Proposal.new(deal: Deal) -> Proposal {
   // The refit goes from the cabin that the last airline left to the one that the next wishes for.
-  claim result.refit.before == deal.airframe.returned_cabin().marked(deal.worn)
+  claim result.refit.before == match deal.airframe {
+    :surveyed(survey) => survey.cabin.marked(deal.worn)
+    :meridian | :zest | :aurelia => pack(deal.airframe.layout()).marked(deal.worn)
+  }
+
   claim result.refit.after
     == if deal.aligns_rows { align(deal.wishes, result.refit.before) } else { pack(deal.wishes) }
   claim grants(result.refit.after, deal.wishes)

@@ -149,6 +149,9 @@ pub spec fn is_unchanged(refit: Refit) -> Bool {
 
 // Whether both cabins have the same parts in the same places, worn out or not.
 pub fn Refit.has_same_layout(self) -> Bool {
+  spec layouts = [@before, @after].map(cabin => cabin.units.map(it => (part_of(it), it.place())))
+  claim result
+    == (layouts[0].all(it => layouts[1].has(it)) and layouts[1].all(it => layouts[0].has(it)))
   claim if is_unchanged(self) { result }
 
   @before.units.all(unit => has_twin(unit, @after))

@@ -41,8 +41,28 @@ spec fn is_allowed(unit: Unit) -> Bool {
   }
 }
 
+// The stations of the passages and the bays are written out, so that the claim has its own copy.
+spec fn can_stand(finding: Finding, cabin: Cabin) -> Bool {
+  start = finding.station
+  (end, is_possible) = match finding.kind {
+    :seats(model, class) => (
+      start + model.depth,
+      models_for(class).has(model)
+        and [(76, 464), (484, 510), (530, 1056)].any(
+          ((front, back)) => front <= start <= back - model.depth
+        ),
+    )
+    :fixture(_) => (start + 40, start is 0 | 76 | 424 | 1016 | 1092)
+  }
+
+  is_possible and every other in cabin.units {
+    other.side != finding.side or other.end() <= start or end <= other.station
+  }
+}
+
 // Stands a unit in the cabin, just where it was found.
 pub fn install(edit cabin: Cabin, finding: Finding, row_number: Int = 0) {
+  claim succeeds == can_stand(finding, old cabin)
   claim if fails { cabin == old cabin }
   claim if succeeds {
     cabin.units.last() is some(unit)
@@ -94,7 +114,10 @@ pub fn Survey.of(serial: Name, airline: Name, findings: [Finding]) -> Survey? {
   }
 
   var cabin = Cabin(), rows = Set<Int>()
-  for finding in findings.sorted_by(it => (it.station, Int(it.side))) {
+  from_nose = findings.sorted_by(it => (it.station, Int(it.side)))
+  for at, finding in from_nose {
+    invariant cabin.units.map(finding_of) == from_nose[..at]
+
     if finding.kind is :seats(_, _) { _ = rows.add(finding.station) }
     install(edit cabin, finding, row_number: rows.size) catch _ { return none }
   }
