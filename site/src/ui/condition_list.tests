@@ -1,4 +1,4 @@
-import test_tabs { open_tab, role, wait }
+import test_tabs { css, open_tab, role, wait }
 import ./page_helpers { figures, mark, table_rows, tallies }
 
 with test_tabs
@@ -34,6 +34,20 @@ test "the keyboard marks a unit worn out and sound again, and keeps its place" {
   expect figures(tab)[2] == "$468,950" and tab.is_focused(box)
   tab.press("space")
   expect figures(tab)[2] == "$431,950"
+}
+
+test "a unit on the last page can be marked, and the list stays on that page" {
+  tab = open_tab("/")
+  tab.click(role(:tab, "Condition"))
+  tab.click("Page 3")
+  tab.click("Worn out: Tail bay right, station 1092")
+  expect table_rows(tab, ".conditions").last() == "Tail bay right, station 1092 | Hot galley | worn out"
+}
+
+test "a phone shows all five tabs" {
+  tab = open_tab("/")
+  tab.resize(390, 800)
+  expect not tab.overflows_horizontally(css("[role=tablist]"))
 }
 
 test "the marks outlast a reload, but not the choice of an aircraft" {

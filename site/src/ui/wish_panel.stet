@@ -79,7 +79,7 @@ view ReuseOptions() {
     "Line rows up with the old ones"
   </label>
   <small class="muted">
-    "A row may get up to {max_slide} in more legroom, if that lets old seats stay put. That can push a later row past an exit or a bay, but never costs a seat."
+    "A row may get up to {max_slide} in more legroom, if that lets old seats stay put, or be replaced where they stood. That can push a later row past an exit or a bay, but never costs a seat."
   </small>
   <label>
     <input
