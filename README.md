@@ -12,13 +12,15 @@ It runs in the browser, with no server. It's written in Stet, whose pages are ex
 
 ## Using it
 
-1. Pick a returned aircraft. Then choose classes, seat models, pitch, rows, galleys and lavatories,
-   or **Start from** a typical brief.
-2. The map shows what's kept, moved, removed and bought. Point at a unit to follow it from one
-   cabin to the other.
-3. **Line rows up with the old ones** spends spare inches on leaving old seats where they are.
+1. Pick a returned aircraft, or **Load survey**. Tick its worn-out units under **Condition**.
+   **Download survey** saves that cabin for a spreadsheet.
+2. Choose classes, seat models, pitch, rows, galleys and lavatories, or **Start from** a typical
+   brief.
+3. The map shows what's kept, moved, removed and bought, and crosses out what's worn out. Point at a
+   unit to follow it from one cabin to the other.
+4. **Line rows up with the old ones** spends spare inches on leaving old seats where they are.
    **Ways to save** prices other small concessions.
-4. Compare layouts on the **Shortlist**, download the **Work list**, and **Print proposal**.
+5. Compare layouts on the **Shortlist**, download the **Work list**, and **Print proposal**.
    The browser's own Print gives the same sheet, whichever tab is showing.
 
 The deal and the shortlist are saved in the browser, and a change to the deal can be undone.
@@ -36,23 +38,33 @@ a wardrobe, and a *unit* is either. A *station* is a position on the floor track
 - Whether rows are packed or lined up, each has its class's seat model and at least its pitch, and
   is between the two doors. The fixtures are just those that were asked for, in their bays
   (`draft.stet`). How many rows are laid out, in what order and how far forward, is only tested.
-- A proposal compares the cabin laid out from the chosen aircraft's old layout with the one laid out
-  from the wishes (`proposal.stet`). The three old layouts are only tested.
+- The rules about the track, the exits and overlaps hold for a surveyed cabin too. It has seats,
+  and just the units that were listed, each where it was listed. A unit is accepted just when it
+  overlaps no accepted one, and is either a fixture at a bay's station, or a seat unit that's
+  between the doors, clear of the exits and offered in its class (`survey.stet`). Reading and
+  writing the file, numbering the rows, that a survey of good lines is accepted, and the wishes
+  that start from it are only tested.
+- A proposal compares the surveyed cabin, or the one laid out from a built-in aircraft's old layout,
+  with the one laid out from the wishes. Just the marked units are worn out (`proposal.stet`). The
+  three old layouts are only tested.
 - Every old unit is kept, moved or removed exactly once, and every unit of the new cabin is kept,
   moved or bought exactly once, so the tallies add up (`refit.stet`). Splitting those tallies into
   seat units and fixtures is only tested.
 - A kept unit is the same part in the same place, and a moved one is the same part somewhere else.
-  A unit that could stay does stay, and no part is bought while one like it is removed. The same
-  part means the same seat model on the same side, or the same kind of fixture (`part.stet`).
+  A worn-out unit is never kept or moved. A sound one that could stay does stay, and no part is
+  bought while a sound one like it is removed. The same part means the same seat model on the same
+  side, or the same kind of fixture (`part.stet`).
 - A layout with more than 186 seats has no quote, where a triple counts as three, a double as two
   and a suite as one. There's a quote just when there are 1 to 186 seats and no class is short of
   rows, and otherwise a reason is given (`proposal.stet`). Counting rows, which class fills the
   cabin, and which rows are reported missing are only tested.
 - There's a file of the work list just when there's a quote (`work_order.stet`). What's in it, and
   that the button downloads only that file, are only tested.
-- An unchanged cabin without new covers is free and takes no days, and a changed one costs both
-  money and days. No line of a quote is a credit, and its stages follow one another with no gap or
-  overlap (`quote.stet`). The amounts and the numbers of days are only tested.
+- A refit that keeps every unit, and has no new units or covers, is free and takes no days. One that
+  moves, removes or buys a unit costs both money and days. Layout certification is charged just when
+  the two cabins differ in their parts or places, and fixture engineering only then. No line of a
+  quote is a credit, and its stages follow one another with no gap or overlap (`quote.stet`). The
+  amounts, the numbers of days and the list of what's bought are only tested.
 - There's a warning about galleys or lavatories just when they serve fewer people than there are
   seats (`advice.stet`). How many each one serves is only tested.
 - The remedy that's offered for too many seats or rows adds no class, sets none to fill the cabin,
@@ -78,7 +90,9 @@ a wardrobe, and a *unit* is either. A *station* is a position on the floor track
 
 - On generated deals, against plain second versions: where each packed row goes (`planner.tests`),
   each line and stage of a quote (`quote_model.tests`), and that lining up finds the best slides,
-  where five rows can slide (`alignment.tests`).
+  where up to five rows can slide (`alignment.tests`).
+- On generated deals: downloading a survey and loading it again changes no figure, job or saving
+  (`survey_file.tests`).
 - On generated deals: lining rows up never costs a seat or a kept unit, and taking the offered
   remedies makes any layout quotable.
 - Against answers worked out by hand: every figure in the catalog, the changes to a deal, and what
@@ -86,8 +100,8 @@ a wardrobe, and a *unit* is either. A *station* is a position on the floor track
   another's changes, the messages about damage, and the printout.
 - That nothing panics. The proofs are about calls that return.
 
-**Checked at run time:** the pitches and numbers of rows in a saved deal or option, as it's read. If
-one is out of range, that deal or option counts as damaged.
+**Checked at run time:** the pitches, numbers of rows and survey in a saved deal or option, as it's
+read. If one is out of range or would be refused, that deal or option counts as damaged.
 
 **Not checked by any test:** that the browser shows its print dialog when it's asked to, and the
 exact places of the map's captions.
@@ -169,6 +183,16 @@ each line is one unit, named as on the page.
   happen after the browser's storage is cleared. So does the later of two that were saved with one
   number.
 - An option whose number can't be read counts as damaged.
+- A survey is UTF-8, with commas between its cells, and a download starts with a byte-order mark
+  only if a name needs one. Its first two lines that aren't blank have to be the aircraft, with both
+  names, and the headings. No cell can hold a line break.
+- A bad line is numbered as in the file, counting blank ones, and is given one reason. A station
+  such as 112.0 is whole. The reasons stay until they're dismissed or another file is chosen.
+- A survey that names a built-in aircraft is still a survey, and is listed as one. Loading the
+  survey and marks that the deal already has isn't a step of Undo.
+- Replacing a fixture in place still takes the four days of sign-off. If anything else in the layout
+  changes, its removal and its replacement are each engineered.
+- A saved mark at a place where no unit stands is ignored.
 - A message about damage comes back each time the page opens, until that deal or shortlist is next
   changed. That save leaves the damaged part out.
 
@@ -176,9 +200,11 @@ each line is one unit, named as on the page.
 
 The rules are plain files in `site/src`. `planner.stet` or `alignment.stet` makes a cabin from the
 wishes, `refit.stet` compares two cabins, `quote.stet` prices the difference, and `proposal.stet`
-ties them together. `desk.stet` holds the deal that's open, and the views are in `site/src/ui`.
+ties them together. `survey.stet` checks a surveyed cabin, and `survey_file.stet` reads and writes
+its file. `desk.stet` holds the deal that's open, and the views are in `site/src/ui`.
 
-The page uses Stet's look, data tables, zoomable, undo, tabs, menus, toasts, tooltips, shortcuts and
-icons. It leaves out sortable (the classes have a fixed order), panes (the wishes need just one
-width), combobox (no list has more than six choices), diff_view (it compares text) and dialog
-(changes are undone instead of confirmed).
+The page uses Stet's look, data tables, zoomable, undo, tabs, menus, toasts, tooltips, shortcuts,
+icons and the file button of uploads (whose queue is for sending to a server). It leaves out
+sortable (the classes have a fixed order), panes (the wishes need just one width), combobox (no list
+has more than six choices), diff_view (it compares text) and dialog (changes are undone instead of
+confirmed).
