@@ -41,7 +41,8 @@ test "a unit on the last page can be marked, and the list stays on that page" {
   tab.click(role(:tab, "Condition"))
   tab.click("Page 3")
   tab.click("Worn out: Tail bay right, station 1092")
-  expect table_rows(tab, ".conditions").last() == "Tail bay right, station 1092 | Hot galley | worn out"
+  expect table_rows(tab, ".conditions").last()
+    == "Tail bay right, station 1092 | Hot galley | worn out"
 }
 
 test "a phone shows all five tabs" {
