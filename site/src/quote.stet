@@ -64,8 +64,8 @@ pub fn quote_for(refit: Refit, new_covers: Bool) -> Quote? {
   is_new_layout = not refit.has_same_layout()
   engineered = if is_new_layout { schedule.changed_fixtures(refit) } else { 0 }
   lines = [
-    bought_line(:seats, refit),
-    bought_line(:fixtures, refit),
+    purchase(:seats, refit),
+    purchase(:fixtures, refit),
     at_rate(:covers, covers, cover_price),
     at_rate(:labor, schedule.labor_hours(refit, covers), hourly_rate),
     at_rate(:layout_approval, if is_new_layout { 1 } else { 0 }, layout_fee),
@@ -79,7 +79,7 @@ fn at_rate(charge: Charge, quantity: Int, rate: Int) -> Line {
   Line { charge, quantity, amount: quantity * rate }
 }
 
-fn bought_line(charge: Charge, refit: Refit) -> Line {
+fn purchase(charge: Charge, refit: Refit) -> Line {
   claim if result.quantity > 0 { result.amount > 0 and not is_unchanged(refit) }
 
   parts = bought_parts(charge, refit)
@@ -91,15 +91,15 @@ fn bought_parts(charge: Charge, refit: Refit) -> List<Part> {
   bought.filter(part => charge_for(part) == charge)
 }
 
-pub data Purchase { name: Text, quantity: Int, amount: Int }
+pub data Bought { name: Text, quantity: Int, amount: Int }
 
 // What a line of the quote buys, by seat model or fixture. A model's two sides are counted
 // together.
-pub fn purchases(charge: Charge, refit: Refit) -> List<Purchase> {
-  var by_name = Map<Text, Purchase>()
+pub fn itemize(charge: Charge, refit: Refit) -> List<Bought> {
+  var by_name = Map<Text, Bought>()
   for part in bought_parts(charge, refit) {
     name = part.label()
-    edit item = by_name.get_or_insert(name, Purchase { name, quantity: 0, amount: 0 })
+    edit item = by_name.get_or_insert(name, Bought { name, quantity: 0, amount: 0 })
     item.quantity += 1
     item.amount += part.price()
   }

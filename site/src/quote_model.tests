@@ -9,7 +9,7 @@ import ./deal { Deal }
 import ./helpers { quotable, worn_by }
 import ./planner { pack }
 import ./proposal { Proposal }
-import ./quote { Charge, Quote, purchases, quote_for }
+import ./quote { Charge, Quote, itemize, quote_for }
 import ./refit { Refit }
 import ./schedule { Stage }
 
@@ -107,7 +107,7 @@ test "any deal is quoted as the plain model says" (start: Deal, wear: List<Bool>
   expect_quote(quote, returned.marked(deal.worn), proposal.refit.after, deal.new_covers)
 
   for line in quote.lines.filter(it => it.charge is :seats | :fixtures) {
-    bought = purchases(line.charge, proposal.refit)
+    bought = itemize(line.charge, proposal.refit)
     expect (bought.sum(it => it.quantity), bought.sum(it => it.amount))
       == (line.quantity, line.amount)
   }

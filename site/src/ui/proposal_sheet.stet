@@ -3,7 +3,7 @@ import fields
 import extra/data_table { column }
 import ../catalog { Class }
 import ../desk
-import ../quote { Line, Quote, cover_price, fixture_fee, hangar_rate, hourly_rate, purchases }
+import ../quote { Line, Quote, cover_price, fixture_fee, hangar_rate, hourly_rate, itemize }
 import ../wording { describe_wear, dollars }
 import ./timeline { Timeline }
 
@@ -83,7 +83,7 @@ fn cost_lines(quote: Quote) -> List<CostLine> {
 fn basis(line: Line) -> Text {
   count = line.quantity
   match line.charge {
-    :seats | :fixtures => purchases(line.charge, desk.proposal.refit)
+    :seats | :fixtures => itemize(line.charge, desk.proposal.refit)
       .map(it => "{it.quantity} {it.name} ({dollars(it.amount)})")
       .join(", ")
     :covers => "{count} at {dollars(cover_price)}"
