@@ -15,7 +15,7 @@ It runs in the browser, with no server. It's written in Stet, whose pages are ex
 1. Pick a returned aircraft, or **Load survey**. Tick its worn-out units under **Condition**.
    **Download survey** saves that cabin for a spreadsheet.
 2. Choose classes, seat models, pitch, rows, galleys and lavatories, or **Start from** a typical
-   brief.
+   brief. A class of triples can **Block middle seats**.
 3. The map shows what's kept, moved, removed and bought, and crosses out what's worn out. Point at a
    unit to follow it from one cabin to the other.
 4. **Line rows up with the old ones** spends spare inches on leaving old seats where they are.
@@ -141,6 +141,22 @@ each line is one unit, named as on the page.
 - The survey and its marks are saved with the deal, and with each shortlisted option. Each load or
   mark is one step of Undo. Choosing a built-in aircraft starts it all sound. A saved survey that
   would be refused makes its deal or option damaged.
+
+## Blocked middle seats
+
+A class whose seat model is a triple can have a table clipped over each middle seat, so that each of
+its units seats two. This starts off.
+
+- Blocking moves no unit, and adds nothing to the cost or the days. The unit is the same part in the
+  same place, at the same price, and new covers go on its blocked seat too.
+- A blocked seat isn't counted in any figure, label, warning or saving. Wherever they're shown, the
+  classes' seats add up to the cabin's. Nothing in the returned cabin is blocked.
+- The proposed cabin's map draws a blocked seat differently, on paper too. The proposal and the
+  shortlist say "middle seats blocked" of that class.
+- Another triple keeps the setting. A double or a suite clears it, and so do removing the class and
+  **Start from**. **Ways to save** never offers blocking or unblocking.
+- Each tick or untick is one step of Undo. The setting is saved with the deal and with each
+  shortlisted option, and those that were saved without it open with nothing blocked.
 
 ## What the owner has settled
 
