@@ -1,6 +1,6 @@
 import ./change { changed }
 import ./deal { Deal, opening_deal }
-import ./helpers { section }
+import ./helpers { blocked_in, section }
 import ./planner { pack }
 import ./proposal { Proposal }
 import ./wishes { Wishes }
@@ -52,4 +52,18 @@ test "doing without the class that fills the cabin leaves the others as they wer
   taken = Proposal(changed(deal, remedy(proposal.problems[0], proposal.refit.after)))
   expect taken.refit.after.rows_in(:economy) == 0
   expect taken.refit.after.rows_in(:premium) == rows
+}
+
+test "the remedy for too many seats doesn't count blocked ones, and leaves them blocked" {
+  // Premium's two rows seat 8, which leaves room for 29 of Economy's 31.
+  sections = [(Class.premium, section(:swift, 28, 2)), (Class.economy, section(:swift, 28, 31))]
+  deal = blocked_in(Deal { ..opening_deal, wishes: Wishes(sections, []) }, [:premium])
+  proposal = Proposal(deal)
+  expect proposal.problems == [:over_limit(8)]
+  taken = changed(deal, remedy(proposal.problems[0], proposal.refit.after))
+  expect Proposal(taken).refit.after.passengers() == 8 + 29 * 6
+
+  // Three rows seat 12, which leaves room for 29 too. Counting 18 would leave room for only 28.
+  more = Proposal(changed(changed(taken, :rows(:premium, 3)), :rows(:economy, 30)))
+  expect remedy(more.problems[0], more.refit.after) == :rows(:economy, 29)
 }

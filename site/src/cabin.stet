@@ -33,7 +33,12 @@ pub type Unit {
   pub readonly station: Station,
   // A worn-out unit can't fly again. Only a returned cabin has any.
   pub readonly is_worn: Bool = false,
+  // A table is clipped over the middle seat. Only a proposed cabin has any.
+  pub readonly is_blocked: Bool = false,
 }
+  claim if @is_blocked {
+    @item is :seats(row) and row.model is :swift | :linnet | :plover
+  }
   claim @station + @item.depth() <= track_length
   // No inch of an exit passage is under a unit.
   claim every exit: Exit {
@@ -48,6 +53,8 @@ pub fn Unit.at(item: Item, side: Side, station: Station) -> Unit? {
   claim if result is some(unit) {
     unit.item == item and unit.side == side and unit.station == station and not unit.is_worn
   }
+
+  claim if result is some(unit) { not unit.is_blocked }
 
   back = station + item.depth()
   if back > track_length or not is_clear_of_exits(station, back) { return none }
@@ -79,7 +86,7 @@ pub fn Unit.row(self) -> Row? {
 pub spec fn seats_on(unit: Unit) -> Int {
   :seats(row) = unit.item else return 0
   match row.model {
-    :swift | :linnet | :plover => 3
+    :swift | :linnet | :plover => if unit.is_blocked { 2 } else { 3 }
     :heron | :albatross => 2
     :condor => 1
   }
@@ -88,6 +95,11 @@ pub spec fn seats_on(unit: Unit) -> Int {
 pub fn Unit.seats(self) -> Int {
   claim result == seats_on(self)
 
+  @fitted_seats() - if @is_blocked { 1 } else { 0 }
+}
+
+// The seats on the frame, including one that's blocked.
+pub fn Unit.fitted_seats(self) -> Int {
   if @item is :seats(row) { row.model.seats } else { 0 }
 }
 
@@ -126,6 +138,25 @@ pub fn Cabin.marked(self, worn: Set<Place>) -> Cabin {
   }
 
   Cabin { units: @units.map(unit => Unit { ..unit, is_worn: worn.has(unit.place()) }) }
+}
+
+// The same cabin, in which just the triples of these classes have their middle seats blocked.
+pub fn Cabin.blocking(self, classes: Set<Class>) -> Cabin {
+  claim result.units.size == @units.size
+  claim every i, unit in result.units {
+    (unit.item, unit.side, unit.station) == (@units[i].item, @units[i].side, @units[i].station)
+      and unit.is_blocked
+        == (unit.item is :seats(row)
+          and row.model is :swift | :linnet | :plover
+          and classes.has(row.class))
+  }
+
+  Cabin {
+    units: @units.map(unit => Unit {
+      ..unit,
+      is_blocked: unit.row() is some(row) and row.model.is_triple() and classes.has(row.class),
+    }),
+  }
 }
 
 // The units from the nose to the tail, left first.

@@ -28,6 +28,8 @@ pub SeatModel is Json
 
 pub fn SeatModel.is_bed(self) -> Bool { self is :albatross | :condor }
 
+pub fn SeatModel.is_triple(self) -> Bool { @seats == 3 }
+
 pub type Purpose = galley | lavatory | stowage
 
 // A fixture fills one side of a bay. It `serves` that many passengers in comfort.

@@ -20,6 +20,7 @@ pub type Change =
   | model(Class, SeatModel)
   | pitch(Class, Inches)
   | rows(Class, RowCount)
+  | block_middle(Class, Bool)
   | fill_cabin(Bool)
   | fixture(Bay, Side, Fixture?)
   | align_rows(Bool)
@@ -35,19 +36,23 @@ table usual_section(class: Class) -> Section {
 // A change to a class that isn't offered does nothing, and nor does a pitch that its seat can't
 // have, or a mark where no unit stands.
 pub fn changed(take deal: Deal, change: Change) -> Deal {
+  // These are set aside while the wishes change, and only a class that has triples stays blocked.
+  var blocked = replace(edit deal.blocked, Set())
   match change {
     :customer(name) => deal.customer = name
     :airframe(airframe) => (deal.airframe, deal.worn) = (airframe, Set())
     :load(survey, worn) => (deal.airframe, deal.worn) = (:surveyed(survey), Set.of(worn))
     :mark(place, true) => if has_unit_at(deal.airframe, place) { _ = deal.worn.add(place) }
     :mark(place, false) => _ = deal.worn.swap_remove(place)
-    :start_from(brief) => deal.wishes = brief.wishes()
-    :start_as_returned => deal.wishes = deal.airframe.layout()
+    :start_from(brief) => (deal.wishes, blocked) = (brief.wishes(), Set())
+    :start_as_returned => (deal.wishes, blocked) = (deal.airframe.layout(), Set())
     :offer(class) => _ = deal.wishes.sections.get_or_insert(class, usual_section(class))
     :withdraw(class) => withdraw(edit deal.wishes, class)
     :model(class, model) => revise(edit deal.wishes, class, section => section.with_model(model))
     :pitch(class, pitch) => revise(edit deal.wishes, class, section => section.with_pitch(pitch))
     :rows(class, rows) => set_rows(edit deal.wishes, class, rows)
+    :block_middle(class, true) => _ = blocked.add(class)
+    :block_middle(class, false) => _ = blocked.swap_remove(class)
     :fill_cabin(true) => deal.wishes.fills_cabin = true
     :fill_cabin(false) => stop_filling(edit deal.wishes)
     :fixture(bay, side, some(fixture)) => deal.wishes.fixtures[(bay, side)] = fixture
@@ -56,6 +61,8 @@ pub fn changed(take deal: Deal, change: Change) -> Deal {
     :new_covers(is_wanted) => deal.new_covers = is_wanted
   }
 
+  blocked.retain(class => deal.wishes.has_triples(class))
+  deal.blocked = blocked
   deal
 }
 

@@ -1,6 +1,7 @@
 import ./catalog { models_for }
 import ./deal { opening_deal }
 import ./fleet { built_in }
+import ./helpers { blocked_in }
 
 fn after(changes: [Change]) -> Wishes {
   var deal = opening_deal
@@ -69,4 +70,36 @@ test "a mark can be taken back, needs a unit, and ends when an aircraft is chose
   expect changed(copy marked, :mark(row_one, false)) == opening_deal
   expect changed(copy marked, :mark(gap, true)) == marked
   expect changed(marked, :airframe(:meridian)) == opening_deal
+}
+
+fn blocked_after(changes: [Change]) -> List<Class> {
+  var deal = blocked_in(opening_deal, [:premium, :economy])
+  for change in changes { deal = changed(deal, change) }
+  Class.all.filter(class => deal.blocked.has(class))
+}
+
+test "only a class of triples can be blocked, and unblocking it gives the same deal again" {
+  expect blocked_in(opening_deal, [:first, :business]) == opening_deal
+  expect changed(blocked_in(opening_deal, [:premium]), :block_middle(:premium, false))
+    == opening_deal
+}
+
+test "a class stays blocked with another triple, pitch, number of rows or aircraft" {
+  change = each(
+    Change.model(:premium, :swift),
+    :pitch(:premium, 36),
+    :rows(:premium, 2),
+    :fill_cabin(false),
+    :airframe(:zest),
+  )
+  expect blocked_after([change]) == [:premium, :economy]
+}
+
+test "a double, a suite or removing the class unblocks just that class, for good" {
+  change = each(Change.model(:premium, :heron), :model(:premium, :condor), :withdraw(:premium))
+  expect blocked_after([change, :offer(:premium), :model(:premium, :plover)]) == [:economy]
+}
+
+test "starting from a brief or from the returned cabin unblocks every class" {
+  expect blocked_after([each(Change.start_from(:three_class), :start_as_returned)]).is_empty()
 }

@@ -3,6 +3,7 @@ import json { Json }
 import ./aircraft { Place }
 import ./briefs { Brief }
 import ./cabin { Cabin }
+import ./catalog { Class }
 import ./fleet { Airframe }
 import ./wishes { Wishes }
 
@@ -12,9 +13,12 @@ pub data Deal {
   // Where the aircraft's worn-out units stand.
   worn: Set<Place> = Set(),
   wishes: Wishes,
+  // The classes whose middle seats are blocked. This isn't among the wishes, so that the planner
+  // can't move a unit because of it.
+  blocked: Set<Class> = Set(),
   aligns_rows: Bool = false,
   new_covers: Bool = false,
-}
+} where Class.all.all(class => not blocked.has(class) or wishes.has_triples(class))
 
 pub Deal is Json
 

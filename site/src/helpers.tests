@@ -1,7 +1,7 @@
 import ./advice { remedy }
 import ./aircraft { Place, Side, Station }
 import ./cabin { Cabin }
-import ./catalog { Inches, SeatModel }
+import ./catalog { Class, Inches, SeatModel }
 import ./change { changed }
 import ./deal { Deal, opening_deal }
 import ./proposal { Proposal }
@@ -65,6 +65,12 @@ pub fn worn_by(pattern: [Bool], cabin: Cabin) -> Set<Place> {
   }
 
   worn
+}
+
+// Blocks the middle seats of those of these classes that have triples.
+pub fn blocked_in(take deal: Deal, classes: [Class]) -> Deal {
+  for class in classes { deal = changed(deal, :block_middle(class, true)) }
+  deal
 }
 
 // The seat units that are kept, moved, removed and bought, and then the cost and the days.

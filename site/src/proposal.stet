@@ -30,8 +30,13 @@ pub fn Proposal.new(deal: Deal) -> Proposal {
     :meridian | :zest | :aurelia => pack(deal.airframe.layout()).marked(deal.worn)
   }
 
-  claim result.refit.after
-    == if deal.aligns_rows { align(deal.wishes, result.refit.before) } else { pack(deal.wishes) }
+  spec laid_out = if deal.aligns_rows {
+    align(deal.wishes, deal.returned_cabin())
+  } else {
+    pack(deal.wishes)
+  }
+
+  claim result.refit.after == laid_out.blocking(deal.blocked)
   claim grants(result.refit.after, deal.wishes)
 
   // Nothing that the team has marked worn out flies again.
@@ -49,7 +54,7 @@ pub fn Proposal.new(deal: Deal) -> Proposal {
 
   returned = deal.returned_cabin()
   proposed = if deal.aligns_rows { align(deal.wishes, returned) } else { pack(deal.wishes) }
-  refit = Refit(returned, proposed)
+  refit = Refit(returned, proposed).blocking(deal.blocked)
   problems = find_problems(deal.wishes, refit.after)
   quote = if problems.is_empty() { quote_for(refit, deal.new_covers) } else { none }
   Proposal { refit, problems, quote }

@@ -1,9 +1,11 @@
 import ./briefs { Brief }
+import ./catalog { Class }
 import ./change { changed }
 import ./deal { opening_deal }
 import ./fleet { Airframe, built_in }
-import ./helpers { outcome, section, worn_at }
+import ./helpers { blocked_in, outcome, quotable, section, worn_at, worn_by }
 import ./refit { Fate }
+import ./work_order { work_orders }
 
 fn proposal_for(wishes: Wishes) -> Proposal { Proposal(Deal { ..opening_deal, wishes }) }
 
@@ -70,4 +72,44 @@ test "once anything else changes, the layout is certified and a replaced fixture
   quote = Proposal(deal).quote else panic("it wasn't quoted")
   expect quote.lines[2..4].map(it => (it.charge, it.amount))
     == [(:layout_approval, 45_000), (:fixture_approval, 30_000)]
+}
+
+test "the passenger limit goes by the seats that aren't blocked" {
+  // Of 198 seats, each row of Premium has two blocked.
+  rows = each(5, 6)
+  sections = [(Class.premium, section(:swift, 28, rows)), (Class.economy, section(:swift, 28, 1))]
+  deal = Deal { ..opening_deal, wishes: Wishes(sections, [], fills_cabin: true) }
+  expect Proposal(deal).problems == [:over_limit(12)]
+  blocked = Proposal(blocked_in(deal, [:premium]))
+  expect blocked.problems.first() == if rows == 5 { Problem.over_limit(2) } else { none }
+  expect blocked.quote?.passengers == if rows == 5 { none } else { 186 }
+}
+
+test "new covers go on the blocked seats too" {
+  as_returned = blocked_in(changed(opening_deal, :start_as_returned), [:economy])
+  expect outcome(as_returned) == ([53, 0, 0, 0], 0, 0)
+
+  covered = changed(as_returned, :new_covers(true))
+  expect outcome(covered) == ([53, 0, 0, 0], 91_490, 5)
+  expect Proposal(covered).quote?.lines[0].quantity == 151
+}
+
+test "blocking takes one seat from each of a class's triples, and changes no job, cost or day" (
+  start: Deal,
+  classes: List<Class>,
+  wear: List<Bool>,
+) {
+  deal = quotable(Deal { ..start, blocked: Set(), worn: worn_by(wear, start.returned_cabin()) })
+  (open, blocked) = (Proposal(deal), Proposal(blocked_in(copy deal, classes)))
+  expect blocked.refit.before == open.refit.before
+  expect work_orders(blocked.refit) == work_orders(open.refit)
+  expect blocked.quote?.lines == open.quote?.lines and blocked.quote?.phases == open.quote?.phases
+
+  (was, now) = (open.refit.after, blocked.refit.after)
+  for class, wished in deal.wishes.sections {
+    is_blocked = classes.has(class) and wished.model is :swift | :linnet | :plover
+    expect now.seats_in(class) * 3 == was.seats_in(class) * if is_blocked { 2 } else { 3 }
+  }
+
+  expect Class.all.sum(class => now.seats_in(class)) == now.passengers()
 }

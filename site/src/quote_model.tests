@@ -3,10 +3,10 @@
 // code.
 import ./aircraft { Side }
 import ./cabin { Cabin, Unit }
-import ./catalog { Fixture, SeatModel }
+import ./catalog { Class, Fixture, SeatModel }
 import ./change { Change, changed }
 import ./deal { Deal }
-import ./helpers { quotable, worn_by }
+import ./helpers { blocked_in, quotable, worn_by }
 import ./planner { pack }
 import ./proposal { Proposal }
 import ./quote { Charge, Quote, itemize, quote_for }
@@ -44,6 +44,7 @@ fn seat_work(before: Cabin, after: Cabin) -> Work {
         cabin.units.filter(it => it.side == side and it.item is :seats(row) and row.model == model)
       })
 
+      // A blocked seat is covered like any other.
       work.add(units[0], units[1], model.price, model.seats)
     }
   }
@@ -99,9 +100,13 @@ fn expect_quote(quote: Quote, before: Cabin, after: Cabin, new_covers: Bool) {
   expect quote.total() == lines.sum(line => line.2)
 }
 
-test "any deal is quoted as the plain model says" (start: Deal, wear: List<Bool>) {
+test "any deal is quoted as the plain model says" (
+  start: Deal,
+  wear: List<Bool>,
+  blocked: List<Class>,
+) {
   returned = start.airframe.returned_cabin()
-  deal = quotable(Deal { ..start, worn: worn_by(wear, returned) })
+  deal = quotable(blocked_in(Deal { ..start, worn: worn_by(wear, returned) }, blocked))
   proposal = Proposal(deal)
   quote = proposal.quote else panic("it wasn't quoted")
   expect_quote(quote, returned.marked(deal.worn), proposal.refit.after, deal.new_covers)

@@ -1,5 +1,6 @@
 // The jobs that turn the returned cabin into the proposed one.
 import ./cabin { Cabin, Unit }
+import ./catalog { Class }
 import ./pairing { Pairing, pair_up }
 import ./part { is_same_place, part_of }
 
@@ -141,6 +142,11 @@ pub fn Refit.new(before: Cabin, after: Cabin) -> Refit {
   }
 
   Refit { before, after, jobs }
+}
+
+// The crew clips the tables on, so blocking comes after the jobs are settled, and changes none.
+pub fn Refit.blocking(take self, classes: Set<Class>) -> Refit {
+  Refit { ..self, after: @after.blocking(classes) }
 }
 
 pub spec fn is_unchanged(refit: Refit) -> Bool {

@@ -1,7 +1,7 @@
 import ./briefs { Brief }
 import ./deal { opening_deal }
 import ./fleet { built_in }
-import ./helpers { quotable, section, worn_at, worn_by }
+import ./helpers { blocked_in, quotable, section, worn_at, worn_by }
 import ./wishes { Wishes }
 
 test "no saving leaves the passengers short of galleys or lavatories" {
@@ -143,6 +143,12 @@ test "keeping the old covers saves their price, their labor and their days" {
   expect found.has(Saving { change: :new_covers(false), dollars, days: 3, seats: [] })
 }
 
+test "a double may be offered to a blocked class, since it seats as many" {
+  (deal, use_doubles) = (blocked_in(opening_deal, [:premium]), Change.model(:premium, :heron))
+  expect saving(use_doubles, opening_deal, Proposal(opening_deal)) is none
+  expect saving(use_doubles, deal, Proposal(deal))?.seats == []
+}
+
 // The passengers who have no galley, and those who have no lavatory.
 fn plain_shortages(cabin: Cabin) -> (Int, Int) {
   var hungry = cabin.passengers(), waiting = cabin.passengers()
@@ -161,12 +167,15 @@ fn plain_shortages(cabin: Cabin) -> (Int, Int) {
 test "any deal's savings do what they say, and stay within their limits" (
   start: Deal,
   wear: List<Bool>,
+  blocked: List<Class>,
 ) {
-  deal = quotable(Deal { ..start, worn: worn_by(wear, start.returned_cabin()) })
+  worn = worn_by(wear, start.returned_cabin())
+  deal = quotable(blocked_in(Deal { ..start, worn }, blocked))
   current = Proposal(deal)
   for found in savings(deal) {
     taken = Proposal(changed(copy deal, found.change))
     (some(before), some(after)) = (current.quote, taken.quote) else panic("it wasn't quoted")
+    expect found.change is not :block_middle(_, _)
     expect found.dollars == before.total() - after.total()
     expect found.days == before.days() - after.days()
     gained = found.seats.sum(it => it.gained)

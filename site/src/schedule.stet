@@ -22,8 +22,13 @@ pub table Stage | label: Str {
 // `start` is how many days have passed when the phase begins.
 pub data Phase { key stage: Stage, start: Int, days: Int }
 
+// These are the seats that new covers go on, so a blocked one counts.
 pub fn reused_seats(refit: Refit) -> Int {
-  refit.jobs.sum(job => if job.fate() is :kept | :moved { refit.unit(job).seats() } else { 0 })
+  refit.jobs.sum(job => if job.fate() is :kept | :moved {
+    refit.unit(job).fitted_seats()
+  } else {
+    0
+  })
 }
 
 pub fn changed_fixtures(refit: Refit) -> Int {

@@ -69,6 +69,7 @@ pub fn install(edit cabin: Cabin, finding: Finding, row_number: Int = 0) {
       and cabin.units == (old cabin).units + [unit]
       and finding_of(unit) == finding
       and is_allowed(unit)
+      and not unit.is_blocked
   }
 
   item = item_for(finding, row_number)
@@ -102,7 +103,7 @@ fn item_for(finding: Finding, number: Int) -> Item {
 
 // Which of its units are worn out is kept in the deal, as it is for a built-in aircraft.
 pub type Survey { pub readonly serial: Name, pub readonly airline: Name, pub readonly cabin: Cabin }
-  claim every unit in @cabin.units { is_allowed(unit) }
+  claim every unit in @cabin.units { is_allowed(unit) and not unit.is_blocked }
   claim seat_count(@cabin) > 0
 
 // Returns none if a unit can't stand where it was found, or if there are no seats.

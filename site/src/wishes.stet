@@ -63,3 +63,7 @@ pub fn Wishes.is_rearmost(self, class: Class) -> Bool {
 }
 
 pub fn Wishes.fills(self, class: Class) -> Bool { @fills_cabin and @is_rearmost(class) }
+
+pub fn Wishes.has_triples(self, class: Class) -> Bool {
+  @sections.get(class) is some(section) and section.model.is_triple()
+}

@@ -97,6 +97,8 @@ pub fn describe_change(change: Change) -> Text {
     :model(class, model) => "Use the {model.label} in {class.label}"
     :pitch(class, pitch) => "Set {class.label}'s pitch to {pitch} in"
     :rows(class, count) => "Give {class.label} {rows(count)}"
+    :block_middle(class, true) => "Block {class.label}'s middle seats"
+    :block_middle(class, false) => "Unblock {class.label}'s middle seats"
     :fill_cabin(true) => "Fill the cabin"
     :fill_cabin(false) => "Stop filling the cabin"
     :fixture(bay, side, some(fixture)) => "{fixture.label} in the {side.name} {bay.name} bay"
