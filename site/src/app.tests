@@ -1,5 +1,5 @@
 import test_tabs { BoundingBox, BrowserTab, css, open_blank_tab, open_tab, role, wait }
-import ./ui/page_helpers { overfill, warnings }
+import ./ui/page_helpers { block, is_blocked, overfill, warnings }
 
 with test_tabs
 
@@ -111,6 +111,32 @@ test "a deal and an option that were saved before there were surveys open as the
   tab.visit("/")
   expect tab.texts(css(".figure")) == ["186", "100%", "$143,200", "10 days"]
   expect tab.is_disabled("On the shortlist") and warnings(tab).is_empty()
+}
+
+test "a surveyed deal and option that were saved before there was blocking have none" {
+  saved =
+    `{"customer":"Fjord Air","airframe":{"surveyed":{"serial":"MSN 2044","airline":"Kestrel Air",`
+      + `"units":[{"station":82,"side":"left","kind":{"seats":["linnet","economy"]}}]}},"worn":[],`
+      + `"wishes":{"sections":[["economy",{"model":"linnet","pitch":30,"rows":1}]],"fixtures":[],`
+      + `"fills_cabin":false},"aligns_rows":false,"new_covers":false}`
+  tab = open_blank_tab()
+  tab.store(:local, "deal", saved)
+  tab.store(:local, "shortlist", "\{\"entries\":[\{\"number\":1,\"deal\":{saved}}]}")
+  tab.visit("/")
+  expect seats(tab) == "6" and tab.is_visible("Was 3, limit 186") and not is_blocked(tab, "Economy")
+  expect tab.is_disabled("On the shortlist") and warnings(tab).is_empty()
+}
+
+test "blocking outlasts a reload, but a saved deal that blocks a double is damaged" {
+  tab = open_tab("/")
+  block(tab, "Premium")
+  tab.reload()
+  expect seats(tab) == "150" and is_blocked(tab, "Premium")
+
+  text = tab.stored(:local, "deal") else panic("nothing was saved")
+  tab.store(:local, "deal", text.replace(`"blocked":["premium"]`, `"blocked":["business"]`))
+  tab.reload()
+  expect seats(tab) == "158" and warnings(tab).size == 1
 }
 
 test "undo can't erase another tab's work" {

@@ -20,3 +20,4 @@ h3 { display: flex; flex: 1; align-items: center; gap: 0.45rem; margin: 0; font-
 
 .pitch { min-width: 2.6rem; text-align: right }
 .rows { min-width: 1.5rem; text-align: center }
+.blocking { grid-column: 2; justify-self: start }

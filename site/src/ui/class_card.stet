@@ -35,6 +35,17 @@ pub view ClassCard(cabin_class: Class, section: Section) {
     <PitchSlider cabin_class={cabin_class} section={section}/>
     <span>"Rows"</span>
     <RowStepper cabin_class={cabin_class} section={section}/>
+    if section.model.is_triple() {
+      <label class="blocking">
+        <input
+          type="checkbox"
+          aria-label="Block middle seats in {@name}"
+          checked={desk.deal.blocked.has(cabin_class)}
+          on.change={desk.apply(:block_middle(cabin_class, checked))}
+        />
+        "Block middle seats"
+      </label>
+    }
   </div>
 }
 

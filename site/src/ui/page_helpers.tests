@@ -16,6 +16,13 @@ pub fn mark(tab: BrowserTab, place: Str) {
   tab.click("Worn out: {place}")
 }
 
+// Ticks or unticks a class's box.
+pub fn block(tab: BrowserTab, class: Str) { tab.click("Block middle seats in {class}") }
+
+pub fn is_blocked(tab: BrowserTab, class: Str) -> Bool {
+  tab.is_checked("Block middle seats in {class}")
+}
+
 pub fn figures(tab: BrowserTab) -> List<Text> { tab.texts(css(".figure")) }
 
 // The seat units that are kept, moved, removed and bought.

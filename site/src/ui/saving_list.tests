@@ -1,5 +1,5 @@
 import test_tabs { BrowserTab, css, open_tab, role }
-import ./page_helpers { start_from }
+import ./page_helpers { block, figures, start_from }
 
 with test_tabs
 
@@ -73,6 +73,19 @@ test "a saving that would take twelve seats from one class isn't offered, but ca
 
   tab.type("Forward bay, left", "Wardrobe")
   expect tab.texts(css(".figure"))[2] == "$419,470"
+}
+
+test "savings go by the seats that aren't blocked" {
+  tab = open_tab("/")
+  block(tab, "Economy")
+  expect figures(tab)[0] == "116"
+  expect cards(tab) == [
+    "Make the right forward snack galley a wardrobe | Saves $91,200 | same seats",
+    "Use the Linnet standard in Premium, at 35 in | Saves $74,700 | same seats",
+    "Line rows up with the old ones | Saves $35,560 | same seats",
+    "Set Economy's pitch to 31 in | Saves $31,400 | Economy −4",
+    "Do without the right aft lavatory | Saves $11,860 | Economy +2",
+  ]
 }
 
 test effect_on_days {
