@@ -7,6 +7,7 @@ import ../refit { Fate, Refit }
 import ../work_order { describe_job }
 import ./cabin_plan { CabinPlan, Coloring, Plan }
 import ./tracing
+import ./unit_shape { BlockedSeatIcon }
 
 // The ribbons run between the two hulls.
 const ribbon_top = Plan.returned.y + 81
@@ -89,6 +90,7 @@ view Legend(refit: Refit, coloring: Coloring) {
       }
     }
     if refit.before.worn_units() > 0 { <li><Icon name={icons.x}/>"Worn out"</li> }
+    if refit.after.units.any(unit => unit.is_blocked) { <li><BlockedSeatIcon/>"Blocked seat"</li> }
   </ul>
 }
 

@@ -1,5 +1,5 @@
 import test_tabs { BrowserTab, css, open_tab }
-import ./page_helpers { load_survey, mark }
+import ./page_helpers { block, load_survey, mark }
 
 with test_tabs
 
@@ -84,6 +84,19 @@ test "a worn-out unit is crossed out in either coloring, and its story says so" 
   tab.hover(css(".plan-returned .unit[transform='translate(124 11)']:has(.cross)"))
   expect tab.texts(css(".story"))
     == ["Heron recliner is worn out, and is removed from Row 1 left, station 124."]
+}
+
+test "a blocked seat is drawn as a table in the middle of its unit, in either coloring" {
+  tab = open_tab("/")
+  tab.click(each("What happens", "Classes"))
+  expect tab.count(css(".blocked")) == 0 and not tab.is_visible("Blocked seat")
+
+  // Most of Economy's units come from the returned cabin, where they aren't blocked.
+  block(tab, "Economy")
+  expect tab.count(css(".plan-proposed .blocked[transform='translate(0 20)']")) == 42
+  expect tab.count(css(".plan-proposed .seat")) == 116 and tab.is_visible("Blocked seat")
+  expect tab.count(css(".plan-returned .blocked")) == 0
+  expect tab.count(css(".plan-returned .seat")) == 151
 }
 
 test "a row's number is level with its middle" {

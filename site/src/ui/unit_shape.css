@@ -4,6 +4,10 @@
 .outline { fill: transparent }
 .traced .outline { stroke: white; stroke-width: 3 }
 
+.frame { fill: none; stroke: var(--tone, currentColor); stroke-width: 1.5 }
+.table { fill: var(--foreground) }
+.blocked-icon { width: 1.2em }
+
 .cross { stroke: var(--foreground); stroke-width: 2.5; stroke-linecap: round }
 .cross.halo { stroke: var(--map-floor); stroke-width: 6 }
 

@@ -10,7 +10,7 @@ pub view UnitShape(unit: Unit, ...g) {
   y = if unit.side == :left { half_aisle } else { -half_aisle - unit_width }
   <g class="unit" transform="translate({unit.station} {y})" ...>
     match unit.item {
-      :seats(row) => <Seats model={row.model}/>
+      :seats(row) => <Seats model={row.model} is_blocked={unit.is_blocked}/>
       :fixture(fixture, _) => {
         <rect
           class="body"
@@ -39,17 +39,32 @@ view Cross(width: Int) {
   }
 }
 
-view Seats(model: SeatModel) {
+view Seats(model: SeatModel, is_blocked: Bool) {
   width = unit_width / model.seats
 
   for seat in 0..model.seats {
     y = seat * width
+    if is_blocked and seat == 1 {
+      <g class="blocked" transform="translate(0 {y})"><BlockedSeat depth={model.depth}/></g>
+      continue
+    }
+
     <rect class="body seat" y={y + 1} width={model.depth} height={width - 2} rx="4"/>
     <rect class="detail" x={model.depth - 7} y={y + 4} width="4" height={width - 8} rx="2"/>
     if model is :albatross | :condor {
       <rect class="detail" x="4" y={y + width / 4} width="10" height={width / 2} rx="2"/>
     }
   }
+}
+
+// An empty frame with a table on it, which needs no color to be told from a seat.
+view BlockedSeat(depth: Int) {
+  <rect class="frame" x="0.75" y="1.75" width={F64(depth) - 1.5} height="16.5" rx="3"/>
+  <rect class="table" x="5" y="7" width={depth - 10} height="6" rx="1"/>
+}
+
+pub view BlockedSeatIcon() {
+  <svg class="blocked-icon" viewBox="0 0 24 20" aria-hidden="true"><BlockedSeat depth={24}/></svg>
 }
 
 pub view FixtureIcon(fixture: Fixture) {
