@@ -2,7 +2,9 @@
 import ./advice { Strain }
 import ./aircraft { Bay, Exit, model_name, passenger_limit }
 import ./cabin { Unit }
+import ./catalog { Class }
 import ./change { Change }
+import ./deal { Deal }
 import ./part { part_of }
 import ./proposal { Problem }
 import ./survey { Misfit }
@@ -33,6 +35,11 @@ pub fn describe_place(unit: Unit) -> Text {
 pub fn describe_wear(worn_units: Int) -> Text {
   if worn_units == 0 { return "No units are worn out." }
   "{worn_units.with_noun("unit is", "units are")} worn out."
+}
+
+// This follows the words for a class's layout, and is empty unless the class is blocked.
+pub fn describe_blocking(deal: Deal, class: Class) -> Text {
+  if deal.blocked.has(class) { " (middle seats blocked)" } else { "" }
 }
 
 pub fn describe_passage(exit: Exit) -> Text {

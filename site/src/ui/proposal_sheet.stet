@@ -4,7 +4,7 @@ import extra/data_table { column }
 import ../catalog { Class }
 import ../desk
 import ../quote { Line, Quote, cover_price, fixture_fee, hangar_rate, hourly_rate, itemize }
-import ../wording { describe_wear, dollars }
+import ../wording { describe_blocking, describe_wear, dollars }
 import ./timeline { Timeline }
 
 pub view ProposalSheet() {
@@ -18,8 +18,9 @@ pub view ProposalSheet() {
     </section>
     if desk.proposal.quote is some(quote) {
       if quote.lines.is_empty() {
+        opening = if desk.deal.blocked.is_empty() { "This" } else { "Blocked seats aside, this" }
         <p class="empty">
-          "This is the cabin as it was returned, so there's nothing to do or to pay."
+          "{opening} is the cabin as it was returned, so there's nothing to do or to pay."
         </p>
       } else {
         <section class="cost"><h2>"Refit cost"</h2><CostTable quote={quote}/></section>
@@ -46,8 +47,9 @@ fn seat_lines() -> List<SeatLine> {
     section = desk.deal.wishes.sections.get(class)
     if section is none and before.seats_in(class) == 0 { continue }
     rows = wording.rows(after.rows_in(class))
-    seat =
-      section.map(it => "{rows} of {it.model.label} at {it.pitch} in{slack}") else "Not offered"
+    blocking = describe_blocking(desk.deal, class)
+    seat = section.map(it => "{rows} of {it.model.label} at {it.pitch} in{slack}{blocking}")
+      else "Not offered"
     lines.push(seat_line(class.label, seat, before.seats_in(class), after.seats_in(class)))
   }
 

@@ -1,5 +1,5 @@
 import test_tabs { BrowserTab, css, open_tab, role }
-import ./page_helpers { mark, start_from, table_rows }
+import ./page_helpers { block, mark, start_from, table_rows }
 
 with test_tabs
 
@@ -73,4 +73,18 @@ test "the cabin as returned has nothing to pay" {
   start_from(tab, "The cabin as returned")
   expect tab.is_visible("This is the cabin as it was returned, so there's nothing to do or to pay.")
   expect tab.texts(css(".figure")) == ["151", "100%", "$0", "0 days"]
+}
+
+test "the proposal says which class is blocked, even where that's the only change" {
+  tab = open_tab("/")
+  start_from(tab, "The cabin as returned")
+  block(tab, "Economy")
+  expect table_rows(tab, ".seating") == [
+    "Business | 4 rows of Heron recliner at 38 in | 16 | 16 | 0",
+    "Economy | 23 rows of Linnet standard at 31 in (middle seats blocked) | 135 | 90 | −45",
+    "Total |  | 151 | 106 | −45",
+  ]
+  expect tab.texts(css(".sheet .empty")) == [
+    "Blocked seats aside, this is the cabin as it was returned, so there's nothing to do or to pay.",
+  ]
 }

@@ -7,7 +7,7 @@ import widgets/toasts
 import ../desk
 import ../proposal { Proposal }
 import ../shortlist { Entry, Shortlist }
-import ../wording { dollars }
+import ../wording { describe_blocking, dollars }
 
 live saved = storage.slot("shortlist", Shortlist(), from_text: Shortlist.from_saved)
 
@@ -71,7 +71,8 @@ fn summarize(entry: Entry) -> Summary {
   cabin = proposal.refit.after
   var features = List<Text>()
   for (class, section) in entry.deal.wishes.in_order() {
-    features.push("{cabin.seats_in(class)} {class.label} at {section.pitch} in")
+    blocking = describe_blocking(entry.deal, class)
+    features.push("{cabin.seats_in(class)} {class.label} at {section.pitch} in{blocking}")
   }
 
   if entry.deal.aligns_rows { features.push("rows lined up") }

@@ -3,7 +3,7 @@ import test_tabs { BrowserTab, css, open_tab, role, wait }
 import ../briefs { Brief }
 import ../change { changed }
 import ../deal { Deal, opening_deal }
-import ./page_helpers { mark, table_rows, warnings }
+import ./page_helpers { block, is_blocked, mark, start_from, table_rows, warnings }
 
 with test_tabs
 
@@ -42,6 +42,27 @@ test "each option keeps its own marks, and counts them" {
   mark(tab, "Row 1 left, station 124")
   tab.click(role(:tab, "Shortlist"))
   expect tab.texts(css(".shortlist tbody tr > :nth-child(7)")) == ["0", "0", "2"]
+}
+
+test "each option keeps its own blocking, says so, and prints it once it's opened" {
+  tab = open_tab("/")
+  tab.click("Add to shortlist")
+  block(tab, "Premium")
+  tab.click("Add to shortlist")
+  start_from(tab, "Low-cost shuttle")
+  tab.reload()
+  tab.click(role(:tab, "Shortlist"))
+  (ahead, behind) = ("MSN 1412 for Northlight Air | 8 Business at 38 in", "126 Economy at 30 in")
+  expect table_rows(tab, ".shortlist") == [
+    "1 | {ahead}, 24 Premium at 35 in, {behind} | 158 | $431,950 | 16 | 0 | Open",
+    "2 | {ahead}, 16 Premium at 35 in (middle seats blocked), {behind} | 150 | $431,950 | 16 | 0 | Open",
+  ]
+
+  tab.click("Open option 2")
+  expect is_blocked(tab, "Premium")
+  tab.set_printing(true)
+  expect tab.count(css(".plan-proposed .blocked")) == 8 and tab.is_visible("Blocked seat")
+  expect tab.is_visible("4 rows of Plover comfort at 35 in (middle seats blocked)")
 }
 
 test "a deal can't be listed twice, or without a quote" {
