@@ -159,6 +159,19 @@ pub fn Cabin.blocking(self, classes: Set<Class>) -> Cabin {
   }
 }
 
+pub spec fn has_same_units(a: Cabin, b: Cabin) -> Bool {
+  a.units.size == b.units.size and every i, unit in a.units {
+    (unit.item, unit.side, unit.station) == (b.units[i].item, b.units[i].side, b.units[i].station)
+  }
+}
+
+// Blocking adds no seat, never takes the last one, and leaves every row.
+pub proof fn blocking_keeps_rows(open: Cabin, blocked: Cabin) {
+  require has_same_units(open, blocked) and every unit in open.units { not unit.is_blocked }
+  claim seat_count(blocked) <= seat_count(open) <= 2 * seat_count(blocked)
+  claim every class: Class { blocked.rows_in(class) == open.rows_in(class) }
+}
+
 // The units from the nose to the tail, left first.
 pub fn Cabin.from_nose(self) -> List<Unit> {
   @units.sorted_by(unit => (unit.station, Int(unit.side)))

@@ -36,6 +36,23 @@ table usual_section(class: Class) -> Section {
 // A change to a class that isn't offered does nothing, and nor does a pitch that its seat can't
 // have, or a mark where no unit stands.
 pub fn changed(take deal: Deal, change: Change) -> Deal {
+  // A class stays blocked for as long as it has triples, unless it's unticked or all starts over.
+  claim every class: Class {
+    result.blocked.has(class)
+      == (result.wishes.sections.get(class) is some(section)
+        and section.model is :swift | :linnet | :plover
+        and match change {
+          :block_middle(ticked, is_wanted) if ticked == class => is_wanted
+          :start_from(_) | :start_as_returned => false
+          else => (old deal).blocked.has(class)
+        })
+  }
+
+  // Ticking or unticking changes nothing else.
+  claim if change is :block_middle(_, _) {
+    identical(Deal { ..result, blocked: Set() }, Deal { ..old deal, blocked: Set() })
+  }
+
   // These are set aside while the wishes change, and only a class that has triples stays blocked.
   var blocked = replace(edit deal.blocked, Set())
   match change {

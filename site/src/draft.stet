@@ -57,6 +57,7 @@ pub type Draft {
   claim every unit in @cabin.units {
     if unit.item is :seats(_) { unit.end() <= @back }
   }
+  claim every unit in @cabin.units { not unit.is_blocked }
 
 // Starts with the fixtures, since their bays are fixed and the rows have to go around them.
 pub fn Draft.new(wishes: Wishes) -> Draft {

@@ -10,6 +10,7 @@ pub data Shortfall { class: Class, rows: Int }
 // Puts every row as far forward as it can go, and leaves out those that don't fit.
 pub fn pack(wishes: Wishes) -> Cabin {
   claim grants(result, wishes)
+  claim every unit in result.units { not unit.is_blocked }
 
   var draft = Draft(wishes)
   for (class, section) in wishes.in_order() {

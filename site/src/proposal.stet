@@ -1,12 +1,12 @@
 // A deal, worked out: the refit, and either its quote or the reasons why it has none.
 import ./aircraft { passenger_limit }
 import ./alignment { align }
-import ./cabin { Cabin, seat_count }
+import ./cabin { Cabin, blocking_keeps_rows, seat_count }
 import ./deal { Deal }
 import ./draft { grants }
 import ./planner { Shortfall, has_rows, pack, shortfalls }
-import ./quote { Quote, quote_for }
-import ./refit { Refit }
+import ./quote { Quote, quote_for, same_work_same_quote }
+import ./refit { Refit, has_same_work }
 import ./wishes { Wishes }
 
 pub type Problem = over_limit(seats: Int) | no_room(Shortfall) | no_seats
@@ -39,6 +39,8 @@ pub fn Proposal.new(deal: Deal) -> Proposal {
   claim result.refit.after == laid_out.blocking(deal.blocked)
   claim grants(result.refit.after, deal.wishes)
 
+  claim every unit in result.refit.before.units { not unit.is_blocked }
+
   // Nothing that the team has marked worn out flies again.
   claim every job in result.refit.jobs {
     if job is :keep(from, _) | :move(from, _) {
@@ -58,6 +60,27 @@ pub fn Proposal.new(deal: Deal) -> Proposal {
   problems = find_problems(deal.wishes, refit.after)
   quote = if problems.is_empty() { quote_for(refit, deal.new_covers) } else { none }
   Proposal { refit, problems, quote }
+}
+
+// Blocking moves no unit and changes no job. A quote isn't lost, and keeps its lines and its days.
+pub proof fn blocking_is_free(deal: Deal) {
+  claim if Proposal(Deal { ..deal, blocked: Set() }) returns open {
+    if Proposal(deal) returns blocked {
+      has_same_work(open.refit, blocked.refit)
+        and (if open.quote is some(plain) {
+          blocked.quote is some(quote)
+            and quote.lines == plain.lines
+            and quote.phases == plain.phases
+        })
+    }
+  }
+
+  if Proposal(Deal { ..deal, blocked: Set() }) returns open {
+    if Proposal(deal) returns blocked {
+      same_work_same_quote(open.refit, blocked.refit, deal.new_covers)
+      blocking_keeps_rows(open.refit.after, blocked.refit.after)
+    }
+  }
 }
 
 fn find_problems(wishes: Wishes, cabin: Cabin) -> List<Problem> {

@@ -2,7 +2,7 @@
 import ./aircraft { passenger_limit }
 import ./cabin { seat_count }
 import ./part { Part, part_of }
-import ./refit { Refit, is_unchanged }
+import ./refit { Refit, has_same_work, is_unchanged }
 import ./schedule { Phase, follow_one_another }
 
 pub const cover_price = 380
@@ -73,6 +73,26 @@ pub fn quote_for(refit: Refit, new_covers: Bool) -> Quote? {
     at_rate(:hangar, phases.sum(phase => phase.days), hangar_rate),
   ]
   Quote { passengers, lines: lines.filter(line => line.quantity > 0), phases }
+}
+
+pub proof fn same_work_same_quote(a: Refit, b: Refit, new_covers: Bool) {
+  require has_same_work(a, b)
+  claim if quote_for(a, new_covers) returns some(one) {
+    if quote_for(b, new_covers) returns some(other) {
+      one.lines == other.lines and one.phases == other.phases
+    }
+  }
+
+  prove a.has_same_layout() == b.has_same_layout()
+  prove every charge: Charge { bought_parts(charge, a) == bought_parts(charge, b) }
+  prove every covers: Size {
+    schedule.labor_hours(a, covers) == schedule.labor_hours(b, covers)
+      and schedule.phases(a, covers) == schedule.phases(b, covers)
+  } by {
+    schedule.same_work_same_schedule(a, b, covers)
+  }
+
+  schedule.same_work_same_schedule(a, b, 0)
 }
 
 fn at_rate(charge: Charge, quantity: Int, rate: Int) -> Line {

@@ -1,5 +1,5 @@
 // The jobs that turn the returned cabin into the proposed one.
-import ./cabin { Cabin, Unit }
+import ./cabin { Cabin, Item, Unit, has_same_units }
 import ./catalog { Class }
 import ./pairing { Pairing, pair_up }
 import ./part { is_same_place, part_of }
@@ -149,6 +149,11 @@ pub fn Refit.blocking(take self, classes: Set<Class>) -> Refit {
   Refit { ..self, after: @after.blocking(classes) }
 }
 
+// The same units stand in the same places and have the same jobs, whichever seats are blocked.
+pub spec fn has_same_work(a: Refit, b: Refit) -> Bool {
+  a.before == b.before and a.jobs == b.jobs and has_same_units(a.after, b.after)
+}
+
 pub spec fn is_unchanged(refit: Refit) -> Bool {
   every job in refit.jobs { job is :keep(_, _) }
 }
@@ -180,13 +185,24 @@ pub fn Refit.unit(self, job: Job) -> Unit {
   }
 }
 
+// That unit's item. Unlike `unit`, this can't panic, so a claim can add it up over the jobs.
+pub spec fn item_of(job: Job, refit: Refit) -> Item? {
+  match job {
+    :keep(_, to) | :move(_, to) | :buy(to) => refit.after.units.get(to)?.item
+    :remove(from) => refit.before.units.get(from)?.item
+  }
+}
+
 pub fn Refit.seat_units(self, fate: Fate) -> Int {
+  claim result == @jobs.count(job => job.fate() == fate and item_of(job, self) is some(:seats(_)))
   claim if is_unchanged(self) and fate != :kept { result == 0 }
 
   @jobs.count(job => job.fate() == fate and @unit(job).item is :seats(_))
 }
 
 pub fn Refit.fixtures(self, fate: Fate) -> Int {
+  claim result
+    == @jobs.count(job => job.fate() == fate and item_of(job, self) is some(:fixture(_, _)))
   claim if is_unchanged(self) and fate != :kept { result == 0 }
 
   @jobs.count(job => job.fate() == fate and @unit(job).item is :fixture(_, _))

@@ -1,5 +1,5 @@
 // How long a refit keeps the aircraft in the hangar.
-import ./refit { Refit, is_unchanged }
+import ./refit { Fate, Refit, has_same_work, is_unchanged, item_of }
 
 // Eight mechanics work one shift a day.
 const crew_hours_a_day = 64
@@ -24,6 +24,11 @@ pub data Phase { key stage: Stage, start: Int, days: Int }
 
 // These are the seats that new covers go on, so a blocked one counts.
 pub fn reused_seats(refit: Refit) -> Int {
+  claim result == refit.jobs.sum(job => match (job, item_of(job, refit)) {
+    (:keep(_, _) | :move(_, _), some(:seats(row))) => row.model.seats
+    else => 0
+  })
+
   refit.jobs.sum(job => if job.fate() is :kept | :moved {
     refit.unit(job).fitted_seats()
   } else {
@@ -78,6 +83,8 @@ pub spec fn follow_one_another(planned: [Phase]) -> Bool {
 pub fn phases(refit: Refit, covers: Size) -> List<Phase> {
   claim follow_one_another(result)
   claim result.is_empty() == (covers == 0 and is_unchanged(refit))
+  claim result.map(phase => (phase.stage, phase.days))
+    == Stage.all.map(stage => (stage, days_for(stage, refit, covers))).filter(it => it.1 > 0)
 
   var planned = List<Phase>(), start = 0
   for stage in Stage.all {
@@ -87,4 +94,18 @@ pub fn phases(refit: Refit, covers: Size) -> List<Phase> {
   }
 
   planned
+}
+
+pub proof fn same_work_same_schedule(a: Refit, b: Refit, covers: Size) {
+  require has_same_work(a, b)
+  claim reused_seats(a) == reused_seats(b) and changed_fixtures(a) == changed_fixtures(b)
+  claim labor_hours(a, covers) == labor_hours(b, covers)
+  claim phases(a, covers) == phases(b, covers)
+
+  prove every job in a.jobs { item_of(job, a) == item_of(job, b) }
+  prove every fate: Fate {
+    a.seat_units(fate) == b.seat_units(fate) and a.fixtures(fate) == b.fixtures(fate)
+  }
+
+  prove every stage: Stage { days_for(stage, a, covers) == days_for(stage, b, covers) }
 }
