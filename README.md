@@ -10,6 +10,11 @@ It runs in the browser, with no server. It's written in Stet, whose pages are ex
     stet prove          # proves the claims
     stet test           # runs the tests, a few of them in Chromium
 
+## Open question
+
+Should the passenger limit count blocked seats? Today it doesn't, since a blocked seat isn't a seat.
+So 198 fitted seats can be quoted once 12 are blocked, though the crew could take the tables off.
+
 ## Using it
 
 1. Pick a returned aircraft, or **Load survey**. Tick its worn-out units under **Condition**.
@@ -45,8 +50,18 @@ a wardrobe, and a *unit* is either. A *station* is a position on the floor track
   writing the file, numbering the rows, that a survey of good lines is accepted, and the wishes
   that start from it are only tested.
 - A proposal compares the surveyed cabin, or the one laid out from a built-in aircraft's old layout,
-  with the one laid out from the wishes. Just the marked units are worn out (`proposal.stet`). The
-  three old layouts are only tested.
+  with the one laid out from the wishes. Just the marked units are worn out, and just the proposed
+  triples of the ticked classes are blocked (`proposal.stet`). The three old layouts are only
+  tested.
+- Blocking moves no unit and changes no job. A deal that has a quote with nothing blocked still has
+  one, with the same lines and stages (`proposal.stet`). New covers are counted for every seat of a
+  reused unit, blocked or not (`schedule.stet`). That the quote charges for that count is only
+  tested.
+- The classes' seats add up to the cabin's, and neither counts a blocked seat (`cabin.stet`). That
+  the page shows those counts is only tested.
+- A ticked class stays blocked until it's unticked, removed or given a double or a suite, or the
+  wishes start over. Ticking or unticking changes nothing else in the deal (`change.stet`). That the
+  page's controls make those changes is only tested.
 - Every old unit is kept, moved or removed exactly once, and every unit of the new cabin is kept,
   moved or bought exactly once, so the tallies add up (`refit.stet`). Splitting those tallies into
   seat units and fixtures is only tested.
@@ -54,10 +69,10 @@ a wardrobe, and a *unit* is either. A *station* is a position on the floor track
   A worn-out unit is never kept or moved. A sound one that could stay does stay, and no part is
   bought while a sound one like it is removed. The same part means the same seat model on the same
   side, or the same kind of fixture (`part.stet`).
-- A layout with more than 186 seats has no quote, where a triple counts as three, a double as two
-  and a suite as one. There's a quote just when there are 1 to 186 seats and no class is short of
-  rows, and otherwise a reason is given (`proposal.stet`). Counting rows, which class fills the
-  cabin, and which rows are reported missing are only tested.
+- A layout with more than 186 seats has no quote, where a triple counts as three, a double or a
+  blocked triple as two, and a suite as one. There's a quote just when there are 1 to 186 seats and
+  no class is short of rows, and otherwise a reason is given (`proposal.stet`). Counting rows, which
+  class fills the cabin, and which rows are reported missing are only tested.
 - There's a file of the work list just when there's a quote (`work_order.stet`). What's in it, and
   that the button downloads only that file, are only tested.
 - A refit that keeps every unit, and has no new units or covers, is free and takes no days. One that
@@ -93,15 +108,16 @@ a wardrobe, and a *unit* is either. A *station* is a position on the floor track
   where up to five rows can slide (`alignment.tests`).
 - On generated deals: downloading a survey and loading it again changes no figure, job or saving
   (`survey_file.tests`).
-- On generated deals: lining rows up never costs a seat or a kept unit, and taking the offered
-  remedies makes any layout quotable.
+- On generated deals: lining rows up never costs a seat or a kept unit, taking the offered remedies
+  makes any layout quotable, and no saving is a tick or an untick of **Block middle seats**.
 - Against answers worked out by hand: every figure in the catalog, the changes to a deal, and what
   the page draws and does, including saving, undo, two tabs at once, a tab that has missed
   another's changes, the messages about damage, and the printout.
 - That nothing panics. The proofs are about calls that return.
 
-**Checked at run time:** the pitches, numbers of rows and survey in a saved deal or option, as it's
-read. If one is out of range or would be refused, that deal or option counts as damaged.
+**Checked at run time:** the pitches, numbers of rows, blocked classes and survey in a saved deal or
+option, as it's read. If one is out of range or would be refused, or a blocked class has no triples,
+that deal or option counts as damaged.
 
 **Not checked by any test:** that the browser shows its print dialog when it's asked to, and the
 exact places of the map's captions.
@@ -151,8 +167,8 @@ its units seats two. This starts off.
   same place, at the same price, and new covers go on its blocked seat too.
 - A blocked seat isn't counted in any figure, label, warning or saving. Wherever they're shown, the
   classes' seats add up to the cabin's. Nothing in the returned cabin is blocked.
-- The proposed cabin's map draws a blocked seat differently, on paper too. The proposal and the
-  shortlist say "middle seats blocked" of that class.
+- The proposed cabin's map draws a blocked seat as an empty frame with a table, on paper too. The
+  proposal and the shortlist say "middle seats blocked" of that class.
 - Another triple keeps the setting. A double or a suite clears it, and so do removing the class and
   **Start from**. **Ways to save** never offers blocking or unblocking.
 - Each tick or untick is one step of Undo. The setting is saved with the deal and with each
@@ -209,6 +225,9 @@ its units seats two. This starts off.
 - Replacing a fixture in place still takes the four days of sign-off. If anything else in the layout
   changes, its removal and its replacement are each engineered.
 - A saved mark at a place where no unit stands is ignored.
+- Choosing another aircraft or loading a survey leaves classes blocked, as it leaves the wishes.
+- A suggested saving may give a blocked class a double. That clears the setting, as it would by
+  hand, and the card's seats allow for it.
 - A message about damage comes back each time the page opens, until that deal or shortlist is next
   changed. That save leaves the damaged part out.
 
