@@ -125,7 +125,8 @@ test "one change to a cabin is quoted as the plain model says" (
   wear: List<Bool>,
 ) {
   deal = quotable(start)
-  (sound, after) = (pack(changed(copy deal, change).wishes), pack(deal.wishes))
+  sound = pack(changed(copy deal, change).wishes)
+  after = pack(deal.wishes).blocking(deal.blocked)
   before = sound.marked(worn_by(wear, sound))
   quote = quote_for(Refit(before, after), deal.new_covers) else panic("it wasn't quoted")
   expect_quote(quote, before, after, deal.new_covers)
