@@ -35,71 +35,94 @@ The deal and the shortlist are saved in the browser, and a change to the deal ca
 A *seat unit* is the one to three seats on one side of a row. A *fixture* is a galley, a lavatory or
 a wardrobe, and a *unit* is either. A *station* is a position on the floor track, in inches.
 
-**Proved,** for every layout. Each item also says where its proof stops.
+The rules below are **proved,** for every layout. Two gaps apply to them all:
 
-- Every unit stands at a whole station, is wholly on the track, and covers no inch of an exit
-  passage. No two units overlap (`cabin.stet`). The track's length and the places of the exits and
-  bays are taken from `aircraft.stet`, and are only tested.
-- Whether rows are packed or lined up, each has its class's seat model and at least its pitch, and
-  is between the two doors. The fixtures are just those that were asked for, in their bays
-  (`draft.stet`). How many rows are laid out, in what order and how far forward, is only tested.
-- The rules about the track, the exits and overlaps hold for a surveyed cabin too. It has seats,
-  and just the units that were listed, each where it was listed. A unit is accepted just when it
-  overlaps no accepted one, and is either a fixture at a bay's station, or a seat unit that's
-  between the doors, clear of the exits and offered in its class (`survey.stet`). Reading and
-  writing the file, numbering the rows, that a survey of good lines is accepted, and the wishes
-  that start from it are only tested.
-- A proposal compares the surveyed cabin, or the one laid out from a built-in aircraft's old layout,
-  with the one laid out from the wishes. Just the marked units are worn out, and just the proposed
-  triples of the ticked classes are blocked (`proposal.stet`). The three old layouts are only
-  tested.
-- Blocking moves no unit and changes no job. A deal that has a quote with nothing blocked still has
-  one, with the same lines and stages (`proposal.stet`). New covers are counted for every seat of a
-  reused unit, blocked or not (`schedule.stet`). That the quote charges for that count is only
-  tested.
-- The classes' seats add up to the cabin's, and neither counts a blocked seat (`cabin.stet`). That
-  the page shows those counts is only tested.
-- A ticked class stays blocked until it's unticked, removed or given a double or a suite, or the
-  wishes start over. Ticking or unticking changes nothing else in the deal (`change.stet`). That the
-  page's controls make those changes is only tested.
-- Every old unit is kept, moved or removed exactly once, and every unit of the new cabin is kept,
-  moved or bought exactly once, so the tallies add up (`refit.stet`). Splitting those tallies into
-  seat units and fixtures is only tested.
+- The proofs stop short of the page. That it shows these answers, and that its controls, downloads
+  and saving use these rules, is only tested.
+- They take the aircraft and the catalog as given. The track's length, the places of the exits and
+  bays, the three old layouts, the prices and how many people a fixture serves are only tested.
+
+**The layout** (`cabin.stet`, `draft.stet`)
+
+- In both cabins, every unit stands at a whole station, wholly on the track and clear of the exit
+  passages. No two units overlap.
+- Each proposed row is between the two doors, and has its class's seat model and at least its pitch,
+  which may include an exit passage. The fixtures are just those that were asked for, in their bays.
+  How many rows are laid out, in what order and how far forward, is only tested.
+- The classes' seats add up to the cabin's. A triple counts as three, a double or a blocked triple
+  as two, and a suite as one.
+
+**Surveys** (`survey.stet`)
+
+- A surveyed cabin has some seats, and just the units that were listed, each where it was listed.
+- A unit is refused just when it overlaps an accepted one, or can't stand there. A fixture has to be
+  at a bay's station. A seat unit has to be between the doors, clear of the exits and offered in its
+  class.
+- Only tested: reading and writing the file, accepting a survey whose lines are all good, numbering
+  its rows, and the wishes that start from it.
+
+**What stays, moves or is bought** (`refit.stet`, `part.stet`, `proposal.stet`)
+
+- A proposal compares the chosen aircraft's cabin with the one laid out from the wishes.
+- Every old unit is kept, moved or removed exactly once, and every proposed unit is kept, moved or
+  bought exactly once. So the tallies add up.
 - A kept unit is the same part in the same place, and a moved one is the same part somewhere else.
-  A worn-out unit is never kept or moved. A sound one that could stay does stay, and no part is
-  bought while a sound one like it is removed. The same part means the same seat model on the same
-  side, or the same kind of fixture (`part.stet`).
-- A layout with more than 186 seats has no quote, where a triple counts as three, a double or a
-  blocked triple as two, and a suite as one. There's a quote just when there are 1 to 186 seats and
-  no class is short of rows, and otherwise a reason is given (`proposal.stet`). Counting rows, which
-  class fills the cabin, and which rows are reported missing are only tested.
-- There's a file of the work list just when there's a quote (`work_order.stet`). What's in it, and
-  that the button downloads only that file, are only tested.
-- A refit that keeps every unit, and has no new units or covers, is free and takes no days. One that
-  moves, removes or buys a unit costs both money and days. Layout certification is charged just when
-  the two cabins differ in their parts or places, and fixture engineering only then. No line of a
-  quote is a credit, and its stages follow one another with no gap or overlap (`quote.stet`). The
-  amounts, the numbers of days and the list of what's bought are only tested.
-- There's a warning about galleys or lavatories just when they serve fewer people than there are
-  seats (`advice.stet`). How many each one serves is only tested.
+  The *same part* is the same seat model on the same side, or the same kind of fixture.
+- Just the marked units are worn out, and none of them is kept or moved.
+- A sound unit that could stay does stay. No part is bought while a sound one like it is removed.
+
+**The quote** (`proposal.stet`, `quote.stet`, `work_order.stet`)
+
+- There's a quote just when there are 1 to 186 seats and no class is short of rows. Otherwise a
+  reason is given. Blocked seats don't count, so a quoted cabin can have more than 186 fitted.
+- There's a file of the work list just when there's a quote.
+- An unchanged cabin without new covers is free and takes no days. Moving, removing or buying a unit
+  costs both money and days.
+- Layout certification is charged just when the two cabins differ in their parts or places. When
+  they don't, there's no fixture engineering either.
+- No line of a quote is a credit, and its stages follow one another with no gap or overlap.
+- Only tested: the amounts and the numbers of days, what the quote and the work list itemize, and
+  which classes are short of rows, and by how many.
+
+**Blocked seats** (`proposal.stet`, `schedule.stet`, `change.stet`)
+
+- Just the proposed triples of the ticked classes are blocked.
+- Blocking moves no unit and changes no job. It never loses a quote, or changes its costs or days.
+- New covers are counted for every seat of a reused unit, blocked or not. That the quote charges for
+  that count is only tested.
+- A class stays blocked until it's unticked, removed or given a double or a suite, or **Start from**
+  is used. Ticking or unticking changes nothing else in the deal.
+
+**Warnings, remedies and removing a class** (`advice.stet`, `change.stet`)
+
+- There's a warning just when the galleys, or the lavatories, serve fewer people than there are
+  seats.
 - The remedy that's offered for too many seats or rows adds no class, sets none to fill the cabin,
-  and changes no seat model, pitch or fixture (`advice.stet`). Which rows it cuts is only tested.
-- Removing a class changes neither the rows that another asks for nor whether it fills the cabin
-  (`change.stet`). That its button removes it this way is only tested.
-- A suggested saving can be quoted, and changes the dollars, the days and each class's seats by just
-  what it says. It takes at most six seats from the cabin's total, and at most six from any class.
-  It gives a class that has beds only beds, leaves an accessible lavatory if there was one, and
-  leaves no more passengers without a galley, and no more without a lavatory. The largest comes
-  first (`savings.stet`). Finding the savings, and the best that's allowed, is only tested.
-- Reading the saved shortlist, or adding, removing or putting back an option, never leaves two with
-  the same number, and loses no other option (`shortlist.stet`). That the page reads its list this
-  way is only tested.
-- In a damaged shortlist that can still be split into options, each that can be read is kept, with
-  its number unless an earlier one has that too, and the rest are counted. New numbers start above
-  every one that can be read, even a damaged option's (`shortlist.stet`). The splitting is only
-  tested.
-- The page's printer asks the browser to print once each time it's called (`printer.stet`). That
-  each click of **Print proposal** calls it once is only tested.
+  and changes no seat model, pitch or fixture. Which rows it cuts is only tested.
+- Removing a class leaves each other class asking for the same rows, and filling the cabin just if
+  it did before.
+
+**Ways to save** (`savings.stet`)
+
+- A suggested saving can be quoted, and changes the cost, the days and each class's seats by just
+  what it says. The largest comes first.
+- It takes at most six seats from the cabin, and at most six from any class.
+- It never swaps beds for other seats, gives up the last accessible lavatory, or leaves more
+  passengers without a galley or without a lavatory.
+- That any savings are found, and that each is the best that's allowed, is only tested.
+
+**The shortlist** (`shortlist.stet`)
+
+- No two options have the same number. Adding, removing or putting back one loses no other.
+- Of the options that are found in a saved list, each that can be read is kept, and the rest are
+  counted. A kept one has its old number, unless an earlier one has that too. New numbers start
+  above every one that can be read, even a damaged option's.
+- Finding the options in the saved text is only tested. Damage there can lose the whole list,
+  sometimes without a message (see REVIEWS.md).
+
+**Printing** (`printer.stet`)
+
+- The code behind **Print proposal** asks the browser to print exactly once.
 
 **Only tested,** besides what's named above:
 
@@ -117,7 +140,8 @@ a wardrobe, and a *unit* is either. A *station* is a position on the floor track
 
 **Checked at run time:** the pitches, numbers of rows, blocked classes and survey in a saved deal or
 option, as it's read. If one is out of range or would be refused, or a blocked class has no triples,
-that deal or option counts as damaged.
+that deal or option counts as damaged. Damage that looks like an older save isn't noticed, and can
+drop worn-out marks or blocking.
 
 **Not checked by any test:** that the browser shows its print dialog when it's asked to, and the
 exact places of the map's captions.
