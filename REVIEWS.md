@@ -62,3 +62,69 @@ All of it was on the built page, in Chromium.
 - PDFs of the printout, in dark mode, from another tab and with the map zoomed, and a phone's width.
 - The largest inputs: a survey of 246 seats, a bad one of 100,000 lines, and 300 lined-up options.
   Nothing took more than about 3 seconds.
+
+## 2027-01-08, at 89f50a1
+
+This review looked where the one above didn't. The code is the same, so that one's findings stand.
+Two small bugs were found, and none in a layout, a tally, a quote or a saving.
+
+### The bugs
+
+1. **On a touch screen, undoing a change of pitch can also undo the airline's name.**
+   - Input: on the first deal, by touch, replace the next airline with "Kestrel Air". Touch nothing
+     else before dragging Economy's pitch to 34 in, and then tap Undo once.
+   - Right answer: 30 in, and still Kestrel Air. The name and the pitch are two changes, and with a
+     mouse they're two steps of Undo.
+   - What happened: both went back, with no message, so the printout's heading became "Cabin refit
+     proposal for Northlight Air". Redo brings both back. It was seen with Chromium's emulated
+     touch, at a phone's size and a tablet's, and not on a real device.
+2. **A name that's written right to left scrambles the map's caption.**
+   - Input: on the first deal, name the next airline `طيران الشمال`.
+   - Right answer: from the left, "Proposed", the name, and "· 158 seats", as for any other name.
+   - What happened: "Proposed 158 ·", the name, and "seats". The printout does the same.
+
+### For the owner to decide
+
+Each of these was seen, and README.md allows it or is silent. The worst is first.
+
+1. **Looking at another aircraft drops the marks and the survey, without a message.** On the first
+   deal, mark the right nose galley worn out: $643,650. In **Returned aircraft**, press Down and then
+   Up. It's MSN 1412 again, all sound, for $431,950. A loaded survey leaves the list at the first
+   such key. Undo brings them back, but its history doesn't outlast a reload.
+2. **Undo doesn't bring back a removed option, and changes the deal instead.** Shortlist the first
+   deal, add a Business row, remove option 1, and press Ctrl+Z. The row goes, and the list stays
+   empty. Only **Put back** restores the option, and that's gone after ten seconds.
+3. **Scrolling by touch can change a pitch.** At a phone's size, swipe up from a point on Economy's
+   slider. The page scrolls, and the pitch also jumps to that point: 34 in, and 140 seats in place of
+   158. Undo mends it, if it's noticed.
+4. **Adding a class behind the one that fills the cabin takes that one's rows away.** On the first
+   deal, remove Economy and let Premium fill the cabin: 22 rows, and 140 seats. Add Economy, and
+   Premium drops to its earlier 4 rows. Remove Economy again, and the cabin has 32 seats. Unticking
+   **Fill the cabin** keeps a class's rows.
+5. **Options that differ in seat model or fixtures read alike.** Shortlist the first deal, and again
+   with the Swift in Economy. Both say "8 Business at 38 in, 24 Premium at 35 in, 126 Economy at 30
+   in", and nothing says why one costs $431,950 and the other $843,270.
+6. **The proposal can call a cabin with new classes "the cabin as it was returned".** Start from MSN
+   1412 as returned, add 4 rows of Premium with the Linnet at 31 in, and give Economy 19. The $0 is
+   right, but that sentence stands under "Premium +24" and "Economy −24". Blocking gets a caveat
+   there, and this doesn't.
+
+### What was tried
+
+All of it was on the built page, in Chromium, except where it says otherwise.
+
+- 1,500 random deals on the three built-in aircraft, against a separate model that lays out, lines
+  up and prices a cabin from the wishes. The seats and costs all matched. So did the amounts of all
+  3,865 savings, with none missing and none less than the best that's allowed. Each of the 254 deals
+  without a quote got one from its remedies, taken in a random order.
+- In that model alone, 135,000 more deals, many with half rows. Lining up never raised a cost.
+- About 3,700 random clicks, keys, loads and undos. At 310 points, the controls, the figures, the map
+  and the proposal were the same as in a newly opened tab.
+- Real saves from three earlier builds (c2e5ca5, 2955002 and 8fa2c32), each a deal and 15 options.
+  All opened with their figures. A tab left open on either of the last two couldn't overwrite newer
+  work. With storage forbidden, the page works, and says that it can't save.
+- Sorting, filtering and searching the tables, with marks, Open and the download on top. Double
+  clicks on Take, Remove and a mark, seven removals in a row, and a deal reached by two routes.
+- Typing, pasting and the browser's own undo in the name, German and Arabic browsers, and touch.
+- The class labels of 500 proposed cabins, of which none overlapped. A 30-day proposal with four classes fits
+  one page of A4 or Letter.
