@@ -1,5 +1,5 @@
 import json
-import test_tabs { BrowserTab, css, open_tab }
+import test_tabs { BrowserTab, css, open_tab, role }
 import ../briefs { Brief }
 import ../catalog { Class }
 import ../change { changed }
@@ -7,7 +7,7 @@ import ../deal { Deal, opening_deal }
 import ../helpers { section }
 import ../proposal { Proposal }
 import ../wishes { Wishes }
-import ./page_helpers { figures }
+import ./page_helpers { block, figures, is_blocked, start_from }
 
 with test_tabs
 
@@ -135,4 +135,22 @@ test "in any window, the notices cover at most a third of it, and the last remed
   expect tab.bounding_box(css(".notices")).height <= F64(height) / 3.0
   tab.click("Do without Economy")
   expect tab.count(css(".notice")) == 5
+}
+
+test "198 fitted seats have no quote when they're blocked, and the remedy is the same" {
+  tab = open_tab("/")
+  start_from(tab, "Low-cost shuttle")
+  for side in ["left", "right"] { tab.type("Aft bay, {side}", "Empty") }
+  block(tab, "Economy")
+  expect figures(tab)[0] == "132" and figures(tab)[2..] == ["No quote", "No quote"]
+  expect tab.texts(css(".problem p"))
+    == ["Can't be quoted. 198 seats are fitted, 12 over the Halcyon 200's limit of 186."]
+  expect tab.attribute(css(".seat-bar :first-child"), "data-tone") == "removed"
+  tab.click(role(:tab, "Work list"))
+  expect tab.is_disabled("Download all") and tab.is_disabled("Print proposal")
+
+  tab.click("Give Economy 31 rows")
+  expect is_blocked(tab, "Economy")
+  expect figures(tab)[0] == "124" and figures(tab)[2..] == ["$1,071,470", "19 days"]
+  expect tab.attribute(css(".seat-bar :first-child"), "data-tone") == "bought"
 }

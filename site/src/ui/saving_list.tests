@@ -88,6 +88,26 @@ test "savings go by the seats that aren't blocked" {
   ]
 }
 
+test "no saving fits more than 186 seats, though they'd be blocked" {
+  tab = open_tab("/")
+  tab.type("Returned aircraft", "MSN 1587, from Zest Air")
+  start_from(tab, "Low-cost shuttle")
+  tab.type("Economy pitch", "30")
+  for side in ["left", "right"] { tab.type("Aft bay, {side}", "Empty") }
+  tab.type("Tail bay, left", "Lavatory")
+  block(tab, "Economy")
+  expect figures(tab)[0] == "120" and figures(tab)[2] == "$188,220"
+  expect cards(tab).filter(it => it.contains("pitch"))
+    == ["Set Economy's pitch to 32 in | Saves $880 | Economy −4"]
+  expect cards(tab)
+      .filter(it => it.contains(" aft "))
+      .map(it => it.split_text(" | ").list()[..2].join(" | "))
+    == [
+      "Lavatory in the left aft bay | Saves $19,840",
+      "Lavatory in the right aft bay | Saves $19,840",
+    ]
+}
+
 test effect_on_days {
   1  => "1 day sooner"
   0  => "Same days"

@@ -1,5 +1,6 @@
 import json
 import test_tabs { BrowserTab, css, open_tab, role, wait }
+import ../aircraft { Side }
 import ../briefs { Brief }
 import ../change { changed }
 import ../deal { Deal, opening_deal }
@@ -114,6 +115,18 @@ fn open_with_saved(text: Str) -> BrowserTab {
   tab.reload()
   tab.click(role(:tab, "Shortlist"))
   tab
+}
+
+test "an option that was shortlisted with 198 fitted seats, blocked, is listed with no price" {
+  var deal = changed(opening_deal, :start_from(:low_cost))
+  for side in Side.all { deal = changed(deal, :fixture(:aft, side, none)) }
+  var list = Shortlist()
+  list.add(changed(deal, :block_middle(:economy, true)))
+  tab = open_with_saved(json.encode(list))
+  expect warnings(tab).is_empty()
+    and table_rows(tab, ".shortlist") == [
+      "1 | MSN 1412 for Northlight Air | 132 Economy at 28 in (middle seats blocked) | 132 | No quote |  | 0 | Open",
+    ]
 }
 
 // Opens the page on a saved list whose options have these numbers. They're for Airline 0, 1, and so
