@@ -1,3 +1,5 @@
+import ./aircraft { Bay, Side }
+import ./catalog { Fixture }
 import ./change { changed }
 import ./deal { Deal, opening_deal }
 import ./helpers { blocked_in, section }
@@ -52,6 +54,27 @@ test "doing without the class that fills the cabin leaves the others as they wer
   taken = Proposal(changed(deal, remedy(proposal.problems[0], proposal.refit.after)))
   expect taken.refit.after.rows_in(:economy) == 0
   expect taken.refit.after.rows_in(:premium) == rows
+}
+
+test "blocking any classes of a tight cabin changes neither its reasons nor their remedies" (
+  premium_rows: RowCount,
+  fixtures: Map<(Bay, Side), Fixture>,
+  classes: List<Class>,
+) {
+  sections = [
+    (Class.premium, section(:swift, 28, premium_rows)),
+    (Class.economy, section(:swift, 28, 1)),
+  ]
+  deal = Deal {
+    ..opening_deal,
+    wishes: Wishes { ..Wishes(sections, [], fills_cabin: true), fixtures },
+  }
+
+  (open, blocked) = (Proposal(deal), Proposal(blocked_in(copy deal, classes)))
+  expect blocked.problems == open.problems
+  for problem in open.problems {
+    expect remedy(problem, blocked.refit.after) == remedy(problem, open.refit.after)
+  }
 }
 
 test "the remedy for too many seats doesn't count blocked ones, and leaves them blocked" {

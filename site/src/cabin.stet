@@ -165,10 +165,11 @@ pub spec fn has_same_units(a: Cabin, b: Cabin) -> Bool {
   }
 }
 
-// Blocking adds no seat, never takes the last one, and leaves every row.
+// Blocking adds no seat, never takes the last one, and leaves every fitted seat and every row.
 pub proof fn blocking_keeps_rows(open: Cabin, blocked: Cabin) {
   require has_same_units(open, blocked) and every unit in open.units { not unit.is_blocked }
   claim seat_count(blocked) <= seat_count(open) <= 2 * seat_count(blocked)
+  claim fitted_count(blocked) == fitted_count(open) == seat_count(open)
   claim every class: Class { blocked.rows_in(class) == open.rows_in(class) }
 }
 
@@ -180,6 +181,11 @@ pub fn Cabin.from_nose(self) -> List<Unit> {
 pub fn Cabin.worn_units(self) -> Int { @units.count(unit => unit.is_worn) }
 
 pub spec fn seat_count(cabin: Cabin) -> Int { cabin.units.sum(seats_on) }
+
+// The seats that are bolted in, whether or not they're blocked. The passenger limit is on these.
+pub spec fn fitted_count(cabin: Cabin) -> Int {
+  cabin.units.sum(unit => seats_on(unit) + if unit.is_blocked { 1 } else { 0 })
+}
 
 pub fn Cabin.passengers(self) -> Int {
   claim result == seat_count(self)

@@ -1,7 +1,7 @@
 // A deal, worked out: the refit, and either its quote or the reasons why it has none.
 import ./aircraft { passenger_limit }
 import ./alignment { align }
-import ./cabin { Cabin, blocking_keeps_rows, seat_count }
+import ./cabin { Cabin, blocking_keeps_rows, fitted_count, seat_count }
 import ./deal { Deal }
 import ./draft { grants }
 import ./planner { Shortfall, has_rows, pack, shortfalls }
@@ -16,9 +16,9 @@ pub type Proposal {
   pub readonly problems: List<Problem>,
   pub readonly quote: Quote?,
 }
-  // A layout above the passenger limit can't be quoted. The limit is written out, so that the claim
-  // doesn't take it from the code that it judges.
-  claim if seat_count(@refit.after) > 186 { @quote is none }
+  // A layout above the passenger limit can't be quoted, whatever is blocked. The limit is written
+  // out, so that the claim doesn't take it from the code that it judges.
+  claim if fitted_count(@refit.after) > 186 { @quote is none }
   claim if @quote is some(quote) { quote.passengers == seat_count(@refit.after) }
   // A quote is never withheld without a reason, or given despite one.
   claim (@quote is not none) == @problems.is_empty()
@@ -48,9 +48,9 @@ pub fn Proposal.new(deal: Deal) -> Proposal {
     }
   }
 
-  // There's a quote just when the rows fit, and have from 1 to 186 seats.
+  // There's a quote just when the rows fit, and have from 1 to 186 fitted seats.
   claim (result.quote is not none)
-    == (has_rows(result.refit.after, deal.wishes) and 1 <= seat_count(result.refit.after) <= 186)
+    == (has_rows(result.refit.after, deal.wishes) and 1 <= fitted_count(result.refit.after) <= 186)
   claim result.problems == find_problems(deal.wishes, result.refit.after)
   claim if result.quote is not none { result.quote == quote_for(result.refit, deal.new_covers) }
 
@@ -62,11 +62,13 @@ pub fn Proposal.new(deal: Deal) -> Proposal {
   Proposal { refit, problems, quote }
 }
 
-// Blocking moves no unit and changes no job. A quote isn't lost, and keeps its lines and its days.
+// Blocking moves no unit and changes no job. It neither gives a quote nor takes one, and a quote
+// keeps its lines and its days.
 pub proof fn blocking_is_free(deal: Deal) {
   claim if Proposal(Deal { ..deal, blocked: Set() }) returns open {
     if Proposal(deal) returns blocked {
       has_same_work(open.refit, blocked.refit)
+        and (blocked.quote is none) == (open.quote is none)
         and (if open.quote is some(plain) {
           blocked.quote is some(quote)
             and quote.lines == plain.lines
@@ -87,7 +89,7 @@ fn find_problems(wishes: Wishes, cabin: Cabin) -> List<Problem> {
   // Each reason is given just when it's true.
   claim result.has(:no_seats) == (seat_count(cabin) == 0)
   claim every excess: Int {
-    result.has(:over_limit(excess)) == (excess > 0 and seat_count(cabin) == 186 + excess)
+    result.has(:over_limit(excess)) == (excess > 0 and fitted_count(cabin) == 186 + excess)
   }
 
   claim every shortfall: Shortfall {

@@ -1,6 +1,6 @@
 // What a refit costs, in whole dollars. Only this file can make a Quote.
 import ./aircraft { passenger_limit }
-import ./cabin { seat_count }
+import ./cabin { fitted_count, seat_count }
 import ./part { Part, part_of }
 import ./refit { Refit, has_same_work, is_unchanged }
 import ./schedule { Phase, follow_one_another }
@@ -35,7 +35,7 @@ pub type Quote {
 
 // With `new_covers`, every seat that's reused is covered in the new airline's cloth.
 pub fn quote_for(refit: Refit, new_covers: Bool) -> Quote? {
-  claim (result is none) == (seat_count(refit.after) > passenger_limit)
+  claim (result is none) == (fitted_count(refit.after) > passenger_limit)
   claim if result is some(quote) { quote.passengers == seat_count(refit.after) }
 
   // An unchanged cabin is free and takes no time, and any other costs both money and days.

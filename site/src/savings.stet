@@ -1,7 +1,7 @@
 // Finds small concessions that would make a refit cheaper, by quoting each one in full.
 import ./advice { shortage, unserved }
 import ./aircraft { Bay, Side }
-import ./cabin { Cabin, Unit, seat_count }
+import ./cabin { Cabin, Unit, fitted_count, seat_count }
 import ./catalog { Class, Fixture, Inches, Purpose, models_for }
 import ./change { Change, changed }
 import ./deal { Deal }
@@ -75,6 +75,11 @@ spec fn keeps_access(before: Cabin, after: Cabin) -> Bool {
 pub fn savings(deal: Deal) -> List<Saving> {
   claim every found in result {
     is_honest(found, Proposal(deal), Proposal(changed(deal, found.change)))
+  }
+
+  // No saving takes the cabin over the passenger limit.
+  claim every found in result {
+    fitted_count(Proposal(changed(deal, found.change)).refit.after) <= 186
   }
 
   claim every i in 1..result.size { result[i - 1].dollars >= result[i].dollars }

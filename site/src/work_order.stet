@@ -1,7 +1,7 @@
 // A refit's jobs, as the hangar reads them.
 import csv
 import fields
-import ./cabin { Unit, condition_name, seat_count }
+import ./cabin { Unit, condition_name, fitted_count }
 import ./part { part_of }
 import ./proposal { Proposal }
 import ./refit { Job, Refit }
@@ -63,7 +63,7 @@ fn travel(from: Unit, to: Unit) -> Text {
 // The work list as a file. There's none without a quote, since the hangar couldn't tell from it.
 pub fn work_list_file(proposal: Proposal) -> Text? {
   claim (result is none) == (proposal.quote is none)
-  claim if seat_count(proposal.refit.after) > 186 { result is none }
+  claim if fitted_count(proposal.refit.after) > 186 { result is none }
 
   if proposal.quote is none { return none }
   to_csv(work_orders(proposal.refit))
