@@ -10,11 +10,6 @@ It runs in the browser, with no server. It's written in Stet, whose pages are ex
     stet prove          # proves the claims
     stet test           # runs the tests, a few of them in Chromium
 
-## Open question
-
-Should the passenger limit count blocked seats? Today it doesn't, since a blocked seat isn't a seat.
-So 198 fitted seats can be quoted once 12 are blocked, though the crew could take the tables off.
-
 ## Using it
 
 1. Pick a returned aircraft, or **Load survey**. Tick its worn-out units under **Condition**.
@@ -73,8 +68,8 @@ The rules below are **proved,** for every layout. Two gaps apply to them all:
 
 **The quote** (`proposal.stet`, `quote.stet`, `work_order.stet`)
 
-- There's a quote just when there are 1 to 186 seats and no class is short of rows. Otherwise a
-  reason is given. Blocked seats don't count, so a quoted cabin can have more than 186 fitted.
+- There's a quote just when 1 to 186 seats are fitted, blocked or not, and no class is short of
+  rows. Otherwise a reason is given.
 - There's a file of the work list just when there's a quote.
 - An unchanged cabin without new covers is free and takes no days. Moving, removing or buying a unit
   costs both money and days.
@@ -87,7 +82,8 @@ The rules below are **proved,** for every layout. Two gaps apply to them all:
 **Blocked seats** (`proposal.stet`, `schedule.stet`, `change.stet`)
 
 - Just the proposed triples of the ticked classes are blocked.
-- Blocking moves no unit and changes no job. It never loses a quote, or changes its costs or days.
+- Blocking moves no unit and changes no job. It never gives or takes a quote, or changes its costs
+  or days.
 - New covers are counted for every seat of a reused unit, blocked or not. That the quote charges for
   that count is only tested.
 - A class stays blocked until it's unticked, removed or given a double or a suite, or **Start from**
@@ -105,7 +101,7 @@ The rules below are **proved,** for every layout. Two gaps apply to them all:
 **Ways to save** (`savings.stet`)
 
 - A suggested saving can be quoted, and changes the cost, the days and each class's seats by just
-  what it says. The largest comes first.
+  what it says. It never fits more than 186 seats. The largest comes first.
 - It takes at most six seats from the cabin, and at most six from any class.
 - It never swaps beds for other seats, gives up the last accessible lavatory, or leaves more
   passengers without a galley or without a lavatory.
@@ -132,7 +128,8 @@ The rules below are **proved,** for every layout. Two gaps apply to them all:
 - On generated deals: downloading a survey and loading it again changes no figure, job or saving
   (`survey_file.tests`).
 - On generated deals: lining rows up never costs a seat or a kept unit, taking the offered remedies
-  makes any layout quotable, and no saving is a tick or an untick of **Block middle seats**.
+  makes any layout quotable, blocking changes no remedy, and no saving is a tick or an untick of
+  **Block middle seats**.
 - Against answers worked out by hand: every figure in the catalog, the changes to a deal, and what
   the page draws and does, including saving, undo, two tabs at once, a tab that has missed
   another's changes, the messages about damage, and the printout.
@@ -189,8 +186,10 @@ its units seats two. This starts off.
 
 - Blocking moves no unit, and adds nothing to the cost or the days. The unit is the same part in the
   same place, at the same price, and new covers go on its blocked seat too.
-- A blocked seat isn't counted in any figure, label, warning or saving. Wherever they're shown, the
-  classes' seats add up to the cabin's. Nothing in the returned cabin is blocked.
+- The passenger limit counts every fitted seat, since a table comes off in minutes. The reason says
+  how many are fitted, the bar under **Seats** turns red, and the remedy is as without blocking.
+- A blocked seat isn't counted in any other figure, label, warning or saving. Wherever they're
+  shown, the classes' seats add up to the cabin's. Nothing in the returned cabin is blocked.
 - The proposed cabin's map draws a blocked seat as an empty frame with a table, on paper too. The
   proposal and the shortlist say "middle seats blocked" of that class.
 - Another triple keeps the setting. A double or a suite clears it, and so do removing the class and

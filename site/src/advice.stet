@@ -49,12 +49,12 @@ fn cut_to(class: Class, rows: Int) -> Change {
 
 fn rows_within_limit(class: Class, cabin: Cabin) -> Int {
   cabin.rows()
-    .count(row => row.class == class and seats_up_to(row.number, cabin) <= passenger_limit)
+    .count(row => row.class == class and fitted_up_to(row.number, cabin) <= passenger_limit)
 }
 
-fn seats_up_to(number: Int, cabin: Cabin) -> Int {
+fn fitted_up_to(number: Int, cabin: Cabin) -> Int {
   cabin.units.sum(unit => if unit.row() is some(row) and row.number <= number {
-    unit.seats()
+    unit.fitted_seats()
   } else {
     0
   })

@@ -77,16 +77,16 @@ test "blocking any classes of a tight cabin changes neither its reasons nor thei
   }
 }
 
-test "the remedy for too many seats doesn't count blocked ones, and leaves them blocked" {
-  // Premium's two rows seat 8, which leaves room for 29 of Economy's 31.
+test "the remedy for too many seats counts blocked ones, and leaves them blocked" {
+  // Premium's two rows have 12 fitted, which leaves room for 29 of Economy's 31.
   sections = [(Class.premium, section(:swift, 28, 2)), (Class.economy, section(:swift, 28, 31))]
   deal = blocked_in(Deal { ..opening_deal, wishes: Wishes(sections, []) }, [:premium])
   proposal = Proposal(deal)
-  expect proposal.problems == [:over_limit(8)]
+  expect proposal.problems == [:over_limit(12)]
   taken = changed(deal, remedy(proposal.problems[0], proposal.refit.after))
   expect Proposal(taken).refit.after.passengers() == 8 + 29 * 6
 
-  // Three rows seat 12, which leaves room for 29 too. Counting 18 would leave room for only 28.
+  // Three rows have 18, which leaves room for 28. Counting the 12 that are open would leave 29.
   more = Proposal(changed(changed(taken, :rows(:premium, 3)), :rows(:economy, 30)))
-  expect remedy(more.problems[0], more.refit.after) == :rows(:economy, 29)
+  expect remedy(more.problems[0], more.refit.after) == :rows(:economy, 28)
 }

@@ -187,6 +187,13 @@ pub spec fn fitted_count(cabin: Cabin) -> Int {
   cabin.units.sum(unit => seats_on(unit) + if unit.is_blocked { 1 } else { 0 })
 }
 
+pub fn Cabin.fitted_seats(self) -> Int {
+  claim result == fitted_count(self)
+  claim seat_count(self) <= result <= 2 * seat_count(self)
+
+  @units.sum(unit => unit.fitted_seats())
+}
+
 pub fn Cabin.passengers(self) -> Int {
   claim result == seat_count(self)
 

@@ -87,6 +87,7 @@ pub proof fn blocking_is_free(deal: Deal) {
 
 fn find_problems(wishes: Wishes, cabin: Cabin) -> List<Problem> {
   // Each reason is given just when it's true.
+  claim result.is_empty() == (has_rows(cabin, wishes) and 1 <= fitted_count(cabin) <= 186)
   claim result.has(:no_seats) == (seat_count(cabin) == 0)
   claim every excess: Int {
     result.has(:over_limit(excess)) == (excess > 0 and fitted_count(cabin) == 186 + excess)
@@ -97,8 +98,8 @@ fn find_problems(wishes: Wishes, cabin: Cabin) -> List<Problem> {
   }
 
   var problems = shortfalls(wishes, cabin).map(shortfall => Problem.no_room(shortfall))
-  passengers = cabin.passengers()
-  if passengers > passenger_limit { problems.push(:over_limit(passengers - passenger_limit)) }
-  if passengers == 0 { problems.push(:no_seats) }
+  fitted = cabin.fitted_seats()
+  if fitted > passenger_limit { problems.push(:over_limit(fitted - passenger_limit)) }
+  if cabin.passengers() == 0 { problems.push(:no_seats) }
   problems
 }

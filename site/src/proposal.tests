@@ -74,15 +74,14 @@ test "once anything else changes, the layout is certified and a replaced fixture
     == [(:layout_approval, 45_000), (:fixture_approval, 30_000)]
 }
 
-test "the passenger limit goes by the seats that aren't blocked" {
-  // Of 198 seats, each row of Premium has two blocked.
+test "the passenger limit counts the blocked seats too" {
+  // Of 198 seats, each row of Premium has two blocked, which leaves 188 or 186.
   rows = each(5, 6)
   sections = [(Class.premium, section(:swift, 28, rows)), (Class.economy, section(:swift, 28, 1))]
   deal = Deal { ..opening_deal, wishes: Wishes(sections, [], fills_cabin: true) }
   expect Proposal(deal).problems == [:over_limit(12)]
   blocked = Proposal(blocked_in(deal, [:premium]))
-  expect blocked.problems.first() == if rows == 5 { Problem.over_limit(2) } else { none }
-  expect blocked.quote?.passengers == if rows == 5 { none } else { 186 }
+  expect blocked.problems == [:over_limit(12)] and blocked.quote is none
 }
 
 test "new covers go on the blocked seats too" {

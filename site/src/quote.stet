@@ -56,9 +56,9 @@ pub fn quote_for(refit: Refit, new_covers: Bool) -> Quote? {
     every line in quote.lines { line.charge != :fixture_approval }
   }
 
-  passengers = refit.after.passengers()
-  if passengers > passenger_limit { return none }
+  if refit.after.fitted_seats() > passenger_limit { return none }
 
+  passengers = refit.after.passengers()
   covers = if new_covers { schedule.reused_seats(refit) } else { 0 }
   phases = schedule.phases(refit, covers)
   is_new_layout = not refit.has_same_layout()

@@ -49,7 +49,7 @@ pub fn describe_passage(exit: Exit) -> Text {
 pub fn describe_problem(problem: Problem) -> Text {
   match problem {
     :over_limit(excess) =>
-      "This layout is {seats(excess)} over the {model_name}'s limit of {passenger_limit}."
+      "{passenger_limit + excess} seats are fitted, {excess} over the {model_name}'s limit of {passenger_limit}."
     :no_room(shortfall) => "There's no room for {rows(shortfall.rows)} of {shortfall.class.label}."
     :no_seats => "This cabin has no seats."
   }

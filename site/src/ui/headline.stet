@@ -42,7 +42,7 @@ view SeatFigure(refit: Refit) {
     "Was {refit.before.passengers()}, limit {passenger_limit}"
     <div class="bar seat-bar">
       <span
-        data-tone={if passengers > passenger_limit { "removed" } else { "bought" }}
+        data-tone={if refit.after.fitted_seats() > passenger_limit { "removed" } else { "bought" }}
         style.flex-grow="{passengers}"
       ></span>
       <span style.flex-grow="{max(passenger_limit - passengers, 0)}"></span>

@@ -28,7 +28,7 @@ test "a layout above the limit has no quote until its remedy is taken" {
   tab.type("Aft bay, right", "Empty")
   expect figures(tab)[0] == "192" and figures(tab)[2..] == ["No quote", "No quote"]
   expect tab.texts(css(".problem p"))
-    == ["Can't be quoted. This layout is 6 seats over the Halcyon 200's limit of 186."]
+    == ["Can't be quoted. 192 seats are fitted, 6 over the Halcyon 200's limit of 186."]
 
   tab.click("Give Economy 31 rows")
   expect figures(tab)[0] == "186" and figures(tab)[2].starts_with("$")

@@ -55,7 +55,7 @@ test "a list that's over the passenger limit can be read, but not downloaded unt
   tab.click(role(:tab, "Work list"))
   expect table_rows(tab, ".work-list").size == 25 and tab.is_disabled("Download all")
   expect tab.texts(css(".download p")) == [
-    "There's no download without a quote. This layout is 12 seats over the Halcyon 200's limit of 186.",
+    "There's no download without a quote. 198 seats are fitted, 12 over the Halcyon 200's limit of 186.",
   ]
 
   tab.click("Give Economy 31 rows")
@@ -81,7 +81,7 @@ test "whatever stops the quote stops the download, and is written beside it" {
     else => {
       overfill(tab)
       tab.click("More Economy rows")
-      "There's no room for 1 row of Economy. This layout is 12 seats over the Halcyon 200's limit of 186."
+      "There's no room for 1 row of Economy. 198 seats are fitted, 12 over the Halcyon 200's limit of 186."
     }
   }
 
