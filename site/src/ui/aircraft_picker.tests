@@ -1,6 +1,8 @@
-import test_tabs { BrowserTab, css, open_tab, role }
+import test_tabs { BrowserTab, css, open_tab, role, wait }
 import ../helpers { kestrel_file }
-import ./page_helpers { figures, load_survey, mark, start_from, table_rows, tallies, warnings }
+import ./page_helpers {
+  block, figures, is_blocked, load_survey, mark, start_from, table_rows, tallies, warnings,
+}
 
 with test_tabs
 
@@ -132,4 +134,46 @@ test "a saved survey that would be refused damages its deal and its option, and 
   ]
   tab.click(role(:tab, "Shortlist"))
   expect table_rows(tab, ".shortlist").size == 1
+}
+
+const meridian = "MSN 1412, from Meridian Airways"
+const zest = "MSN 1587, from Zest Air"
+const aurelia = "MSN 1730, from Aurelia Atlantic"
+const nose_galley = "Nose bay right, station 0"
+
+fn choose(tab: BrowserTab, aircraft: Str) { tab.type("Returned aircraft", aircraft) }
+
+// The messages that offer to put something back.
+fn drops(tab: BrowserTab) -> List<Text> { warnings(tab).map(it => it.replace(" Put back", "")) }
+
+test "choosing an aircraft says that a mark was dropped, until it's put back" {
+  tab = open_tab("/")
+  for aircraft in [zest, meridian] { choose(tab, aircraft) }
+  expect drops(tab).is_empty()
+
+  mark(tab, nose_galley)
+  choose(tab, zest)
+  expect figures(tab)[2] == "$1,483,860" and drops(tab) == ["MSN 1412's one mark was dropped."]
+  choose(tab, meridian)
+  wait(10m)
+  expect figures(tab)[2] == "$431,950" and drops(tab) == ["MSN 1412's one mark was dropped."]
+  tab.click("Put back")
+  expect figures(tab)[2] == "$643,650" and drops(tab).is_empty()
+}
+
+test "a dropped survey is put back with its mark, as one step that changes nothing else" {
+  tab = open_tab("/")
+  mark(tab, nose_galley)
+  tab.click("Download survey")
+  load_survey(tab, tab.downloads()[0].text())
+  choose(tab, aurelia)
+  expect figures(tab)[2] == "$899,180"
+  expect drops(tab) == ["MSN 1412's survey was dropped, with its one mark."]
+
+  block(tab, "Premium")
+  tab.click("Put back")
+  expect chosen(tab) == "{meridian} (survey)" and is_blocked(tab, "Premium")
+  expect figures(tab)[0] == "150" and figures(tab)[2] == "$643,650" and drops(tab).is_empty()
+  tab.click("Undo")
+  expect chosen(tab) == aurelia and is_blocked(tab, "Premium")
 }
