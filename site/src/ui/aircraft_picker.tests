@@ -1,5 +1,9 @@
+import json
 import test_tabs { BrowserTab, css, open_tab, role, wait }
-import ../helpers { kestrel_file }
+import ../aircraft { Station }
+import ../deal { Deal, opening_deal }
+import ../fleet { built_in }
+import ../helpers { kestrel_file, loaded, worn_at }
 import ./page_helpers {
   block, figures, is_blocked, load_survey, mark, start_from, table_rows, tallies, warnings,
 }
@@ -176,4 +180,98 @@ test "a dropped survey is put back with its mark, as one step that changes nothi
   expect figures(tab)[0] == "150" and figures(tab)[2] == "$643,650" and drops(tab).is_empty()
   tab.click("Undo")
   expect chosen(tab) == aurelia and is_blocked(tab, "Premium")
+}
+
+fn saved_deal(tab: BrowserTab) -> Deal? { json.try_decode<Deal>(try tab.stored(:local, "deal")) }
+
+test "whatever a choice of aircraft drops is reported, and comes back whole" {
+  set_time_limit(120s)
+  tab = open_tab("/")
+  galleys: List<Station> = [0, 1092]
+  others = built_in.map(airframe => Deal { ..opening_deal, airframe })
+  for sound in others + [loaded(opening_deal, kestrel_file())] {
+    for marks in 0..=2 {
+      deal = worn_at(copy sound, :right, galleys[..marks])
+      is_inspected = marks > 0 or deal.airframe is :surveyed(_)
+      for other in others.filter(it => it.airframe != deal.airframe) {
+        tab.store(:local, "deal", json.encode(deal))
+        choose(tab, "{other.airframe.serial()}, from {other.airframe.airline()}")
+        expect saved_deal(tab) == other and drops(tab).size == if is_inspected { 1 } else { 0 }
+        tab.click(if is_inspected { "Put back" } else { "Undo" })
+        expect saved_deal(tab) == deal and drops(tab).is_empty()
+      }
+    }
+  }
+}
+
+test "each drop has its own message, even one that Put back makes" {
+  tab = open_tab("/")
+  load_survey(tab, kestrel_file())
+  choose(tab, zest)
+  for place in [nose_galley, "Nose bay left, station 0"] { mark(tab, place) }
+  choose(tab, aurelia)
+  expect drops(tab) == ["MSN 2044's survey was dropped.", "MSN 1587's 2 marks were dropped."]
+
+  mark(tab, nose_galley)
+  tab.click(css(".toast:first-child button", text: "Put back"))
+  expect chosen(tab) == "MSN 2044, from Kestrel Air (survey)"
+  expect drops(tab) == ["MSN 1587's 2 marks were dropped.", "MSN 1730's one mark was dropped."]
+}
+
+test "putting a survey's marks back says which newer ones went, and not that the survey did" {
+  tab = open_tab("/")
+  load_survey(tab, kestrel_file())
+  mark(tab, nose_galley)
+  choose(tab, zest)
+  load_survey(tab, kestrel_file())
+  mark(tab, "Nose bay left, station 0")
+  tab.click("Put back")
+  expect saved_deal(tab) == worn_at(loaded(opening_deal, kestrel_file()), :right, [0])
+  expect drops(tab) == ["MSN 2044's one mark was dropped."]
+}
+
+test "marks that this tab didn't hear of aren't dropped in silence" {
+  tab = open_tab("/")
+  tab.hide()
+  tab.store(:local, "deal", json.encode(worn_at(opening_deal, :right, [0])), is_heard: false)
+  tab.show()
+  choose(tab, zest)
+  tab.click("Put back")
+  expect figures(tab)[2] == "$643,650"
+}
+
+test "the message goes for good once it's dismissed, the page is reloaded or the marks are back" {
+  tab = open_tab("/")
+  mark(tab, nose_galley)
+  tab.click("Add to shortlist")
+  wait(10s)
+  choose(tab, zest)
+  expect drops(tab).size == 1
+  match each("Dismiss", "Undo", "reload", "by hand", "an option", "another tab") {
+    "reload" => tab.reload()
+    "by hand" => {
+      choose(tab, meridian)
+      mark(tab, nose_galley)
+    }
+    "an option" => {
+      tab.click(role(:tab, "Shortlist"))
+      tab.click("Open option 1")
+    }
+    "another tab" => tab.store(:local, "deal", json.encode(worn_at(opening_deal, :right, [0])))
+    button => tab.click(button)
+  }
+
+  wait(1s)
+  expect drops(tab).is_empty()
+  mark(tab, nose_galley)
+  expect drops(tab).is_empty()
+}
+
+test "the message isn't printed" {
+  tab = open_tab("/")
+  mark(tab, nose_galley)
+  choose(tab, zest)
+  expect tab.screen().contains("dropped")
+  tab.set_printing(true)
+  expect not tab.screen().contains("dropped") and not tab.screen().contains("Put back")
 }
