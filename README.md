@@ -56,6 +56,12 @@ The rules below are **proved,** for every layout. Two gaps apply to them all:
 - Only tested: reading and writing the file, accepting a survey whose lines are all good, numbering
   its rows, and the wishes that start from it.
 
+**Choosing an aircraft** (`inspection.stet`, `change.stet`)
+
+- Something counts as dropped just when the deal no longer has the survey, or one of the marks.
+- **Put back** restores the aircraft and its marks, and changes nothing else in the deal.
+- Only tested: that every choice is checked for this, and what its message says and when it goes.
+
 **What stays, moves or is bought** (`refit.stet`, `part.stet`, `proposal.stet`)
 
 - A proposal compares the chosen aircraft's cabin with the one laid out from the wishes.
@@ -176,8 +182,11 @@ each line is one unit, named as on the page.
 - **Ways to save** counts a seat model as on board only if a sound unit of it is, and treats a
   worn-out fixture's bay as returned empty.
 - The survey and its marks are saved with the deal, and with each shortlisted option. Each load or
-  mark is one step of Undo. Choosing a built-in aircraft starts it all sound. A saved survey that
-  would be refused makes its deal or option damaged.
+  mark is one step of Undo. A saved survey that would be refused makes its deal or option damaged.
+- Choosing a built-in aircraft starts it all sound. If that drops marks or a survey, a message says
+  what went. Its **Put back** restores that aircraft and its marks, as one step of Undo, and changes
+  nothing else. The message stays until it's dismissed, they're back, or the page is closed or
+  reloaded, and is never printed.
 
 ## Blocked middle seats
 
@@ -248,6 +257,9 @@ its units seats two. This starts off.
 - Replacing a fixture in place still takes the four days of sign-off. If anything else in the layout
   changes, its removal and its replacement are each engineered.
 - A saved mark at a place where no unit stands is ignored.
+- Each choice of aircraft that drops something has its own message, and so does a **Put back** that
+  drops newer marks or a survey. They're *back* once the deal has that aircraft and all those marks,
+  by any means. Loading a survey, opening an option, Undo and Redo bring no such message.
 - Choosing another aircraft or loading a survey leaves classes blocked, as it leaves the wishes.
 - A suggested saving may give a blocked class a double. That clears the setting, as it would by
   hand, and the card's seats allow for it.

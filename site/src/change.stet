@@ -4,6 +4,7 @@ import ./briefs { Brief }
 import ./catalog { Class, Fixture, Inches, SeatModel }
 import ./deal { Deal }
 import ./fleet { Airframe }
+import ./inspection { Inspection }
 import ./planner { pack }
 import ./survey { Survey }
 import ./wishes { RowCount, Section, Wishes }
@@ -12,6 +13,7 @@ pub type Change =
   | customer(Text)
   | airframe(Airframe)
   | load(Survey, worn: List<Place>)
+  | put_back(Inspection)
   | mark(Place, is_worn: Bool)
   | start_from(Brief)
   | start_as_returned
@@ -53,12 +55,18 @@ pub fn changed(take deal: Deal, change: Change) -> Deal {
     identical(Deal { ..result, blocked: Set() }, Deal { ..old deal, blocked: Set() })
   }
 
+  // Putting an aircraft and its marks back leaves the rest of the deal alone.
+  claim if change is :put_back(found) {
+    result == Deal { ..old deal, airframe: found.airframe, worn: Set.of(found.worn) }
+  }
+
   // These are set aside while the wishes change, and only a class that has triples stays blocked.
   var blocked = replace(edit deal.blocked, Set())
   match change {
     :customer(name) => deal.customer = name
     :airframe(airframe) => (deal.airframe, deal.worn) = (airframe, Set())
     :load(survey, worn) => (deal.airframe, deal.worn) = (:surveyed(survey), Set.of(worn))
+    :put_back(found) => (deal.airframe, deal.worn) = (found.airframe, Set.of(found.worn))
     :mark(place, true) => if has_unit_at(deal.airframe, place) { _ = deal.worn.add(place) }
     :mark(place, false) => _ = deal.worn.swap_remove(place)
     :start_from(brief) => (deal.wishes, blocked) = (brief.wishes(), Set())

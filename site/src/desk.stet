@@ -4,7 +4,9 @@ import extra/undo { History }
 import widgets/toasts
 import ./change { Change, changed }
 import ./deal { Deal, opening_deal }
+import ./inspection { Inspection, inspection_of }
 import ./proposal { Proposal }
+import ./wording { describe_loss }
 
 // Undo mustn't erase another tab's work.
 live saved = storage.slot("deal", opening_deal, on.outside_change: forget_history())
@@ -31,7 +33,23 @@ pub live can_redo = not @is_mid_gesture and @history.can_redo()
 // Makes a change as one step of the history.
 pub fn apply(change: Change) {
   catch_up()
+  before = inspection_of(@deal)
   open(changed(@deal, change))
+  if change is :airframe(_) | :put_back(_) { offer_back(before) }
+}
+
+// Says what a choice of aircraft dropped, until that's dismissed or is back, by whatever means.
+action offer_back(dropped: Inspection) {
+  overlap if running
+
+  loss = dropped.loss_in(@deal) else return
+  message = describe_loss(loss, dropped.airframe.serial())
+  await race(
+    () => if await toasts.show_with_button(message, "Put back", kind: :warning, duration: 0s) {
+      apply(:put_back(dropped))
+    },
+    () => { await until dropped.loss_in(@deal) is none },
+  )
 }
 
 pub fn open(next: Deal) {

@@ -5,6 +5,7 @@ import ./cabin { Unit }
 import ./catalog { Class }
 import ./change { Change }
 import ./deal { Deal }
+import ./inspection { Loss }
 import ./part { part_of }
 import ./proposal { Problem }
 import ./survey { Misfit }
@@ -35,6 +36,15 @@ pub fn describe_place(unit: Unit) -> Text {
 pub fn describe_wear(worn_units: Int) -> Text {
   if worn_units == 0 { return "No units are worn out." }
   "{worn_units.with_noun("unit is", "units are")} worn out."
+}
+
+pub fn describe_loss(loss: Loss, serial: Str) -> Text {
+  marks = if loss.marks == 1 { "one mark" } else { "{loss.marks} marks" }
+  if not loss.is_survey {
+    return "{serial}'s {marks} {if loss.marks == 1 { "was" } else { "were" }} dropped."
+  }
+
+  "{serial}'s survey was dropped{if loss.marks > 0 { ", with its {marks}" } else { "" }}."
 }
 
 // This follows the words for a class's layout, and is empty unless the class is blocked.
@@ -94,6 +104,7 @@ pub fn describe_change(change: Change) -> Text {
     :customer(_) => "Rename the airline"
     :airframe(airframe) => "Use {airframe.serial()}"
     :load(survey, _) => "Load the survey of {survey.serial}"
+    :put_back(inspection) => "Put back {inspection.airframe.serial()}"
     :mark(_, true) => "Mark a unit worn out"
     :mark(_, false) => "Mark a unit sound"
     :start_from(brief) => "Start from {brief.label}"

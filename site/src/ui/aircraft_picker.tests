@@ -147,7 +147,7 @@ const nose_galley = "Nose bay right, station 0"
 
 fn choose(tab: BrowserTab, aircraft: Str) { tab.type("Returned aircraft", aircraft) }
 
-// The messages that offer to put something back.
+// The messages that offer to put something back, the newest first.
 fn drops(tab: BrowserTab) -> List<Text> { warnings(tab).map(it => it.replace(" Put back", "")) }
 
 test "choosing an aircraft says that a mark was dropped, until it's put back" {
@@ -210,12 +210,12 @@ test "each drop has its own message, even one that Put back makes" {
   choose(tab, zest)
   for place in [nose_galley, "Nose bay left, station 0"] { mark(tab, place) }
   choose(tab, aurelia)
-  expect drops(tab) == ["MSN 2044's survey was dropped.", "MSN 1587's 2 marks were dropped."]
+  expect drops(tab) == ["MSN 1587's 2 marks were dropped.", "MSN 2044's survey was dropped."]
 
   mark(tab, nose_galley)
-  tab.click(css(".toast:first-child button", text: "Put back"))
+  tab.click(css(".toast:last-child button", text: "Put back"))
   expect chosen(tab) == "MSN 2044, from Kestrel Air (survey)"
-  expect drops(tab) == ["MSN 1587's 2 marks were dropped.", "MSN 1730's one mark was dropped."]
+  expect drops(tab) == ["MSN 1730's one mark was dropped.", "MSN 1587's 2 marks were dropped."]
 }
 
 test "putting a survey's marks back says which newer ones went, and not that the survey did" {
