@@ -1,4 +1,8 @@
 import test_tabs { BrowserTab, css, open_tab }
+import ../change { changed }
+import ../deal { opening_deal }
+import ../survey_file { survey_file }
+import ./page_helpers { figures, load_survey, start_from, tallies }
 
 with test_tabs
 
@@ -95,4 +99,31 @@ test "rows can be stepped down to 1, and up to 40" {
   expect bands(tab)[0] == "B 4" and tab.is_disabled("Fewer Business rows")
   expect tab.texts(css(".class-card .rows")) == ["1", "4", "40"]
   expect tab.is_disabled("More Economy rows")
+}
+
+const mismatch = "The returned cabin couldn't be matched exactly. The map shows what differs."
+
+fn start_from_survey(tab: BrowserTab, text: Str) {
+  load_survey(tab, text)
+  start_from(tab, "The cabin as returned")
+}
+
+test "a unit that's an inch behind its neighbor doesn't add a row or tighten the pitch" {
+  tab = open_tab("/")
+  start_from_survey(tab, survey_file(opening_deal).replace("275,right", "276,right"))
+  expect tab.texts(css(".class-card .rows")) == ["4", "23"]
+  expect tab.texts(css(".pitch")) == ["38 in", "31 in"]
+  expect figures(tab)[0] == "151" and figures(tab)[2..] == ["$63,270", "5 days"]
+  expect tallies(tab) == [52, 1, 0, 0] and tab.is_visible(mismatch)
+}
+
+test "the page says when even rows can't match a survey" {
+  var text = survey_file(changed(opening_deal, :airframe(:zest)))
+  text = text.lines().filter(it => not it.starts_with("431,")).join("\n")
+  for station in 83..=402 by 29 { text = text.replace("\n{station},", "\n{station + 12},") }
+  tab = open_tab("/")
+  start_from_survey(tab, text)
+  expect tab.texts(css(".class-card .rows")) == ["29"] and tab.texts(css(".pitch")) == ["29 in"]
+  expect tallies(tab) == [32, 26, 0, 0] and figures(tab)[2..] == ["$89,520", "7 days"]
+  expect tab.is_visible(mismatch)
 }
