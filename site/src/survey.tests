@@ -80,6 +80,42 @@ test "a class starts from its front unit's model, left first, and its closest ro
   )
 }
 
+// A row's distance from the one ahead, and how far one of its units lags behind the other.
+type Distance = Int where 32 <= it <= 36
+type Lag = Int where 0 <= it <= 10
+data UnevenRow { distance: Distance, front: Side, lag: Lag? }
+
+test "rows whose sides are uneven, or missing, are counted once, at their commonest distance" (
+  first: UnevenRow,
+  rest: List<UnevenRow>,
+) {
+  // This many fit behind the wing.
+  rows = [first] + rest[..min(rest.size, 12)]
+  var findings = List<Finding>(), station = 530
+  for row in rows {
+    station += row.distance
+    for side in Side.all {
+      lag = if side == row.front { 0 } else { row.lag else continue }
+      findings.push(seat(station + lag, side))
+    }
+  }
+
+  var pitch = 28, most = 0
+  for distance in 32..=36 {
+    times = rows[1..].count(it => it.distance == distance)
+    if times > most { (pitch, most) = (min(distance, 34), times) }
+  }
+
+  wished = survey_of(findings).layout().sections[:economy]
+  expect wished.rows == rows.size and wished.pitch == pitch
+}
+
+test "units are one row if they're of one class, and side by side for as little as an inch" {
+  (station, class, rows) = each((121, Class.economy, 1), (122, :economy, 2), (121, :premium, 2))
+  wishes = survey_of([seat(100, :right), seat(station, :left, class: class)]).layout()
+  expect wishes.sections.values().sum(it => Int(it.rows)) == rows
+}
+
 test "a class starts within the limits on pitch and rows" {
   expect survey_of([seat(100, :left), seat(600, :left)]).layout().sections[:economy]
     == section(:swift, 34, 2)

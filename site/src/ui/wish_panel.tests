@@ -1,8 +1,10 @@
 import test_tabs { BrowserTab, css, open_tab }
 import ../change { changed }
-import ../deal { opening_deal }
+import ../deal { Deal, opening_deal }
+import ../fleet { built_in }
+import ../helpers { kestrel_file }
 import ../survey_file { survey_file }
-import ./page_helpers { figures, load_survey, start_from, tallies }
+import ./page_helpers { figures, load_survey, mark, start_from, tallies }
 
 with test_tabs
 
@@ -126,4 +128,33 @@ test "the page says when even rows can't match a survey" {
   expect tab.texts(css(".class-card .rows")) == ["29"] and tab.texts(css(".pitch")) == ["29 in"]
   expect tallies(tab) == [32, 26, 0, 0] and figures(tab)[2..] == ["$89,520", "7 days"]
   expect tab.is_visible(mismatch)
+}
+
+test "a built-in cabin's download is matched exactly, whatever is worn out or lined up" {
+  set_time_limit(120s)
+  tab = open_tab("/")
+  for _ in 0..2 {
+    for airframe in built_in {
+      start_from_survey(tab, survey_file(Deal { ..opening_deal, airframe }))
+      expect figures(tab)[2] == "$0" and not tab.is_visible(mismatch)
+      start_from(tab, "Holiday charter")
+      expect not tab.is_visible(mismatch)
+      mark(tab, "Nose bay left, station 0")
+      start_from(tab, "The cabin as returned")
+      expect figures(tab)[2] != "$0" and not tab.is_visible(mismatch)
+    }
+
+    tab.click("Line rows up with the old ones")
+  }
+}
+
+test "a cabin is called unmatched for just as long as it's the one that was started from, and differs" {
+  tab = open_tab("/")
+  start_from_survey(tab, kestrel_file())
+  for change in ["Line rows up with the old ones", "Fewer Economy rows"] {
+    expect tab.is_visible(mismatch)
+    tab.click(change)
+    expect not tab.is_visible(mismatch)
+    tab.click("Undo")
+  }
 }
