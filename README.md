@@ -54,7 +54,7 @@ The rules below are **proved,** for every layout. Two gaps apply to them all:
   at a bay's station. A seat unit has to be between the doors, clear of the exits and offered in its
   class.
 - Only tested: reading and writing the file, accepting a survey whose lines are all good, numbering
-  its rows, and the wishes that start from it.
+  its rows, the wishes that start from it, and saying when they don't match it.
 
 **Choosing an aircraft** (`inspection.stet`, `change.stet`)
 
@@ -170,9 +170,15 @@ each line is one unit, named as on the page.
   - a seat unit that's in an exit passage, isn't between the doors, or isn't offered in its class;
   - a fixture that has a class, or isn't at a bay's station;
   - a unit that overlaps one on an earlier good line.
-- Starting from a survey's cabin takes its fixtures, and nothing fills. Each class gets its number
-  of rows, its front unit's model (left first), and the least distance between its rows as pitch,
-  within 40 rows and the model's pitches. A single row gets its model's least pitch.
+- Starting from a survey's cabin takes its fixtures, and nothing fills. Going from the nose, a left
+  and a right unit of one class that are at least partly side by side count as one row, at the front
+  one's station. Each class gets that many rows, its front unit's model (left first), and as pitch
+  the commonest distance between its neighboring rows (the least on a tie), within 40 rows and the
+  model's pitches. A single row gets its model's least pitch.
+- That rule can't match every survey. Wishes give a class one seat model and one pitch, with its
+  sides level, and put the classes in order, as far forward as they go. So uneven sides or spacing,
+  a gap, mixed models or classes out of order can come out differently. If any part or place does,
+  the page says that the cabin couldn't be matched exactly. Worn-out units don't affect this.
 - Any returned unit can be marked worn out, on a built-in aircraft too. It's then always removed,
   and a sound spare of the same part is used before one is bought.
 - Replacing a unit is priced and scheduled like any other work. But if both cabins have the same
@@ -252,6 +258,9 @@ its units seats two. This starts off.
   names, and the headings. No cell can hold a line break.
 - A bad line is numbered as in the file, counting blank ones, and is given one reason. A station
   such as 112.0 is whole. The reasons stay until they're dismissed or another file is chosen.
+- The message that a cabin couldn't be matched is under **Start from**, and isn't printed. It shows
+  whenever the wishes are those of the cabin as returned and the layouts differ. So it goes once a
+  class or a fixture is changed, or lining up makes the match.
 - A survey that names a built-in aircraft is still a survey, and is listed as one. Loading the
   survey and marks that the deal already has isn't a step of Undo.
 - Replacing a fixture in place still takes the four days of sign-off. If anything else in the layout

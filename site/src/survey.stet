@@ -139,7 +139,7 @@ pub Survey is StandIn {
   }
 }
 
-// The wishes that come nearest to this cabin.
+// Wishes for a cabin like this one. They can't describe every survey, so it may differ.
 pub fn Survey.layout(self) -> Wishes {
   var fixtures = List<(Bay, Side, Fixture)>()
   for unit in @cabin.units {
@@ -152,12 +152,23 @@ pub fn Survey.layout(self) -> Wishes {
 fn section_like(class: Class, cabin: Cabin) -> Section? {
   units = cabin.from_nose().filter(unit => unit.row()?.class == class)
   model = (try (try units.first()).row()).model
-  var gaps = List<Int>()
-  for i in 1..units.size {
-    gap = units[i].station - units[i - 1].station
-    if gap > 0 { gaps.push(gap) }
+  stations = row_stations(units)
+  gaps = List.filled_by(stations.size - 1, i => stations[i + 1] - stations[i])
+  commonest = gaps.min_by(gap => (-gaps.count(other => other == gap), gap))
+  pitch = (commonest else model.min_pitch).clamp(model.min_pitch, model.max_pitch)
+  Section { model, pitch, rows: min(stations.size, max_rows) }
+}
+
+// The units run from the nose. Two that are at least partly side by side are one row, at the front
+// one's station. No unit is in two rows, even where the sides are staggered.
+fn row_stations(units: [Unit]) -> List<Int> {
+  var stations = List<Int>(), at = 0
+  while units.get(at) is some(front) {
+    stations.push(front.station)
+    // Units don't overlap, so one that starts before this one ends is across the aisle.
+    has_partner = units.get(at + 1) is some(next) and next.station < front.end()
+    at += if has_partner { 2 } else { 1 }
   }
 
-  pitch = (gaps.min() else model.min_pitch).clamp(model.min_pitch, model.max_pitch)
-  Section { model, pitch, rows: min(gaps.size + 1, max_rows) }
+  stations
 }

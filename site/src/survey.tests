@@ -69,7 +69,7 @@ test "a built-in cabin's survey has the same units, and starts from the same wis
   }
 }
 
-test "a class starts from its front unit's model, left first, and its closest rows" {
+test "a class starts from its front unit's model, left first, and on a tie its closest rows" {
   survey = survey_of([
     seat(100, :right, :swift), seat(100, :left, :linnet), seat(135, :left, :plover),
     seat(600, :right), seat(633, :right), seat(300, :left, :heron, :first), wardrobe(424, :right),
@@ -120,8 +120,14 @@ test "a class starts within the limits on pitch and rows" {
   expect survey_of([seat(100, :left), seat(600, :left)]).layout().sections[:economy]
     == section(:swift, 34, 2)
 
+  touching = List.filled_by(17, i => 76 + 22 * i) + [484] + List.filled_by(23, i => 530 + 22 * i)
+  expect survey_of(touching.map(it => seat(it, :left))).layout().sections[:economy]
+    == section(:swift, 28, 40)
+}
+
+test "staggered sides are paired off from the nose" {
   staggered = List.filled_by(44, i => seat(530 + 11 * i, Side.all[i % 2]))
-  expect survey_of(staggered).layout().sections[:economy] == section(:swift, 28, 40)
+  expect survey_of(staggered).layout().sections[:economy] == section(:swift, 28, 22)
 }
 
 test "a saved survey reads back, unless it would now be refused" {

@@ -26,6 +26,7 @@ pub view WishPanel() {
     </section>
     <section>
       <header><h2>"Classes"</h2><BriefMenu/></header>
+      <Mismatch/>
       <Classes/>
       <small class="muted">"Pitch is the distance from one row to the next."</small>
     </section>
@@ -50,6 +51,17 @@ view BriefMenu() {
       <menus.MenuItem on.click={desk.apply(:start_from(brief))}>{brief.label}</menus.MenuItem>
     }
   </menus.Menu>
+}
+
+// This is beside the menu, so that it's in sight at once on any screen.
+view Mismatch() {
+  live is_as_returned = desk.deal.wishes == desk.deal.airframe.layout()
+
+  <div class="mismatch" role="status">
+    if @is_as_returned and not desk.proposal.refit.has_same_layout() {
+      <p>"The returned cabin couldn't be matched exactly. The map shows what differs."</p>
+    }
+  </div>
 }
 
 view Classes() {
