@@ -34,6 +34,10 @@
   print-color-adjust: exact;
 }
 
+/* A toast can name a survey's serial, which can be of any length. */
+.toast { overflow-wrap: anywhere }
+.toast button { flex: none }
+
 /* On a phone such a button shows only its icon, and keeps its words for screen readers. */
 @media (max-width: 44rem) {
   .wide-label { position: absolute; width: 1px; height: 1px; overflow: hidden; clip-path: inset(50%) }

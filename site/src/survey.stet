@@ -165,6 +165,7 @@ fn row_stations(units: [Unit]) -> List<Int> {
   var stations = List<Int>(), at = 0
   while units.get(at) is some(front) {
     stations.push(front.station)
+
     // Units don't overlap, so one that starts before this one ends is across the aisle.
     has_partner = units.get(at + 1) is some(next) and next.station < front.end()
     at += if has_partner { 2 } else { 1 }

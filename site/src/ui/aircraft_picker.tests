@@ -275,3 +275,13 @@ test "the message isn't printed" {
   tab.set_printing(true)
   expect not tab.screen().contains("dropped") and not tab.screen().contains("Put back")
 }
+
+test "a long serial leaves Put back on a phone's screen" {
+  tab = open_tab("/")
+  tab.resize(390, 800)
+  load_survey(tab, kestrel_file().replace("MSN 2044", "M".repeat(100)))
+  choose(tab, zest)
+  wait(1s)
+  button = tab.bounding_box("Put back")
+  expect button.x + button.width <= 390.0 and button.width > button.height
+}
