@@ -215,3 +215,45 @@ test "a shortlist that can't be read at all starts afresh, and the page says so"
   tab.click("Add to shortlist")
   expect numbers(tab) == ["1"]
 }
+
+// The second option, which is also the deal, has a mark and a blocked class.
+fn open_with_marked_options() -> BrowserTab {
+  tab = open_tab("/")
+  mark(tab, "Nose bay right, station 0")
+  tab.click("Add to shortlist")
+  block(tab, "Premium")
+  tab.click("Add to shortlist")
+  tab
+}
+
+// Changes the last `good` that's saved under this key, and reloads.
+fn spoil(tab: BrowserTab, key: Str, good: Str, bad: Str) {
+  text = tab.stored(:local, key) else panic("nothing was saved")
+  parts = text.split_text(good).list()
+  tab.store(:local, key, parts[..parts.size - 1].join(good) + bad + parts[parts.size - 1])
+  tab.reload()
+  tab.click(role(:tab, "Shortlist"))
+}
+
+test "a shortlist whose options are under another name can't be read" {
+  tab = open_with_marked_options()
+  spoil(tab, "shortlist", `"entries"`, `"entrie"`)
+  expect warnings(tab) == ["The saved shortlist couldn't be read, so it has started afresh."]
+}
+
+test "an unknown field, or a mark where no unit stands, damages just its deal or option" {
+  set_time_limit(120s)
+  (good, bad) = each((`"worn"`, `"wrn"`), (`"blocked"`, `"blockd"`), (`"station":0`, `"station":1`))
+  tab = open_with_marked_options()
+  if each(true, false) {
+    spoil(tab, "deal", good, bad)
+    expect warnings(tab)
+      == ["The saved deal couldn't be read, so the page has started with its first deal."]
+    expect numbers(tab) == ["1", "2"]
+  } else {
+    spoil(tab, "shortlist", good, bad)
+    expect warnings(tab) == ["1 option couldn't be read from the saved shortlist."]
+    expect numbers(tab) == ["1"]
+    expect tab.texts(css(".shortlist tbody tr > :nth-child(5)")) == ["$643,650"]
+  }
+}
