@@ -1,4 +1,6 @@
+import json
 import test_tabs { BoundingBox, BrowserTab, css, open_blank_tab, open_tab, role, wait }
+import ./helpers { full_deal, with_unknown_names }
 import ./ui/page_helpers { block, is_blocked, overfill, warnings }
 
 with test_tabs
@@ -211,6 +213,17 @@ test "a saved deal that can't be read is reported, until that's dismissed" {
   tab.click("Fewer Economy rows")
   wait(1s)
   expect warnings(tab).is_empty()
+}
+
+test "a saved deal with an unknown name anywhere in it is reported" {
+  set_time_limit(120s)
+  text = json.encode(full_deal())
+  tab = open_blank_tab()
+  for saved in [text] + with_unknown_names(text) {
+    tab.store(:local, "deal", saved)
+    tab.visit("/")
+    expect warnings(tab).size == if saved == text { 0 } else { 1 }
+  }
 }
 
 test "nothing is reported on a first visit, or when all that's saved can be read" {

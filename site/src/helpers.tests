@@ -73,6 +73,24 @@ pub fn blocked_in(take deal: Deal, classes: [Class]) -> Deal {
   deal
 }
 
+// A deal that uses every field that's saved.
+pub fn full_deal() -> Deal {
+  survey = survey_of([Finding { station: 83, side: :left, kind: :seats(:swift, :economy) }])
+  deal = changed(opening_deal, :load(survey, [Place { station: 83, side: :left }]))
+  Deal { ..blocked_in(deal, [:premium]), aligns_rows: true, new_covers: true }
+}
+
+// This JSON with each of its names misspelled in turn, and with a field added to each object.
+pub fn with_unknown_names(text: Str) -> List<Text> {
+  var spoiled = List<Text>()
+  for (good, bad) in [(`":`, `x":`), ("\{", `{"extra":0,`)] {
+    parts = text.split_text(good).list()
+    for at in 1..parts.size { spoiled.push(parts[..at].join(good) + bad + parts[at..].join(good)) }
+  }
+
+  spoiled
+}
+
 // The seat units that are kept, moved, removed and bought, and then the cost and the days.
 pub fn outcome(deal: Deal) -> (List<Int>, Int, Int) {
   proposal = Proposal(deal)

@@ -1,4 +1,7 @@
+import ./aircraft { Place, Side }
 import ./deal { opening_deal }
+import ./fleet { built_in }
+import ./helpers { full_deal, with_unknown_names }
 
 fn deal_for(customer: Str) -> Deal { Deal { ..opening_deal, customer } }
 
@@ -80,4 +83,44 @@ test "whichever options are damaged, and however, the rest are read and no numbe
   list.add(deal_for("Newcomer"))
   next = if counter == :kept { 2 * damages.size + 1 } else { highest + 1 }
   expect list.entries == whole + [Entry { number: next, deal: deal_for("Newcomer") }]
+}
+
+// Reads a list that has a sound option and then this one.
+fn read_beside_another(option: Str) -> Shortlist? {
+  Shortlist.from_saved(
+    "\{\"entries\":[{json.encode(Entry { number: 1, deal: opening_deal })},{option}]}"
+  )
+}
+
+test "an option with an unknown name anywhere in it is counted as damaged, and loses no other" {
+  text = json.encode(Entry { number: 2, deal: full_deal() })
+  expect read_beside_another(text)?.entries.size == 2
+  for spoiled in with_unknown_names(text) {
+    list = read_beside_another(spoiled)
+    expect list?.entries.map(it => it.number) == [1] and list?.left_out == 1
+  }
+}
+
+test "an option is read just if a unit stands at each of its marks" {
+  for airframe in built_in + [full_deal().airframe] {
+    places = airframe.returned_cabin().units.map(unit => unit.place())
+    for station in 0..=130 {
+      for side in Side.all {
+        place = Place { station, side }
+        deal = Deal { ..opening_deal, airframe, worn: Set.of([places[0], place]) }
+        list = read_beside_another(json.encode(Entry { number: 2, deal }))
+        expect list?.left_out == if places.has(place) { 0 } else { 1 }
+      }
+    }
+  }
+}
+
+test "whichever name in a list is unknown, no option goes or changes unless that's reported" {
+  var list = Shortlist()
+  for deal in [opening_deal, full_deal()] { list.add(deal) }
+  for spoiled in with_unknown_names(json.encode(list)) {
+    found = Shortlist.from_saved(spoiled) else continue
+    expect found.entries.all(it => list.entries.has(it))
+      and found.entries.size + found.left_out == 2
+  }
 }
