@@ -119,8 +119,9 @@ The rules below are **proved,** for every layout. Two gaps apply to them all:
 - Of the options that are found in a saved list, each that can be read is kept, and the rest are
   counted. A kept one has its old number, unless an earlier one has that too. New numbers start
   above every one that can be read, even a damaged option's.
-- Finding the options in the saved text is only tested. Damage there can lose the whole list,
-  sometimes without a message (see REVIEWS.md).
+- No deal or option is read with a mark where no unit stands (`deal.stet`).
+- Only tested: finding the options in the saved text, that one with an unknown field can't be read,
+  and that a sound one can.
 
 **Printing** (`printer.stet`)
 
@@ -141,10 +142,10 @@ The rules below are **proved,** for every layout. Two gaps apply to them all:
   another's changes, the messages about damage, and the printout.
 - That nothing panics. The proofs are about calls that return.
 
-**Checked at run time:** the pitches, numbers of rows, blocked classes and survey in a saved deal or
-option, as it's read. If one is out of range or would be refused, or a blocked class has no triples,
-that deal or option counts as damaged. Damage that looks like an older save isn't noticed, and can
-drop worn-out marks or blocking.
+**Checked at run time:** a saved deal or option, as it's read. It's damaged if it has a field that
+the page doesn't know, a mark where no unit stands, a pitch or a number of rows that's out of range,
+a survey that would be refused, or a blocked class without triples. Damage that leaves a possible
+deal isn't noticed. So if the marks or the blocking are cut out whole, it reads as an older save.
 
 **Not checked by any test:** that the browser shows its print dialog when it's asked to, and the
 exact places of the map's captions.
@@ -265,7 +266,8 @@ its units seats two. This starts off.
   survey and marks that the deal already has isn't a step of Undo.
 - Replacing a fixture in place still takes the four days of sign-off. If anything else in the layout
   changes, its removal and its replacement are each engineered.
-- A saved mark at a place where no unit stands is ignored.
+- A saved shortlist can't be read if it has no `entries`. Any other unknown field outside its
+  options is ignored, as a damaged counter is, since no option is lost by that.
 - Each choice of aircraft that drops something has its own message, and so does a **Put back** that
   drops newer marks or a survey. They're *back* once the deal has that aircraft and all those marks,
   by any means. Loading a survey, opening an option, Undo and Redo bring no such message.

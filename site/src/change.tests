@@ -1,7 +1,10 @@
+import json
 import ./catalog { models_for }
 import ./deal { opening_deal }
 import ./fleet { built_in }
-import ./helpers { blocked_in }
+import ./helpers { blocked_in, loaded, worn_by }
+import ./inspection { inspection_of }
+import ./survey_file { survey_file }
 
 fn after(changes: [Change]) -> Wishes {
   var deal = opening_deal
@@ -102,4 +105,20 @@ test "a double, a suite or removing the class unblocks just that class, for good
 
 test "starting from a brief or from the returned cabin unblocks every class" {
   expect blocked_after([each(Change.start_from(:three_class), :start_as_returned)]).is_empty()
+}
+
+test "no change makes a deal that would be read back as damaged" (
+  start: Deal,
+  wear: List<Bool>,
+  change: Change,
+) {
+  marked = Deal { ..start, worn: worn_by(wear, start.airframe.returned_cabin()) }
+  deal = match change {
+    // The page takes these marks from a file or from an earlier deal, and never makes them up.
+    :load(_, _) => loaded(opening_deal, survey_file(marked))
+    :put_back(_) => changed(opening_deal, :put_back(inspection_of(marked)))
+    else => changed(marked, change)
+  }
+
+  expect Deal.from_saved(json.encode(deal))?.worn == deal.worn
 }

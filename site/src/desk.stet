@@ -9,7 +9,12 @@ import ./proposal { Proposal }
 import ./wording { describe_loss }
 
 // Undo mustn't erase another tab's work.
-live saved = storage.slot("deal", opening_deal, on.outside_change: forget_history())
+live saved = storage.slot(
+  "deal",
+  opening_deal,
+  from_text: Deal.from_saved,
+  on.outside_change: forget_history(),
+)
 
 task report_damage {
   if @saved.is_unreadable {

@@ -85,7 +85,9 @@ pub fn with_unknown_names(text: Str) -> List<Text> {
   var spoiled = List<Text>()
   for (good, bad) in [(`":`, `x":`), ("\{", `{"extra":0,`)] {
     parts = text.split_text(good).list()
-    for at in 1..parts.size { spoiled.push(parts[..at].join(good) + bad + parts[at..].join(good)) }
+    for at in 1..parts.size {
+      spoiled.push(parts[..at].join(good) + bad + parts[at..].join(good))
+    }
   }
 
   spoiled

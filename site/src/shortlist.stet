@@ -1,9 +1,17 @@
 // Deals that have been put aside, to be compared.
 import json { Json, RawJson }
-import ./deal { Deal }
+import ./deal { Deal, marks_are_on_units }
 
 pub data Entry { key number: Int, deal: Deal }
 pub Entry is Json
+
+// Returns none if the option is damaged, which is judged as it is for a deal.
+fn Entry.from_saved(text: Str) -> Entry? {
+  claim if result is some(entry) { marks_are_on_units(entry.deal) }
+
+  entry = json.decode_strict<Entry>(text) catch _ { return none }
+  if entry.deal.has_stray_mark() { none } else { entry }
+}
 
 pub type Shortlist {
   pub readonly entries: List<Entry> = [],
@@ -31,18 +39,29 @@ pub fn Shortlist.new() -> Shortlist {
 // Leaves out the options that can't be read, and returns none if the text isn't a list at all.
 pub fn Shortlist.from_saved(text: Str) -> Shortlist? {
   claim if result is some(list) { is_well_numbered(list) }
-  claim if json.try_decode<Shortlist>(text) is some(saved) {
-    result == saved.renumbered()
-  } else if json.try_decode<SavedParts>(text) is some(parts) {
-    result is some(list) and recovers(list, parts)
+  claim if result is some(list) {
+    every entry in list.entries { marks_are_on_units(entry.deal) }
   }
 
-  if json.try_decode<Shortlist>(text) is some(saved) { return saved.renumbered() }
-  salvage(try json.try_decode<SavedParts>(text))
+  claim match (json.try_decode<SavedParts>(text), read_whole(text)) {
+    (none, _) => result is none
+    (_, some(saved)) => result == saved.renumbered()
+    (some(parts), none) => result is some(list) and recovers(list, parts)
+  }
+
+  parts = try json.try_decode<SavedParts>(text)
+  if read_whole(text) is some(saved) { saved.renumbered() } else { salvage(parts) }
 }
 
-// A saved Shortlist whose parts haven't been read yet, so that damage to one spoils no other.
-data SavedParts is Json { entries: List<RawJson> = [], last_number: RawJson? = none }
+// Returns none if any of the list is damaged.
+fn read_whole(text: Str) -> Shortlist? {
+  list = json.decode_strict<Shortlist>(text) catch _ { return none }
+  if list.entries.any(entry => entry.deal.has_stray_mark()) { none } else { list }
+}
+
+// A saved Shortlist whose parts haven't been read yet, so that damage to one spoils no other. Every
+// version has saved `entries`, so a text without it isn't an empty list.
+data SavedParts is Json { entries: List<RawJson>, last_number: RawJson? = none }
 
 // What may still be read of a damaged option.
 data Numbered is Json { number: Int }
@@ -50,7 +69,7 @@ data Numbered is Json { number: Int }
 fn salvage(saved: SavedParts) -> Shortlist {
   claim is_well_numbered(result) and recovers(result, saved)
 
-  entries = saved.entries.filter_map(part => json.try_decode<Entry>(part.text()))
+  entries = saved.entries.filter_map(part => Entry.from_saved(part.text()))
   var last_number = 0
   if saved.last_number is some(part) and json.try_decode<Int>(part.text()) is some(number) {
     last_number = number
@@ -72,7 +91,7 @@ fn salvage(saved: SavedParts) -> Shortlist {
 // The list has just the options that can be read, each by itself, and counts the rest. Its next
 // number is above every one that can be read, even a damaged option's.
 spec fn recovers(list: Shortlist, saved: SavedParts) -> Bool {
-  keeps_options(list.entries, saved.entries.filter_map(part => json.try_decode<Entry>(part.text())))
+  keeps_options(list.entries, saved.entries.filter_map(part => Entry.from_saved(part.text())))
     and list.left_out == saved.entries.size - list.entries.size
     and (every part in saved.entries {
       if json.try_decode<Numbered>(part.text()) is some(option) {

@@ -210,7 +210,7 @@ test "the page says how many options couldn't be read, until the list is next sa
 }
 
 test "a shortlist that can't be read at all starts afresh, and the page says so" {
-  tab = open_with_saved(each(`{"entries":[`, `{"entries":7}`, ""))
+  tab = open_with_saved(each(`{"entries":[`, `{"entries":7}`, `{"last_number":2}`, ""))
   expect warnings(tab) == ["The saved shortlist couldn't be read, so it has started afresh."]
   tab.click("Add to shortlist")
   expect numbers(tab) == ["1"]
