@@ -1,7 +1,7 @@
 import json
 import test_tabs { BoundingBox, BrowserTab, css, open_blank_tab, open_tab, role, wait }
 import ./helpers { full_deal, with_unknown_names }
-import ./ui/page_helpers { block, is_blocked, overfill, warnings }
+import ./ui/page_helpers { block, figures, is_blocked, overfill, warnings }
 
 with test_tabs
 
@@ -81,6 +81,46 @@ test "undo in the middle of a drag undoes just the drag, and redo there does not
   tab.press("ctrl+shift+z")
   tab.pointer_up()
   expect tab.texts(css(".pitch")) == ["38 in", "34 in"]
+}
+
+fn open_on_phone() -> BrowserTab {
+  tab = open_blank_tab()
+  tab.add_touch_screen()
+  tab.resize(390, 800)
+  tab.visit("/")
+  tab
+}
+
+// Where a pitch is on a class's slider.
+fn pitch_point(tab: BrowserTab, class: Str, pitch: Int) -> (F64, F64) {
+  (least, most) = if class == "Economy" { (29, 36) } else { (32, 38) }
+  box = tab.bounding_box("{class} pitch")
+  (box.width * (F64(pitch - least) + 0.1) / (F64(most - least) + 0.2), box.height / 2.0)
+}
+
+// Drags Premium's or Economy's slider through these pitches, and doesn't lift the finger.
+fn touch_pitch(tab: BrowserTab, class: Str, pitches: [Int]) {
+  for i, pitch in pitches {
+    (x, y) = pitch_point(tab, class, pitch)
+    if i == 0 {
+      tab.finger_down("{class} pitch", x, y)
+    } else {
+      tab.finger_move("{class} pitch", x, y)
+    }
+  }
+}
+
+test "by touch, a name and the pitch that's dragged straight after it are two steps" {
+  tab = open_on_phone()
+  tab.type("Next airline", "Kestrel Air")
+  touch_pitch(tab, "Economy", [30, 34])
+  tab.finger_up()
+  expect seats(tab) == "140" and figures(tab)[2] == "$430,850"
+  tab.tap("Undo")
+  expect tab.value("Economy pitch") == "30" and seats(tab) == "158"
+  expect tab.value("Next airline") == "Kestrel Air"
+  tab.tap("Undo")
+  expect tab.value("Next airline") == "Northlight Air" and tab.is_disabled("Undo")
 }
 
 test "a choice that changes nothing isn't a step" {
@@ -342,10 +382,7 @@ test "there's no proposal to print without a quote" {
 }
 
 test "a phone shows the map before the wishes, and a tap traces a unit" {
-  tab = open_blank_tab()
-  tab.add_touch_screen()
-  tab.resize(390, 800)
-  tab.visit("/")
+  tab = open_on_phone()
   expect tab.bounding_box(css(".map")).y < tab.bounding_box(css(".wishes")).y
   expect not tab.overflows_horizontally(css("html"))
   tab.tap(css(".plan-proposed .unit[transform='translate(0 11)']"))
