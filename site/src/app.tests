@@ -1,5 +1,6 @@
 import json
 import test_tabs { BoundingBox, BrowserTab, css, open_blank_tab, open_tab, role, wait }
+import ./deal { opening_deal }
 import ./helpers { full_deal, with_unknown_names }
 import ./ui/page_helpers { block, figures, is_blocked, overfill, warnings }
 
@@ -121,6 +122,96 @@ test "by touch, a name and the pitch that's dragged straight after it are two st
   expect tab.value("Next airline") == "Kestrel Air"
   tab.tap("Undo")
   expect tab.value("Next airline") == "Northlight Air" and tab.is_disabled("Undo")
+}
+
+type Hand = mouse | keys | touch
+
+fn press_with(hand: Hand, tab: BrowserTab, control: Str) {
+  match hand {
+    :mouse => tab.click(control)
+    :keys => tab.press_in(control, "space")
+    :touch => tab.tap(control)
+  }
+}
+
+// Raises or lowers a pitch. A drag passes through another on the way.
+fn move_pitch_with(hand: Hand, tab: BrowserTab, class: Str) {
+  pitch = tab.value("{class} pitch").to_int() else panic("it isn't a number")
+  step = if pitch < 34 { 1 } else { -1 }
+  path = [pitch, pitch + step, pitch + 2 * step]
+  match hand {
+    :keys => tab.press_in("{class} pitch", if step > 0 { "right" } else { "left" })
+    :touch => {
+      touch_pitch(tab, class, path)
+      tab.finger_up()
+    }
+    :mouse => {
+      for i, stop in path {
+        (x, y) = pitch_point(tab, class, stop)
+        tab.point_at("{class} pitch", x, y)
+        if i == 0 { tab.pointer_down() }
+      }
+
+      tab.pointer_up()
+    }
+  }
+}
+
+test "whichever control follows which, by mouse, keys or touch, one Undo takes back one change" {
+  set_time_limit(180s)
+  hand = each(Hand.mouse, :keys, :touch)
+  tab = open_on_phone()
+  tab.store(:local, "deal", json.encode(opening_deal))
+
+  // The name, two sliders and a switch each follow each other, and all but the name themselves.
+  var earlier = List<Text?>()
+  for i, control in "NENPNSEEPESPPSSN".bytes {
+    earlier.push(tab.stored(:local, "deal"))
+    match control {
+      'N' => tab.type("Next airline", "Air {i}")
+      'E' => move_pitch_with(hand, tab, "Economy")
+      'P' => move_pitch_with(hand, tab, "Premium")
+      else => press_with(hand, tab, "New covers in the airline's colors")
+    }
+
+    expect tab.stored(:local, "deal") != earlier[i]
+  }
+
+  for deal in reverse earlier {
+    press_with(hand, tab, "Undo")
+    expect tab.stored(:local, "deal") == deal
+  }
+}
+
+test "a drag is one step if the name loses the focus during it" {
+  tab = open_on_phone()
+  tab.type("Next airline", "Kestrel Air")
+  touch_pitch(tab, "Economy", [30, 32])
+  tab.press("tab")
+  (x, y) = pitch_point(tab, "Economy", 34)
+  tab.finger_move("Economy pitch", x, y)
+  tab.finger_up()
+  expect tab.value("Economy pitch") == "34"
+  tab.tap("Undo")
+  expect tab.value("Economy pitch") == "30" and tab.value("Next airline") == "Kestrel Air"
+}
+
+test "a touch that's cut short, or becomes a scroll, isn't one step with the next" {
+  tab = open_on_phone()
+  if each(true, false) {
+    touch_pitch(tab, "Economy", [30, 32])
+    tab.cancel_touch()
+  } else {
+    (x, y) = pitch_point(tab, "Economy", 32)
+    tab.finger_down("Economy pitch", x, y)
+    tab.finger_move("Economy pitch", x, y - 100.0)
+    tab.finger_up()
+  }
+
+  touch_pitch(tab, "Economy", [32, 34])
+  tab.finger_up()
+  tab.tap("Undo")
+  expect tab.value("Economy pitch") == "32"
 }
 
 test "a choice that changes nothing isn't a step" {
