@@ -23,7 +23,8 @@ It runs in the browser, with no server. It's written in Stet, whose pages are ex
 5. Compare layouts on the **Shortlist**, download the **Work list**, and **Print proposal**.
    The browser's own Print gives the same sheet, whichever tab is showing.
 
-The deal and the shortlist are saved in the browser, and a change to the deal can be undone.
+The deal and the shortlist are saved in the browser. One Undo takes back one change to the deal, by
+mouse, keys or touch. A run of typing is one change, and so is a drag.
 
 ## The rules that it keeps
 

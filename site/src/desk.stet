@@ -2,6 +2,7 @@
 import storage
 import extra/undo { History }
 import widgets/toasts
+import ./catalog { Class }
 import ./change { Change, changed }
 import ./deal { Deal, opening_deal }
 import ./inspection { Inspection, inspection_of }
@@ -25,13 +26,16 @@ task report_damage {
 
 var history = History<Deal>.new()
 
-// The deal as it was before the drag or the typing that's under way.
-var before_gesture: Deal? = none
+// A run of changes to one control, which is one step of the history.
+pub type Gesture = typing | dragging(Class)
+
+// The gesture that's under way, and the deal as it was before that.
+var under_way: (Gesture, Deal)? = none
 
 pub live deal = @saved.value
 pub live proposal = Proposal(@deal)
 
-live is_mid_gesture = @before_gesture is some(before) and before != @deal
+live is_mid_gesture = @under_way is some((_, before)) and before != @deal
 pub live can_undo = @is_mid_gesture or @history.can_undo()
 pub live can_redo = not @is_mid_gesture and @history.can_redo()
 
@@ -59,33 +63,44 @@ action offer_back(dropped: Inspection) {
 
 pub fn open(next: Deal) {
   catch_up()
-  end_gesture()
+  end_any_gesture()
   if next == @deal { return }
   @history.record(@deal)
   @saved.set(next)
 }
 
-// Makes a change at once, but as one step with all the others until `end_gesture`.
-pub fn continue_gesture(change: Change) {
+// Makes a change at once, but as one step with the rest of its gesture. A touch on a slider doesn't
+// move the focus, so one gesture can begin before another's control has said that it's over.
+pub fn continue_gesture(gesture: Gesture, change: Change) {
   catch_up()
-  if @before_gesture is none { @before_gesture = @deal }
+  if not is_under_way(gesture) {
+    end_any_gesture()
+    @under_way = (gesture, @deal)
+  }
+
   @saved.set(changed(@deal, change))
 }
 
-pub fn end_gesture() {
-  if @before_gesture.take() is some(before) and before != @deal { @history.record(before) }
+pub fn end_gesture(gesture: Gesture) {
+  if is_under_way(gesture) { end_any_gesture() }
+}
+
+fn is_under_way(gesture: Gesture) -> Bool { @under_way is some((current, _)) and current == gesture }
+
+fn end_any_gesture() {
+  if @under_way.take() is some((_, before)) and before != @deal { @history.record(before) }
 }
 
 pub fn step_back() {
   catch_up()
-  end_gesture()
+  end_any_gesture()
   var shown = copy @deal
   if @history.undo(edit shown) { @saved.set(shown) }
 }
 
 pub fn step_forward() {
   catch_up()
-  end_gesture()
+  end_any_gesture()
   var shown = copy @deal
   if @history.redo(edit shown) { @saved.set(shown) }
 }
@@ -95,5 +110,5 @@ fn catch_up() { @saved.read_again() }
 
 fn forget_history() {
   @history.clear()
-  @before_gesture = none
+  @under_way = none
 }

@@ -59,8 +59,9 @@ view PitchSlider(cabin_class: Class, section: Section) {
       min={section.model.min_pitch}
       max={section.model.max_pitch}
       value={section.pitch}
-      on.input={desk.continue_gesture(:pitch(cabin_class, value))}
-      on.change={desk.end_gesture()}
+      on.input={desk.continue_gesture(:dragging(cabin_class), :pitch(cabin_class, value))}
+      on.change={desk.end_gesture(:dragging(cabin_class))}
+      on.pointercancel={desk.end_gesture(:dragging(cabin_class))}
     />
     <b class="pitch">"{section.pitch} in"</b>
   </div>

@@ -19,8 +19,8 @@ pub view WishPanel() {
         <input
           maxlength="40"
           value={desk.deal.customer}
-          on.input={desk.continue_gesture(:customer(value))}
-          on.change={desk.end_gesture()}
+          on.input={desk.continue_gesture(:typing, :customer(value))}
+          on.change={desk.end_gesture(:typing)}
         />
       </label>
     </section>
