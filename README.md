@@ -61,7 +61,8 @@ The rules below are **proved,** for every layout. Two gaps apply to them all:
 
 - Something counts as dropped just when the deal no longer has the survey, or one of the marks.
 - **Put back** restores the aircraft and its marks, and changes nothing else in the deal.
-- Only tested: that every choice is checked for this, and what its message says and when it goes.
+- Only tested: that every choice is compared with the deal before it, what the message says, and
+  when it goes.
 
 **What stays, moves or is bought** (`refit.stet`, `part.stet`, `proposal.stet`)
 
@@ -283,7 +284,8 @@ its units seats two. This starts off.
 The rules are plain files in `site/src`. `planner.stet` or `alignment.stet` makes a cabin from the
 wishes, `refit.stet` compares two cabins, `quote.stet` prices the difference, and `proposal.stet`
 ties them together. `survey.stet` checks a surveyed cabin, and `survey_file.stet` reads and writes
-its file. `desk.stet` holds the deal that's open, and the views are in `site/src/ui`.
+its file. `inspection.stet` finds what a choice of aircraft dropped. `desk.stet` holds the deal
+that's open, and the views are in `site/src/ui`.
 
 The page uses Stet's look, data tables, zoomable, undo, tabs, menus, toasts, tooltips, shortcuts,
 icons and the file button of uploads (whose queue is for sending to a server). It leaves out

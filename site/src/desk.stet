@@ -85,7 +85,9 @@ pub fn end_gesture(gesture: Gesture) {
   if is_under_way(gesture) { end_any_gesture() }
 }
 
-fn is_under_way(gesture: Gesture) -> Bool { @under_way is some((current, _)) and current == gesture }
+fn is_under_way(gesture: Gesture) -> Bool {
+  @under_way is some((current, _)) and current == gesture
+}
 
 fn end_any_gesture() {
   if @under_way.take() is some((_, before)) and before != @deal { @history.record(before) }

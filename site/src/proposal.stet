@@ -81,6 +81,7 @@ pub proof fn blocking_is_free(deal: Deal) {
     if Proposal(deal) returns blocked {
       same_work_same_quote(open.refit, blocked.refit, deal.new_covers)
       blocking_keeps_rows(open.refit.after, blocked.refit.after)
+      prove has_rows(open.refit.after, deal.wishes) == has_rows(blocked.refit.after, deal.wishes)
     }
   }
 }

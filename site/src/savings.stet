@@ -18,7 +18,8 @@ pub data SeatChange { class: Class, gained: Int }
 pub data Saving { key change: Change, dollars: Int, days: Int, seats: List<SeatChange> }
   where dollars > 0
 
-// Both deals have quotes, they differ by what the saving says, and it's a small concession.
+// Both deals have quotes, they differ by what the saving says, and it's a small concession that
+// stays within the passenger limit.
 spec fn is_honest(saving: Saving, current: Proposal, taken: Proposal) -> Bool {
   opaque
 
@@ -27,6 +28,7 @@ spec fn is_honest(saving: Saving, current: Proposal, taken: Proposal) -> Bool {
     and saving.days == before.days() - after.days()
     and lists_changes(saving.seats, current.refit.after, taken.refit.after)
     and is_small(current.refit.after, taken.refit.after)
+    and fitted_count(taken.refit.after) <= 186
 }
 
 // Just the classes whose seats change are listed, each once, in order, and with what it gains.
@@ -75,11 +77,6 @@ spec fn keeps_access(before: Cabin, after: Cabin) -> Bool {
 pub fn savings(deal: Deal) -> List<Saving> {
   claim every found in result {
     is_honest(found, Proposal(deal), Proposal(changed(deal, found.change)))
-  }
-
-  // No saving takes the cabin over the passenger limit.
-  claim every found in result {
-    fitted_count(Proposal(changed(deal, found.change)).refit.after) <= 186
   }
 
   claim every i in 1..result.size { result[i - 1].dollars >= result[i].dollars }

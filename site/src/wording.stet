@@ -58,7 +58,10 @@ pub fn describe_passage(exit: Exit) -> Text {
 
 pub fn describe_problem(problem: Problem) -> Text {
   match problem {
-    :over_limit(excess) => "{passenger_limit + excess} seats are fitted, {excess} over the {model_name}'s limit of {passenger_limit}."
+    :over_limit(excess) => {
+      fitted = passenger_limit + excess
+      "{fitted} seats are fitted, {excess} over the {model_name}'s limit of {passenger_limit}."
+    }
     :no_room(shortfall) => "There's no room for {rows(shortfall.rows)} of {shortfall.class.label}."
     :no_seats => "This cabin has no seats."
   }
