@@ -1,4 +1,12 @@
-import test_tabs { BrowserTab, css, role }
+import test_tabs { BrowserTab, css, open_blank_tab, role }
+
+pub fn open_on_phone() -> BrowserTab {
+  tab = open_blank_tab()
+  tab.add_touch_screen()
+  tab.resize(390, 800)
+  tab.visit("/")
+  tab
+}
 
 pub fn start_from(tab: BrowserTab, brief: Str) {
   tab.click("Start from")
@@ -24,6 +32,8 @@ pub fn is_blocked(tab: BrowserTab, class: Str) -> Bool {
 }
 
 pub fn figures(tab: BrowserTab) -> List<Text> { tab.texts(css(".figure")) }
+
+pub fn seats(tab: BrowserTab) -> Text { figures(tab)[0] }
 
 // The seat units that are kept, moved, removed and bought.
 pub fn tallies(tab: BrowserTab) -> List<Int> {
