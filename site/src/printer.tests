@@ -1,5 +1,5 @@
 import test_tabs { BoundingBox, BrowserTab, css, open_tab, role, wait }
-import ./ui/page_helpers { overfill, warnings }
+import ./ui/page_helpers { overfill, reload_with, warnings }
 
 with test_tabs
 
@@ -64,8 +64,7 @@ test "what couldn't be read is never printed" {
   tab = open_tab("/")
   plain = printout(tab)
   tab.store(:local, "deal", `{"customer":`)
-  tab.store(:local, "shortlist", each(`{"entries":`, `{"entries":[{"number":1}]}`))
-  tab.reload()
+  reload_with(tab, "shortlist", each(`{"entries":`, `{"entries":[{"number":1}]}`))
   expect warnings(tab).size == 2
   expect printout(tab) == plain
 }

@@ -2,7 +2,7 @@
 import json
 import test_tabs { css, open_blank_tab, open_tab, wait }
 import ./helpers { full_deal, with_unknown_names }
-import ./ui/page_helpers { block, is_blocked, seats, warnings }
+import ./ui/page_helpers { block, figures, is_blocked, seats, spoil, warnings }
 
 with test_tabs
 
@@ -27,7 +27,7 @@ test "a deal and an option that were saved before there were surveys open as the
     "\{\"entries\":[\{\"number\":1,\"deal\":{saved}}],\"last_number\":1}",
   )
   tab.visit("/")
-  expect tab.texts(css(".figure")) == ["186", "100%", "$143,200", "10 days"]
+  expect figures(tab) == ["186", "100%", "$143,200", "10 days"]
   expect tab.is_disabled("On the shortlist") and warnings(tab).is_empty()
 }
 
@@ -51,18 +51,14 @@ test "blocking outlasts a reload, but a saved deal that blocks a double is damag
   tab.reload()
   expect seats(tab) == "150" and is_blocked(tab, "Premium")
 
-  text = tab.stored(:local, "deal") else panic("nothing was saved")
-  tab.store(:local, "deal", text.replace(`"blocked":["premium"]`, `"blocked":["business"]`))
-  tab.reload()
+  spoil(tab, "deal", `"blocked":["premium"]`, `"blocked":["business"]`)
   expect seats(tab) == "158" and warnings(tab).size == 1
 }
 
 test "a saved deal with an impossible pitch gives way to the opening one" {
   tab = open_tab("/")
   tab.click("Fewer Economy rows")
-  text = tab.stored(:local, "deal") else panic("nothing was saved")
-  tab.store(:local, "deal", text.replace(`"pitch":30`, `"pitch":3`))
-  tab.reload()
+  spoil(tab, "deal", `"pitch":30`, `"pitch":3`)
   expect seats(tab) == "158"
 }
 
@@ -70,7 +66,7 @@ test "a saved deal that can't be read is reported, until that's dismissed" {
   tab = open_blank_tab()
   tab.store(:local, "deal", `{"customer":`)
   tab.visit("/")
-  expect tab.texts(css(".figure")) == ["158", "88%", "$431,950", "16 days"]
+  expect figures(tab) == ["158", "88%", "$431,950", "16 days"]
   wait(10m)
   expect warnings(tab)
     == ["The saved deal couldn't be read, so the page has started with its first deal."]

@@ -1,6 +1,6 @@
 // One deal that's open in two of the browser's tabs.
 import test_tabs { BrowserTab, open_tab, role, wait }
-import ./ui/page_helpers { seats }
+import ./ui/page_helpers { saved_text, seats }
 
 with test_tabs
 
@@ -24,7 +24,7 @@ test "undo can't erase work that another tab does in the middle of some typing" 
 
 // A tab that's frozen, or that Back returns to, isn't told what another saved meanwhile.
 fn miss_a_renaming(tab: BrowserTab) {
-  text = tab.stored(:local, "deal") else panic("nothing was saved")
+  text = saved_text(tab, "deal")
   tab.hide()
   tab.store(:local, "deal", text.replace("Northlight Air", "Fjord Air"), is_heard: false)
   tab.show()

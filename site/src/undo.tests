@@ -2,18 +2,39 @@
 import json
 import test_tabs { BrowserTab, css, open_tab }
 import ./deal { opening_deal }
-import ./ui/page_helpers { figures, open_on_phone, seats }
+import ./ui/page_helpers { cost, open_on_phone, seats, start_from }
 
 with test_tabs
 
-// Drags the slider, which runs from 29 to 36, through these pitches, and doesn't let go.
-fn slide_pitch(tab: BrowserTab, pitches: [Int]) {
-  tab.resize(1440, 1000)
-  box = tab.bounding_box("Economy pitch")
+type Pointer = mouse | finger
+
+// Where a pitch is on Premium's or Economy's slider.
+fn pitch_point(tab: BrowserTab, class: Str, pitch: Int) -> (F64, F64) {
+  (least, most) = if class == "Economy" { (29, 36) } else { (32, 38) }
+  box = tab.bounding_box("{class} pitch")
+  (box.width * (F64(pitch - least) + 0.1) / (F64(most - least) + 0.2), box.height / 2.0)
+}
+
+// Takes hold of the slider at the first of these pitches, drags it through the rest, and doesn't
+// let go.
+fn drag_pitch(tab: BrowserTab, pointer: Pointer, class: Str, pitches: [Int]) {
+  slider = "{class} pitch"
   for i, pitch in pitches {
-    tab.point_at("Economy pitch", box.width * F64(pitch - 29) / 7.0, box.height / 2.0)
-    if i == 0 { tab.pointer_down() }
+    (x, y) = pitch_point(tab, class, pitch)
+    match pointer {
+      :finger => if i == 0 { tab.finger_down(slider, x, y) } else { tab.finger_move(slider, x, y) }
+      :mouse => {
+        tab.point_at(slider, x, y)
+        if i == 0 { tab.pointer_down() }
+      }
+    }
   }
+}
+
+fn open_on_desktop() -> BrowserTab {
+  tab = open_tab("/")
+  tab.resize(1440, 1000)
+  tab
 }
 
 test "a change can be undone and redone, by button or by key" {
@@ -31,10 +52,10 @@ test "a change can be undone and redone, by button or by key" {
 }
 
 test "each drag of a slider is one step, even if it's interrupted" {
-  tab = open_tab("/")
-  slide_pitch(tab, [31, 32])
+  tab = open_on_desktop()
+  drag_pitch(tab, :mouse, "Economy", [31, 32])
   tab.pointer_up()
-  slide_pitch(tab, [33, 34])
+  drag_pitch(tab, :mouse, "Economy", [33, 34])
   tab.press_in("Remove Premium", "enter")
   tab.pointer_up()
 
@@ -47,8 +68,8 @@ test "each drag of a slider is one step, even if it's interrupted" {
 }
 
 test "a drag that ends where it began isn't a step" {
-  tab = open_tab("/")
-  slide_pitch(tab, [31, 30])
+  tab = open_on_desktop()
+  drag_pitch(tab, :mouse, "Economy", [31, 30])
   tab.pointer_up()
   expect tab.is_disabled("Undo")
 }
@@ -64,44 +85,25 @@ test "typing that's still under way is undone by itself, and leaves nothing to r
 }
 
 test "undo in the middle of a drag undoes just the drag, and redo there does nothing" {
-  tab = open_tab("/")
+  tab = open_on_desktop()
   tab.click("Remove Premium")
-  slide_pitch(tab, [31, 32])
+  drag_pitch(tab, :mouse, "Economy", [31, 32])
   tab.press("ctrl+z")
   tab.pointer_up()
   expect tab.texts(css(".pitch")) == ["38 in", "30 in"]
 
-  slide_pitch(tab, [33, 34])
+  drag_pitch(tab, :mouse, "Economy", [33, 34])
   tab.press("ctrl+shift+z")
   tab.pointer_up()
   expect tab.texts(css(".pitch")) == ["38 in", "34 in"]
 }
 
-// Where a pitch is on a class's slider.
-fn pitch_point(tab: BrowserTab, class: Str, pitch: Int) -> (F64, F64) {
-  (least, most) = if class == "Economy" { (29, 36) } else { (32, 38) }
-  box = tab.bounding_box("{class} pitch")
-  (box.width * (F64(pitch - least) + 0.1) / (F64(most - least) + 0.2), box.height / 2.0)
-}
-
-// Drags Premium's or Economy's slider through these pitches, and doesn't lift the finger.
-fn touch_pitch(tab: BrowserTab, class: Str, pitches: [Int]) {
-  for i, pitch in pitches {
-    (x, y) = pitch_point(tab, class, pitch)
-    if i == 0 {
-      tab.finger_down("{class} pitch", x, y)
-    } else {
-      tab.finger_move("{class} pitch", x, y)
-    }
-  }
-}
-
 test "by touch, a name and the pitch that's dragged straight after it are two steps" {
   tab = open_on_phone()
   tab.type("Next airline", "Kestrel Air")
-  touch_pitch(tab, "Economy", [30, 34])
+  drag_pitch(tab, :finger, "Economy", [30, 34])
   tab.finger_up()
-  expect seats(tab) == "140" and figures(tab)[2] == "$430,850"
+  expect seats(tab) == "140" and cost(tab) == "$430,850"
   tab.tap("Undo")
   expect tab.value("Economy pitch") == "30" and seats(tab) == "158"
   expect tab.value("Next airline") == "Kestrel Air"
@@ -127,16 +129,11 @@ fn move_pitch_with(hand: Hand, tab: BrowserTab, class: Str) {
   match hand {
     :keys => tab.press_in("{class} pitch", if step > 0 { "right" } else { "left" })
     :touch => {
-      touch_pitch(tab, class, path)
+      drag_pitch(tab, :finger, class, path)
       tab.finger_up()
     }
     :mouse => {
-      for i, stop in path {
-        (x, y) = pitch_point(tab, class, stop)
-        tab.point_at("{class} pitch", x, y)
-        if i == 0 { tab.pointer_down() }
-      }
-
+      drag_pitch(tab, :mouse, class, path)
       tab.pointer_up()
     }
   }
@@ -171,7 +168,7 @@ test "whichever control follows which, by mouse, keys or touch, one Undo takes b
 test "a drag is one step if the name loses the focus during it" {
   tab = open_on_phone()
   tab.type("Next airline", "Kestrel Air")
-  touch_pitch(tab, "Economy", [30, 32])
+  drag_pitch(tab, :finger, "Economy", [30, 32])
   tab.press("tab")
   (x, y) = pitch_point(tab, "Economy", 34)
   tab.finger_move("Economy pitch", x, y)
@@ -184,7 +181,7 @@ test "a drag is one step if the name loses the focus during it" {
 test "a touch that's cut short, or becomes a scroll, isn't one step with the next" {
   tab = open_on_phone()
   if each(true, false) {
-    touch_pitch(tab, "Economy", [30, 32])
+    drag_pitch(tab, :finger, "Economy", [30, 32])
     tab.cancel_touch()
   } else {
     (x, y) = pitch_point(tab, "Economy", 32)
@@ -193,7 +190,7 @@ test "a touch that's cut short, or becomes a scroll, isn't one step with the nex
     tab.finger_up()
   }
 
-  touch_pitch(tab, "Economy", [32, 34])
+  drag_pitch(tab, :finger, "Economy", [32, 34])
   tab.finger_up()
   tab.tap("Undo")
   expect tab.value("Economy pitch") == "32"
@@ -201,7 +198,6 @@ test "a touch that's cut short, or becomes a scroll, isn't one step with the nex
 
 test "a choice that changes nothing isn't a step" {
   tab = open_tab("/")
-  tab.click("Start from")
-  tab.click("Three-class network")
+  start_from(tab, "Three-class network")
   expect tab.is_disabled("Undo")
 }

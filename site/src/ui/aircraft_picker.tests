@@ -5,7 +5,8 @@ import ../deal { Deal, opening_deal }
 import ../fleet { built_in }
 import ../helpers { kestrel_file, loaded, worn_at }
 import ./page_helpers {
-  block, figures, is_blocked, load_survey, mark, start_from, table_rows, tallies, warnings,
+  aurelia, block, choose, cost, figures, is_blocked, load_survey, mark, meridian, nose_galley,
+  nose_lavatory, seats, shortlisted, spoil, start_from, table_rows, tallies, warnings, zest,
 }
 
 with test_tabs
@@ -35,12 +36,12 @@ test "a downloaded survey has the marks, and loads as one step with the same fig
   file = tab.downloads()[0].text()
   expect file.lines()[6] == "124,left,Heron recliner,Business,worn out"
 
-  tab.type("Returned aircraft", "MSN 1730, from Aurelia Atlantic")
+  choose(tab, aurelia)
   load_survey(tab, file)
   expect chosen(tab) == "MSN 1412, from Meridian Airways (survey)"
   expect figures(tab) == ["158", "88%", "$432,720", "16 days"]
   tab.click("Undo")
-  expect chosen(tab) == "MSN 1730, from Aurelia Atlantic"
+  expect chosen(tab) == aurelia
   tab.click("Redo")
   expect chosen(tab) == "MSN 1412, from Meridian Airways (survey)"
 }
@@ -56,7 +57,7 @@ test "a bad survey is refused by line, changes nothing, and loads once it's mend
     "Line 8: It isn't at a bay's station: 0, 76, 424, 1016, 1092.",
     "Line 9: The Condor suite isn't offered in Economy.",
   ]
-  expect figures(tab)[2] == "$431,950" and tab.is_disabled("Undo") and tab.is_enabled("Redo")
+  expect cost(tab) == "$431,950" and tab.is_disabled("Undo") and tab.is_enabled("Redo")
 
   mended = faulty.replace("104", "105").replace("112.5", "112").replace("443", "442")
   load_survey(tab, mended.replace("1000", "1016").replace("Condor suite", "Linnet standard"))
@@ -103,17 +104,15 @@ test "each shortlisted option keeps its own survey and marks" {
   tab.click("Add to shortlist")
   quote_kestrel(tab)
   tab.click("Add to shortlist")
-  tab.type("Returned aircraft", "MSN 1730, from Aurelia Atlantic")
+  choose(tab, aurelia)
   tab.reload()
-  tab.click(role(:tab, "Shortlist"))
-  expect tab.texts(css(".shortlist tbody tr > :nth-child(5)"))
-    == ["$431,950", "$464,490", "$38,240"]
-  expect tab.texts(css(".shortlist tbody tr > :nth-child(7)")) == ["0", "3", "2"]
+  expect shortlisted(tab, "Cost") == ["$431,950", "$464,490", "$38,240"]
+  expect shortlisted(tab, "Worn out") == ["0", "3", "2"]
 
   tab.click("Open option 3")
   expect chosen(tab) == "MSN 2044, from Kestrel Air (survey)"
     and tab.count(css(".unit:has(.cross)")) == 2
-  tab.type("Returned aircraft", "MSN 1412, from Meridian Airways")
+  choose(tab, meridian)
   expect tab.count(css(".unit:has(.cross)")) == 0
 }
 
@@ -123,15 +122,10 @@ test "a saved survey that would be refused damages its deal and its option, and 
   quote_kestrel(tab)
   tab.click("Add to shortlist")
   tab.reload()
-  expect figures(tab)[2] == "$38,240" and warnings(tab).is_empty()
+  expect cost(tab) == "$38,240" and warnings(tab).is_empty()
 
-  for slot in ["deal", "shortlist"] {
-    text = tab.stored(:local, slot) else panic("nothing was saved")
-    tab.store(:local, slot, text.replace(`"station":436`, `"station":443`))
-  }
-
-  tab.reload()
-  expect figures(tab)[2] == "$431,950"
+  for key in ["deal", "shortlist"] { spoil(tab, key, `"station":436`, `"station":443`) }
+  expect cost(tab) == "$431,950"
   expect warnings(tab).sorted() == [
     "1 option couldn't be read from the saved shortlist.",
     "The saved deal couldn't be read, so the page has started with its first deal.",
@@ -139,13 +133,6 @@ test "a saved survey that would be refused damages its deal and its option, and 
   tab.click(role(:tab, "Shortlist"))
   expect table_rows(tab, ".shortlist").size == 1
 }
-
-const meridian = "MSN 1412, from Meridian Airways"
-const zest = "MSN 1587, from Zest Air"
-const aurelia = "MSN 1730, from Aurelia Atlantic"
-const nose_galley = "Nose bay right, station 0"
-
-fn choose(tab: BrowserTab, aircraft: Str) { tab.type("Returned aircraft", aircraft) }
 
 // The messages that offer to put something back, the newest first.
 fn drops(tab: BrowserTab) -> List<Text> { warnings(tab).map(it => it.replace(" Put back", "")) }
@@ -157,12 +144,12 @@ test "choosing an aircraft says that a mark was dropped, until it's put back" {
 
   mark(tab, nose_galley)
   choose(tab, zest)
-  expect figures(tab)[2] == "$1,483,860" and drops(tab) == ["MSN 1412's one mark was dropped."]
+  expect cost(tab) == "$1,483,860" and drops(tab) == ["MSN 1412's one mark was dropped."]
   choose(tab, meridian)
   wait(10m)
-  expect figures(tab)[2] == "$431,950" and drops(tab) == ["MSN 1412's one mark was dropped."]
+  expect cost(tab) == "$431,950" and drops(tab) == ["MSN 1412's one mark was dropped."]
   tab.click("Put back")
-  expect figures(tab)[2] == "$643,650" and drops(tab).is_empty()
+  expect cost(tab) == "$643,650" and drops(tab).is_empty()
 }
 
 test "a dropped survey is put back with its mark, as one step that changes nothing else" {
@@ -171,13 +158,13 @@ test "a dropped survey is put back with its mark, as one step that changes nothi
   tab.click("Download survey")
   load_survey(tab, tab.downloads()[0].text())
   choose(tab, aurelia)
-  expect figures(tab)[2] == "$899,180"
+  expect cost(tab) == "$899,180"
   expect drops(tab) == ["MSN 1412's survey was dropped, with its one mark."]
 
   block(tab, "Premium")
   tab.click("Put back")
   expect chosen(tab) == "{meridian} (survey)" and is_blocked(tab, "Premium")
-  expect figures(tab)[0] == "150" and figures(tab)[2] == "$643,650" and drops(tab).is_empty()
+  expect seats(tab) == "150" and cost(tab) == "$643,650" and drops(tab).is_empty()
   tab.click("Undo")
   expect chosen(tab) == aurelia and is_blocked(tab, "Premium")
 }
@@ -208,7 +195,7 @@ test "each drop has its own message, even one that Put back makes" {
   tab = open_tab("/")
   load_survey(tab, kestrel_file())
   choose(tab, zest)
-  for place in [nose_galley, "Nose bay left, station 0"] { mark(tab, place) }
+  for place in [nose_galley, nose_lavatory] { mark(tab, place) }
   choose(tab, aurelia)
   expect drops(tab) == ["MSN 1587's 2 marks were dropped.", "MSN 2044's survey was dropped."]
 
@@ -224,7 +211,7 @@ test "putting a survey's marks back says which newer ones went, and not that the
   mark(tab, nose_galley)
   choose(tab, zest)
   load_survey(tab, kestrel_file())
-  mark(tab, "Nose bay left, station 0")
+  mark(tab, nose_lavatory)
   tab.click("Put back")
   expect saved_deal(tab) == worn_at(loaded(opening_deal, kestrel_file()), :right, [0])
   expect drops(tab) == ["MSN 2044's one mark was dropped."]
@@ -237,7 +224,7 @@ test "marks that this tab didn't hear of aren't dropped in silence" {
   tab.show()
   choose(tab, zest)
   tab.click("Put back")
-  expect figures(tab)[2] == "$643,650"
+  expect cost(tab) == "$643,650"
 }
 
 test "the message goes for good once it's dismissed, the page is reloaded or the marks are back" {

@@ -1,10 +1,12 @@
 import test_tabs { BrowserTab, css, open_tab }
-import ./page_helpers { block, figures, is_blocked, start_from, table_rows, tallies }
+import ./page_helpers {
+  block, figures, is_blocked, seats, start_from, table_column, table_rows, tallies,
+}
 
 with test_tabs
 
 // The seats, the cost and the days.
-fn totals(tab: BrowserTab) -> List<Text> { [figures(tab)[0]] + figures(tab)[2..] }
+fn totals(tab: BrowserTab) -> List<Text> { [seats(tab)] + figures(tab)[2..] }
 
 test "only a class of triples can have its middle seats blocked, and none starts so" {
   tab = open_tab("/")
@@ -21,7 +23,7 @@ test "blocking a class changes its seats everywhere, and no work" {
   expect tab.texts(css(".plan-proposed .band")) == ["Business 8", "Premium 16", "Economy 126"]
   expect tab.texts(css(".caption"))
     == ["Returned Meridian Airways · 151 seats", "Proposed Northlight Air · 150 seats"]
-  expect tab.texts(css(".seating tbody tr > :last-child")) == ["−8", "+16", "−9", "−1"]
+  expect table_column(tab, ".seating", "Change") == ["−8", "+16", "−9", "−1"]
   expect table_rows(tab, ".seating")[3] == "Total |  | 151 | 150 | −1"
   expect tallies(tab) == [10, 36, 7, 8] and totals(tab) == ["150", "$431,950", "16 days"]
   tab.click("Classes")
@@ -31,11 +33,11 @@ test "blocking a class changes its seats everywhere, and no work" {
 test "each tick or untick is one step of Undo" {
   tab = open_tab("/")
   for _ in 0..2 { block(tab, "Premium") }
-  expect figures(tab)[0] == "158"
+  expect seats(tab) == "158"
   tab.click("Undo")
-  expect figures(tab)[0] == "150" and is_blocked(tab, "Premium")
+  expect seats(tab) == "150" and is_blocked(tab, "Premium")
   tab.click("Undo")
-  expect figures(tab)[0] == "158" and not is_blocked(tab, "Premium") and tab.is_disabled("Undo")
+  expect seats(tab) == "158" and not is_blocked(tab, "Premium") and tab.is_disabled("Undo")
 }
 
 test "another triple stays blocked, and a double clears the box" {
@@ -51,7 +53,7 @@ test "another triple stays blocked, and a double clears the box" {
 
   tab.type("Business seat", "Heron recliner, 2+2")
   tab.type("Business seat", "Linnet standard, 3+3")
-  expect not is_blocked(tab, "Business") and figures(tab)[0] == "162"
+  expect not is_blocked(tab, "Business") and seats(tab) == "162"
 }
 
 test "blocking the cabin as returned is free, and leaves the returned cabin's count alone" {

@@ -1,5 +1,5 @@
 import test_tabs { css, open_tab, role, wait }
-import ./page_helpers { figures, mark, table_rows, tallies }
+import ./page_helpers { choose, cost, figures, mark, nose_lavatory, table_rows, tallies, zest }
 
 with test_tabs
 
@@ -16,13 +16,13 @@ test "the returned units are listed from the nose, left first, each with its con
 test "each mark changes the quote, and is one step of Undo" {
   tab = open_tab("/")
   mark(tab, "Row 1 left, station 124")
-  expect tallies(tab) == [9, 37, 7, 8] and figures(tab)[2] == "$432,720"
+  expect tallies(tab) == [9, 37, 7, 8] and cost(tab) == "$432,720"
   mark(tab, "Row 2 left, station 162")
   mark(tab, "Row 3 left, station 200")
   expect tallies(tab) == [8, 37, 8, 9] and figures(tab) == ["158", "86%", "$464,490", "16 days"]
 
   for _ in 0..3 { tab.click("Undo") }
-  expect figures(tab)[2] == "$431,950" and tab.is_disabled("Undo")
+  expect cost(tab) == "$431,950" and tab.is_disabled("Undo")
   expect not tab.is_checked("Worn out: Row 1 left, station 124")
 }
 
@@ -31,9 +31,9 @@ test "the keyboard marks a unit worn out and sound again, and keeps its place" {
   tab.press_in(role(:tab, "Condition"), "enter")
   box = "Worn out: Forward bay right, station 76"
   tab.press_in(box, "space")
-  expect figures(tab)[2] == "$468,950" and tab.is_focused(box)
+  expect cost(tab) == "$468,950" and tab.is_focused(box)
   tab.press("space")
-  expect figures(tab)[2] == "$431,950"
+  expect cost(tab) == "$431,950"
 }
 
 test "a unit on the last page can be marked, and the list stays on that page" {
@@ -53,11 +53,11 @@ test "a phone shows all five tabs" {
 
 test "the marks outlast a reload, but not the choice of an aircraft" {
   tab = open_tab("/")
-  mark(tab, "Nose bay left, station 0")
+  mark(tab, nose_lavatory)
   tab.reload()
   tab.click(role(:tab, "Condition"))
   expect tab.is_checked("Worn out: Nose bay left, station 0")
-  tab.type("Returned aircraft", "MSN 1587, from Zest Air")
+  choose(tab, zest)
   expect not tab.is_checked("Worn out: Nose bay left, station 0")
 }
 
@@ -67,5 +67,5 @@ test "two tabs that mark units together lose no mark" {
   mark(second, "Row 2 left, station 162")
   mark(first, "Row 3 left, station 200")
   wait(1s)
-  expect figures(first)[2] == "$464,490" and figures(second)[2] == "$464,490"
+  expect cost(first) == "$464,490" and cost(second) == "$464,490"
 }

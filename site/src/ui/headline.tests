@@ -7,7 +7,7 @@ import ../deal { Deal, opening_deal }
 import ../helpers { section }
 import ../proposal { Proposal }
 import ../wishes { Wishes }
-import ./page_helpers { block, figures, is_blocked, start_from }
+import ./page_helpers { block, cost, figures, is_blocked, reload_with, seats, start_from }
 
 with test_tabs
 
@@ -23,23 +23,21 @@ test "the opening deal's figures" {
 
 test "a layout above the limit has no quote until its remedy is taken" {
   tab = open_tab("/")
-  tab.click("Start from")
-  tab.click("Low-cost shuttle")
+  start_from(tab, "Low-cost shuttle")
   tab.type("Aft bay, right", "Empty")
-  expect figures(tab)[0] == "192" and figures(tab)[2..] == ["No quote", "No quote"]
+  expect seats(tab) == "192" and figures(tab)[2..] == ["No quote", "No quote"]
   expect tab.texts(css(".problem p"))
     == ["Can't be quoted. 192 seats are fitted, 6 over the Halcyon 200's limit of 186."]
 
   tab.click("Give Economy 31 rows")
-  expect figures(tab)[0] == "186" and figures(tab)[2].starts_with("$")
+  expect seats(tab) == "186" and cost(tab).starts_with("$")
   expect tab.count(css(".problem")) == 0
 }
 
 test "only an aircraft that needs no work is said to fly as it is" {
   tab = open_tab("/")
   expect tab.texts(css(".figures .note"))[3] == "From arrival to sign-off"
-  tab.click("Start from")
-  tab.click("The cabin as returned")
+  start_from(tab, "The cabin as returned")
   expect tab.texts(css(".figures .note"))[3] == "It can fly as it is"
 }
 
@@ -48,7 +46,7 @@ test "a row that doesn't fit is named" {
   tab.click("More Economy rows")
   expect tab.texts(css(".problem p")) == ["Can't be quoted. There's no room for 1 row of Economy."]
   tab.click("Give Economy 21 rows")
-  expect figures(tab)[2] == "$431,950"
+  expect cost(tab) == "$431,950"
 }
 
 test "a cabin with no classes says so" {
@@ -56,9 +54,9 @@ test "a cabin with no classes says so" {
   for class in ["Business", "Premium", "Economy"] { tab.click("Remove {class}") }
   expect figures(tab) == ["0", "11%", "No quote", "No quote"]
   tab.click("Offer Economy")
-  expect figures(tab)[0] == "{10 * 6}"
+  expect seats(tab) == "{10 * 6}"
   tab.click("Fill the cabin")
-  expect figures(tab)[0] == "{(11 + 1 + 16) * 6}"
+  expect seats(tab) == "{(11 + 1 + 16) * 6}"
 }
 
 test "too few lavatories is a warning, and doesn't stop the quote" {
@@ -69,7 +67,7 @@ test "too few lavatories is a warning, and doesn't stop the quote" {
   tab.type("Aft bay, right", "Wardrobe")
   tab.type("Nose bay, left", "Empty")
   expect tab.texts(css(".strain")) == ["There's no lavatory on board."]
-  expect figures(tab)[2].starts_with("$")
+  expect cost(tab).starts_with("$")
 }
 
 test "the bars are in proportion to their figures" {
@@ -91,8 +89,7 @@ test "a saved deal shows its own figures, and a price only if it has a quote" {
     changed(changed(copy shuttle, :fixture(:aft, :right, none)), :rows(:economy, 40)),
     Deal { customer: "", airframe: :aurelia, wishes: Brief.boutique.wishes(), new_covers: true },
   ] {
-    tab.store(:local, "deal", json.encode(deal))
-    tab.reload()
+    reload_with(tab, "deal", json.encode(deal))
     proposal = Proposal(deal)
     expect figures(tab) == [
       "{proposal.refit.after.passengers()}",
@@ -116,8 +113,7 @@ fn open_with_many_notices(width: Int, height: Int) -> BrowserTab {
   ]
   tab = open_tab("/")
   tab.resize(width, height)
-  tab.store(:local, "deal", json.encode(Deal { ..opening_deal, wishes: Wishes(sections, []) }))
-  tab.reload()
+  reload_with(tab, "deal", json.encode(Deal { ..opening_deal, wishes: Wishes(sections, []) }))
   expect tab.count(css(".notice")) == 6
   tab
 }
@@ -142,7 +138,7 @@ test "198 fitted seats have no quote when they're blocked, and the remedy is the
   start_from(tab, "Low-cost shuttle")
   for side in ["left", "right"] { tab.type("Aft bay, {side}", "Empty") }
   block(tab, "Economy")
-  expect figures(tab)[0] == "132" and figures(tab)[2..] == ["No quote", "No quote"]
+  expect seats(tab) == "132" and figures(tab)[2..] == ["No quote", "No quote"]
   expect tab.texts(css(".problem p"))
     == ["Can't be quoted. 198 seats are fitted, 12 over the Halcyon 200's limit of 186."]
   expect tab.attribute(css(".seat-bar :first-child"), "data-tone") == "removed"
@@ -151,6 +147,6 @@ test "198 fitted seats have no quote when they're blocked, and the remedy is the
 
   tab.click("Give Economy 31 rows")
   expect is_blocked(tab, "Economy")
-  expect figures(tab)[0] == "124" and figures(tab)[2..] == ["$1,071,470", "19 days"]
+  expect seats(tab) == "124" and figures(tab)[2..] == ["$1,071,470", "19 days"]
   expect tab.attribute(css(".seat-bar :first-child"), "data-tone") == "bought"
 }

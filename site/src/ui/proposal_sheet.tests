@@ -1,5 +1,5 @@
 import test_tabs { BrowserTab, css, open_tab, role }
-import ./page_helpers { block, mark, start_from, table_rows }
+import ./page_helpers { block, figures, mark, start_from, table_rows }
 
 with test_tabs
 
@@ -72,7 +72,7 @@ test "the cabin as returned has nothing to pay" {
   tab = open_tab("/")
   start_from(tab, "The cabin as returned")
   expect tab.is_visible("This is the cabin as it was returned, so there's nothing to do or to pay.")
-  expect tab.texts(css(".figure")) == ["151", "100%", "$0", "0 days"]
+  expect figures(tab) == ["151", "100%", "$0", "0 days"]
 }
 
 test "the proposal says which class is blocked, even where that's the only change" {

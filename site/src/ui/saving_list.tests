@@ -1,5 +1,5 @@
 import test_tabs { BrowserTab, css, open_tab, role }
-import ./page_helpers { block, figures, start_from }
+import ./page_helpers { aurelia, block, choose, cost, figures, seats, start_from, zest }
 
 with test_tabs
 
@@ -13,7 +13,7 @@ test "a saving that's taken saves what it said" {
   expect tab.texts(css(".saving small"))[at] == "4 days sooner · same seats"
 
   tab.click("Take: Line rows up with the old ones")
-  expect tab.texts(css(".figure")) == ["158", "88%", "$396,390", "12 days"]
+  expect figures(tab) == ["158", "88%", "$396,390", "12 days"]
   expect not tab.is_visible("Take: Line rows up with the old ones")
 }
 
@@ -36,8 +36,8 @@ test "the largest saving comes first, and one that loses seats says so" {
 fn cards(tab: BrowserTab) -> List<Text> {
   tab.click(role(:tab, "Ways to save"))
   (titles, amounts) = (tab.texts(css(".saving b")), tab.texts(css(".saving .amount")))
-  seats = tab.texts(css(".saving small")).map(it => Text(it.cut_text(" · ").1 else ""))
-  List.filled_by(titles.size, i => "{titles[i]} | {amounts[i]} | {seats[i]}")
+  effects = tab.texts(css(".saving small")).map(it => Text(it.cut_text(" · ").1 else ""))
+  List.filled_by(titles.size, i => "{titles[i]} | {amounts[i]} | {effects[i]}")
 }
 
 test "a cabin of beds is offered only small concessions" {
@@ -50,14 +50,14 @@ test "a cabin of beds is offered only small concessions" {
     "Lavatory in the left tail bay | Saves $22,900 | same seats",
   ]
 
-  tab.type("Returned aircraft", "MSN 1730, from Aurelia Atlantic")
+  choose(tab, aurelia)
   expect cards(tab).filter(it => it.starts_with("Use the"))
     == ["Use the Albatross flat bed in First, at 66 in | Saves $216,000 | First +8"]
 }
 
 test "a card gives the change in each class, from the nose to the tail" {
   tab = open_tab("/")
-  tab.type("Returned aircraft", "MSN 1730, from Aurelia Atlantic")
+  choose(tab, aurelia)
   expect cards(tab)
     .has("Do without the right forward snack galley | Saves $79,500 | Business −4, Economy +6")
 }
@@ -67,18 +67,18 @@ test "a saving that would take twelve seats from one class isn't offered, but ca
   start_from(tab, "Holiday charter")
   tab.type("Forward bay, right", "Wardrobe")
   tab.click("More Premium rows")
-  expect tab.texts(css(".figure"))[2] == "$467,510"
+  expect cost(tab) == "$467,510"
   expect cards(tab).has("Set Premium's pitch to 36 in | Saves $25,140 | Economy −6")
   expect not cards(tab).any(it => it.starts_with("Wardrobe in the left forward bay"))
 
   tab.type("Forward bay, left", "Wardrobe")
-  expect tab.texts(css(".figure"))[2] == "$419,470"
+  expect cost(tab) == "$419,470"
 }
 
 test "savings go by the seats that aren't blocked" {
   tab = open_tab("/")
   block(tab, "Economy")
-  expect figures(tab)[0] == "116"
+  expect seats(tab) == "116"
   expect cards(tab) == [
     "Make the right forward snack galley a wardrobe | Saves $91,200 | same seats",
     "Use the Linnet standard in Premium, at 35 in | Saves $74,700 | same seats",
@@ -90,13 +90,13 @@ test "savings go by the seats that aren't blocked" {
 
 test "no saving fits more than 186 seats, though they'd be blocked" {
   tab = open_tab("/")
-  tab.type("Returned aircraft", "MSN 1587, from Zest Air")
+  choose(tab, zest)
   start_from(tab, "Low-cost shuttle")
   tab.type("Economy pitch", "30")
   for side in ["left", "right"] { tab.type("Aft bay, {side}", "Empty") }
   tab.type("Tail bay, left", "Lavatory")
   block(tab, "Economy")
-  expect figures(tab)[0] == "120" and figures(tab)[2] == "$188,220"
+  expect seats(tab) == "120" and cost(tab) == "$188,220"
   expect cards(tab).filter(it => it.contains("pitch"))
     == ["Set Economy's pitch to 32 in | Saves $880 | Economy −4"]
   expect cards(tab)

@@ -4,7 +4,10 @@ import ../aircraft { Side }
 import ../briefs { Brief }
 import ../change { changed }
 import ../deal { Deal, opening_deal }
-import ./page_helpers { block, is_blocked, mark, start_from, table_rows, warnings }
+import ./page_helpers {
+  block, cost, is_blocked, mark, nose_galley, nose_lavatory, reload_with, shortlisted, spoil,
+  start_from, table_rows, warnings,
+}
 
 with test_tabs
 
@@ -18,7 +21,7 @@ fn open_with_two_options() -> BrowserTab {
   tab
 }
 
-fn numbers(tab: BrowserTab) -> List<Text> { tab.texts(css(".shortlist tbody tr > :first-child")) }
+fn numbers(tab: BrowserTab) -> List<Text> { shortlisted(tab, "Option") }
 
 test "each option has its own figures, and can be opened again" {
   tab = open_with_two_options()
@@ -30,19 +33,18 @@ test "each option has its own figures, and can be opened again" {
   ]
 
   tab.click("Open option 1")
-  expect tab.texts(css(".figure"))[2] == "$431,950"
+  expect cost(tab) == "$431,950"
   tab.click("Undo")
-  expect tab.texts(css(".figure"))[2] == "$396,390"
+  expect cost(tab) == "$396,390"
 }
 
 test "each option keeps its own marks, and counts them" {
   tab = open_with_two_options()
   mark(tab, "Row 1 left, station 124")
-  mark(tab, "Nose bay left, station 0")
+  mark(tab, nose_lavatory)
   tab.click("Add to shortlist")
   mark(tab, "Row 1 left, station 124")
-  tab.click(role(:tab, "Shortlist"))
-  expect tab.texts(css(".shortlist tbody tr > :nth-child(7)")) == ["0", "0", "2"]
+  expect shortlisted(tab, "Worn out") == ["0", "0", "2"]
 }
 
 test "each option keeps its own blocking, says so, and prints it once it's opened" {
@@ -101,18 +103,14 @@ test "two tabs that change the shortlist together lose no option" {
 test "a saved option that's over the passenger limit has no price" {
   var list = Shortlist()
   list.add(changed(changed(opening_deal, :start_from(:low_cost)), :fixture(:aft, :right, none)))
-  tab = open_tab("/")
-  tab.store(:local, "shortlist", json.encode(list))
-  tab.reload()
-  tab.click(role(:tab, "Shortlist"))
+  tab = open_with_saved(json.encode(list))
   expect table_rows(tab, ".shortlist")
     == ["1 | MSN 1412 for Northlight Air | 192 Economy at 28 in | 192 | No quote |  | 0 | Open"]
 }
 
 fn open_with_saved(text: Str) -> BrowserTab {
   tab = open_tab("/")
-  tab.store(:local, "shortlist", text)
-  tab.reload()
+  reload_with(tab, "shortlist", text)
   tab.click(role(:tab, "Shortlist"))
   tab
 }
@@ -141,7 +139,7 @@ fn open_with_numbers(saved_numbers: [Int], last_number: Int) -> BrowserTab {
 }
 
 fn airlines(tab: BrowserTab) -> List<Text> {
-  tab.texts(css(".shortlist tbody tr > :nth-child(2)")).map(it => it.replace("MSN 1412 for ", ""))
+  shortlisted(tab, "Deal").map(it => it.replace("MSN 1412 for ", ""))
 }
 
 test "two options that were saved with one number are removed one at a time" {
@@ -185,12 +183,11 @@ fn list_with_damage() -> Text {
 test "a damaged option hides no other, and the numbers go on from where they were" {
   tab = open_with_saved(list_with_damage())
   expect numbers(tab) == ["1", "3"]
-  expect tab.texts(css(".shortlist tbody tr > :nth-child(5)")) == ["$431,950", "$143,200"]
+  expect shortlisted(tab, "Cost") == ["$431,950", "$143,200"]
 
   tab.click("Fewer Economy rows")
   tab.click("Add to shortlist")
   tab.reload()
-  tab.click(role(:tab, "Shortlist"))
   expect numbers(tab) == ["1", "3", "4"]
 }
 
@@ -199,8 +196,7 @@ test "the page says how many options couldn't be read, until the list is next sa
   expect warnings(tab) == ["1 option couldn't be read from the saved shortlist."]
 
   text = list_with_damage().replace("zest", "dodo")
-  tab.store(:local, "shortlist", text)
-  tab.reload()
+  reload_with(tab, "shortlist", text)
   expect warnings(tab) == ["2 options couldn't be read from the saved shortlist."]
 
   tab.click("Fewer Economy rows")
@@ -219,20 +215,11 @@ test "a shortlist that can't be read at all starts afresh, and the page says so"
 // The second option, which is also the deal, has a mark and a blocked class.
 fn open_with_marked_options() -> BrowserTab {
   tab = open_tab("/")
-  mark(tab, "Nose bay right, station 0")
+  mark(tab, nose_galley)
   tab.click("Add to shortlist")
   block(tab, "Premium")
   tab.click("Add to shortlist")
   tab
-}
-
-// Changes the last `good` that's saved under this key, and reloads.
-fn spoil(tab: BrowserTab, key: Str, good: Str, bad: Str) {
-  text = tab.stored(:local, key) else panic("nothing was saved")
-  parts = text.split_text(good).list()
-  tab.store(:local, key, parts[..parts.size - 1].join(good) + bad + parts[parts.size - 1])
-  tab.reload()
-  tab.click(role(:tab, "Shortlist"))
 }
 
 test "a shortlist whose options are under another name can't be read" {
@@ -254,6 +241,6 @@ test "an unknown field, or a mark where no unit stands, damages just its deal or
     spoil(tab, "shortlist", good, bad)
     expect warnings(tab) == ["1 option couldn't be read from the saved shortlist."]
     expect numbers(tab) == ["1"]
-    expect tab.texts(css(".shortlist tbody tr > :nth-child(5)")) == ["$643,650"]
+    expect shortlisted(tab, "Cost") == ["$643,650"]
   }
 }

@@ -4,7 +4,9 @@ import ../deal { Deal, opening_deal }
 import ../fleet { built_in }
 import ../helpers { kestrel_file }
 import ../survey_file { survey_file }
-import ./page_helpers { figures, load_survey, mark, start_from, tallies }
+import ./page_helpers {
+  choose, cost, figures, load_survey, mark, nose_lavatory, seats, start_from, tallies, zest,
+}
 
 with test_tabs
 
@@ -47,11 +49,10 @@ test "removing the class that fills the cabin leaves the others their rows, and 
   tab = open_tab("/")
   tab.click("Remove Economy")
   expect tab.texts(css(".class-card .rows")) == ["2", "4"] and not tab.is_checked("Fill the cabin")
-  figures = tab.texts(css(".figure"))
-  expect figures[0] == "32" and figures[2..] == ["$411,090", "14 days"]
+  expect seats(tab) == "32" and figures(tab)[2..] == ["$411,090", "14 days"]
 
   tab.click("Undo")
-  expect tab.texts(css(".figure")) == ["158", "88%", "$431,950", "16 days"]
+  expect figures(tab) == ["158", "88%", "$431,950", "16 days"]
   expect tab.is_checked("Fill the cabin") and tab.is_disabled("Undo")
 }
 
@@ -72,15 +73,13 @@ test "a lavatory takes seats away, and an emptied bay gives them back" {
 
 test "a deal can start from a brief, or from the aircraft's own cabin" {
   tab = open_tab("/")
-  tab.type("Returned aircraft", "MSN 1587, from Zest Air")
+  choose(tab, zest)
   tab.type("Next airline", " ")
-  tab.click("Start from")
-  tab.click("The cabin as returned")
+  start_from(tab, "The cabin as returned")
   expect tab.texts(css(".caption"))
     == ["Returned Zest Air · 180 seats", "Proposed the next airline · 180 seats"]
 
-  tab.click("Start from")
-  tab.click("Boutique, all beds")
+  start_from(tab, "Boutique, all beds")
   expect bands(tab) == ["First 8", "Business 32"]
 }
 
@@ -115,7 +114,7 @@ test "a unit that's an inch behind its neighbor doesn't add a row or tighten the
   start_from_survey(tab, survey_file(opening_deal).replace("275,right", "276,right"))
   expect tab.texts(css(".class-card .rows")) == ["4", "23"]
   expect tab.texts(css(".pitch")) == ["38 in", "31 in"]
-  expect figures(tab)[0] == "151" and figures(tab)[2..] == ["$63,270", "5 days"]
+  expect seats(tab) == "151" and figures(tab)[2..] == ["$63,270", "5 days"]
   expect tallies(tab) == [52, 1, 0, 0] and tab.is_visible(mismatch)
 }
 
@@ -136,12 +135,12 @@ test "a built-in cabin's download is matched exactly, whatever is worn out or li
   for _ in 0..2 {
     for airframe in built_in {
       start_from_survey(tab, survey_file(Deal { ..opening_deal, airframe }))
-      expect figures(tab)[2] == "$0" and not tab.is_visible(mismatch)
+      expect cost(tab) == "$0" and not tab.is_visible(mismatch)
       start_from(tab, "Holiday charter")
       expect not tab.is_visible(mismatch)
-      mark(tab, "Nose bay left, station 0")
+      mark(tab, nose_lavatory)
       start_from(tab, "The cabin as returned")
-      expect figures(tab)[2] != "$0" and not tab.is_visible(mismatch)
+      expect cost(tab) != "$0" and not tab.is_visible(mismatch)
     }
 
     tab.click("Line rows up with the old ones")

@@ -1,5 +1,5 @@
 import test_tabs { css, open_tab, role, wait }
-import ./page_helpers { mark, overfill, table_rows }
+import ./page_helpers { mark, overfill, seats, table_rows }
 
 with test_tabs
 
@@ -59,7 +59,7 @@ test "a list that's over the passenger limit can be read, but not downloaded unt
   ]
 
   tab.click("Give Economy 31 rows")
-  expect tab.texts(css(".figure"))[0] == "186" and tab.count(css(".download p")) == 0
+  expect seats(tab) == "186" and tab.count(css(".download p")) == 0
   tab.click("Download all")
   expect tab.downloads().size == 1
   file = tab.downloads()[0].text()
