@@ -2,20 +2,13 @@ import ./aircraft { Bay, Side }
 import ./catalog { Fixture }
 import ./change { changed }
 import ./deal { Deal, opening_deal }
-import ./helpers { blocked_in, section }
+import ./helpers { blocked_in, quotable, remedied, section }
 import ./planner { pack }
 import ./proposal { Proposal }
 import ./wishes { Wishes }
 
 test "following the remedies makes any deal quotable" (start: Deal) {
-  var deal = start
-  for _ in 0..8 {
-    proposal = Proposal(deal)
-    problem = proposal.problems.first() else break
-    deal = changed(deal, remedy(problem, proposal.refit.after))
-  }
-
-  expect Proposal(deal).quote is not none
+  expect Proposal(quotable(start)).quote is not none
 }
 
 test "a galley is strained only by more passengers than it serves" {
@@ -25,14 +18,7 @@ test "a galley is strained only by more passengers than it serves" {
 }
 
 test "the remedies work from the last one up, too" (start: Deal) {
-  var deal = start
-  for _ in 0..8 {
-    proposal = Proposal(deal)
-    problem = proposal.problems.last() else break
-    deal = changed(deal, remedy(problem, proposal.refit.after))
-  }
-
-  expect Proposal(deal).quote is not none
+  expect Proposal(remedied(start, problems => problems.last())).quote is not none
 }
 
 test "the remedy for too many seats cuts the rearmost class, by no more than it must" {

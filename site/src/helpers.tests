@@ -4,7 +4,7 @@ import ./cabin { Cabin }
 import ./catalog { Class, Inches, SeatModel }
 import ./change { changed }
 import ./deal { Deal, opening_deal }
-import ./proposal { Proposal }
+import ./proposal { Problem, Proposal }
 import ./refit { Fate }
 import ./survey { Finding, Survey }
 import ./survey_file { read_survey, survey_file }
@@ -101,10 +101,13 @@ pub fn outcome(deal: Deal) -> (List<Int>, Int, Int) {
 }
 
 // Most generated deals ask for too many rows, so this takes their remedies.
-pub fn quotable(take deal: Deal) -> Deal {
+pub fn quotable(take deal: Deal) -> Deal { remedied(deal, problems => problems.first()) }
+
+// Takes the remedy of whichever problem `pick` gives, up to eight times, until there's none left.
+pub fn remedied(take deal: Deal, pick: fn([Problem]) -> Problem?) -> Deal {
   for _ in 0..=8 {
     proposal = Proposal(deal)
-    problem = proposal.problems.first() else return deal
+    problem = pick(proposal.problems) else return deal
     deal = changed(deal, remedy(problem, proposal.refit.after))
   }
 
