@@ -29,6 +29,8 @@ fn chosen(tab: BrowserTab) -> Text {
   tab.texts(css("aside section:first-child option:checked"))[0]
 }
 
+fn saved_deal(tab: BrowserTab) -> Deal? { json.try_decode<Deal>(try tab.stored(:local, "deal")) }
+
 test "a downloaded survey has the marks, and loads as one step with the same figures" {
   tab = open_tab("/")
   mark(tab, "Row 1 left, station 124")
@@ -169,7 +171,47 @@ test "a dropped survey is put back with its mark, as one step that changes nothi
   expect chosen(tab) == aurelia and is_blocked(tab, "Premium")
 }
 
-fn saved_deal(tab: BrowserTab) -> Deal? { json.try_decode<Deal>(try tab.stored(:local, "deal")) }
+test "a mark that's made again by hand leaves the message until the other is back too" {
+  tab = open_tab("/")
+  for place in [nose_lavatory, nose_galley] { mark(tab, place) }
+  expect figures(tab)[2..] == ["$793,350", "20 days"]
+  for aircraft in [zest, meridian] { choose(tab, aircraft) }
+  mark(tab, nose_galley)
+  expect cost(tab) == "$643,650" and drops(tab) == ["MSN 1412's 2 marks were dropped."]
+
+  tab.click("Put back")
+  expect cost(tab) == "$793,350" and drops(tab).is_empty()
+  tab.click("Undo")
+  expect cost(tab) == "$643,650" and drops(tab).is_empty()
+}
+
+test "loading a survey or opening an option replaces the marks without a message" {
+  tab = open_tab("/")
+  for button in ["Download survey", "Add to shortlist"] { tab.click(button) }
+  mark(tab, nose_galley)
+  expect cost(tab) == "$643,650"
+  if each(true, false) {
+    load_survey(tab, tab.downloads()[0].text())
+  } else {
+    tab.click(role(:tab, "Shortlist"))
+    tab.click("Open option 1")
+  }
+
+  expect cost(tab) == "$431,950" and warnings(tab).is_empty()
+  tab.click("Undo")
+  expect cost(tab) == "$643,650" and saved_deal(tab) == worn_at(opening_deal, :right, [0])
+}
+
+test "loading the same survey twice is one step of Undo" {
+  tab = open_tab("/")
+  mark(tab, nose_galley)
+  tab.click("Download survey")
+  for _ in 0..2 { load_survey(tab, tab.downloads()[0].text()) }
+  expect chosen(tab) == "{meridian} (survey)"
+  tab.click("Undo")
+  expect chosen(tab) == meridian and cost(tab) == "$643,650"
+  expect tab.is_checked("Worn out: {nose_galley}")
+}
 
 test "whatever a choice of aircraft drops is reported, and comes back whole" {
   set_time_limit(120s)

@@ -1,5 +1,5 @@
 import test_tabs { BrowserTab, css, open_tab, role }
-import ./page_helpers { aurelia, block, choose, cost, figures, seats, start_from, zest }
+import ./page_helpers { aurelia, block, choose, cost, figures, is_blocked, seats, start_from, zest }
 
 with test_tabs
 
@@ -86,6 +86,22 @@ test "savings go by the seats that aren't blocked" {
     "Set Economy's pitch to 31 in | Saves $31,400 | Economy −4",
     "Do without the right aft lavatory | Saves $11,860 | Economy +2",
   ]
+}
+
+test "a saving may give a blocked class a double, which unblocks it until that's undone" {
+  tab = open_tab("/")
+  tab.type("Business seat", "Plover comfort, 3+3")
+  block(tab, "Business")
+  expect seats(tab) == "158" and cost(tab) == "$504,630"
+
+  title = "Use the Heron recliner in Business, at 38 in"
+  at = cards(tab).find("{title} | Saves $72,680 | same seats") else panic("not offered")
+  expect tab.texts(css(".saving small"))[at] == "Same days · same seats"
+  tab.click("Take: {title}")
+  expect cost(tab) == "$431,950"
+  expect tab.texts(css(".class-card:has(.blocking) h3")) == ["Premium", "Economy"]
+  tab.click("Undo")
+  expect cost(tab) == "$504,630" and is_blocked(tab, "Business")
 }
 
 test "no saving fits more than 186 seats, though they'd be blocked" {

@@ -244,3 +244,32 @@ test "an unknown field, or a mark where no unit stands, damages just its deal or
     expect shortlisted(tab, "Cost") == ["$643,650"]
   }
 }
+
+fn open_with_three_options() -> BrowserTab {
+  tab = open_with_two_options()
+  tab.click("New covers in the airline's colors")
+  tab.click("Add to shortlist")
+  tab
+}
+
+test "a misspelled counter loses no option, and the numbers go on from the highest" {
+  tab = open_with_three_options()
+  spoil(tab, "shortlist", `"last_number"`, `"last_numbr"`)
+  expect shortlisted(tab, "Cost") == ["$431,950", "$396,390", "$472,550"]
+  expect warnings(tab).is_empty()
+
+  block(tab, "Premium")
+  tab.click("Add to shortlist")
+  expect numbers(tab) == ["1", "2", "3", "4"]
+  expect shortlisted(tab, "Seats")[3] == "150" and shortlisted(tab, "Cost")[3] == "$472,550"
+}
+
+test "a repeated number gives way to one that's above a damaged option's" {
+  tab = open_with_three_options()
+  spoil(tab, "shortlist", `"number":2`, `"number":1`)
+  spoil(tab, "shortlist", `"new_covers":true`, `"new_cover":true`)
+  expect warnings(tab) == ["1 option couldn't be read from the saved shortlist."]
+  expect numbers(tab) == ["1", "4"] and shortlisted(tab, "Cost") == ["$431,950", "$396,390"]
+  tab.click("Add to shortlist")
+  expect numbers(tab) == ["1", "4", "5"]
+}

@@ -5,7 +5,7 @@ import ../fleet { built_in }
 import ../helpers { kestrel_file }
 import ../survey_file { survey_file }
 import ./page_helpers {
-  choose, cost, figures, load_survey, mark, nose_lavatory, seats, start_from, tallies, zest,
+  block, choose, cost, figures, load_survey, mark, nose_lavatory, seats, start_from, tallies, zest,
 }
 
 with test_tabs
@@ -116,6 +116,20 @@ test "a unit that's an inch behind its neighbor doesn't add a row or tighten the
   expect tab.texts(css(".pitch")) == ["38 in", "31 in"]
   expect seats(tab) == "151" and figures(tab)[2..] == ["$63,270", "5 days"]
   expect tallies(tab) == [52, 1, 0, 0] and tab.is_visible(mismatch)
+}
+
+test "an unmatched cabin is still called so when it's blocked, reloaded or lined up, but not on paper" {
+  tab = open_tab("/")
+  start_from_survey(tab, survey_file(opening_deal).replace("275,right", "276,right"))
+  block(tab, "Economy")
+  expect seats(tab) == "106" and figures(tab)[2..] == ["$63,270", "5 days"]
+  expect tab.is_visible(mismatch)
+  tab.reload()
+  expect tab.is_visible(mismatch)
+  tab.click("Line rows up with the old ones")
+  expect tab.is_visible(mismatch)
+  tab.set_printing(true)
+  expect not tab.is_visible(mismatch)
 }
 
 test "the page says when even rows can't match a survey" {

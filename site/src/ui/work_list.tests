@@ -1,5 +1,7 @@
 import test_tabs { css, open_tab, role, wait }
-import ./page_helpers { mark, overfill, seats, table_rows }
+import ./page_helpers {
+  figures, mark, nose_galley, nose_lavatory, overfill, seats, start_from, table_rows,
+}
 
 with test_tabs
 
@@ -47,6 +49,22 @@ test "the list and its download say which units are worn out" {
   expect lines[0] == "No.,Outcome,Part,From,To,Travel,Condition"
   expect lines.filter(it => it.contains("worn out"))
     == [`5,Removed,Heron recliner,"Row 1 left, station 124",,,worn out`]
+}
+
+test "a unit that's replaced where it stood is removed first, and the left side comes first" {
+  tab = open_tab("/")
+  start_from(tab, "The cabin as returned")
+  for place in [nose_galley, nose_lavatory] { mark(tab, place) }
+  expect figures(tab)[2..] == ["$322,400", "10 days"]
+  tab.click(role(:tab, "Work list"))
+  tab.click("Download all")
+  expect tab.downloads()[0].text().lines()[1..6] == [
+    `1,Removed,Lavatory,"Nose bay left, station 0",,,worn out`,
+    `2,Bought,Lavatory,,"Nose bay left, station 0",,`,
+    `3,Removed,Hot galley,"Nose bay right, station 0",,,worn out`,
+    `4,Bought,Hot galley,,"Nose bay right, station 0",,`,
+    `5,Kept,Wardrobe,"Forward bay left, station 76","Forward bay left, station 76",,sound`,
+  ]
 }
 
 test "a list that's over the passenger limit can be read, but not downloaded until that's mended" {
