@@ -122,6 +122,8 @@ pub fn Cabin.has_room(self, unit: Unit, legroom: Size = 0) -> Bool {
   )
 }
 
+pub fn Cabin.has_unit_at(self, place: Place) -> Bool { @units.any(unit => unit.place() == place) }
+
 pub fn Cabin.install(edit self, unit: Unit) {
   proved require @has_room(unit)
   claim @units == old @units + [unit]

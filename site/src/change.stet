@@ -67,7 +67,9 @@ pub fn changed(take deal: Deal, change: Change) -> Deal {
     :airframe(airframe) => (deal.airframe, deal.worn) = (airframe, Set())
     :load(survey, worn) => (deal.airframe, deal.worn) = (:surveyed(survey), Set.of(worn))
     :put_back(found) => (deal.airframe, deal.worn) = (found.airframe, Set.of(found.worn))
-    :mark(place, true) => if has_unit_at(deal.airframe, place) { _ = deal.worn.add(place) }
+    :mark(place, true) => if deal.airframe.returned_cabin().has_unit_at(place) {
+      _ = deal.worn.add(place)
+    }
     :mark(place, false) => _ = deal.worn.swap_remove(place)
     :start_from(brief) => (deal.wishes, blocked) = (brief.wishes(), Set())
     :start_as_returned => (deal.wishes, blocked) = (deal.airframe.layout(), Set())
@@ -89,10 +91,6 @@ pub fn changed(take deal: Deal, change: Change) -> Deal {
   blocked.retain(class => deal.wishes.has_triples(class))
   deal.blocked = blocked
   deal
-}
-
-fn has_unit_at(airframe: Airframe, place: Place) -> Bool {
-  airframe.returned_cabin().units.any(unit => unit.place() == place)
 }
 
 fn revise(edit wishes: Wishes, class: Class, revision: fn(Section) -> Section?) {

@@ -4,6 +4,7 @@ import ./deal { opening_deal }
 import ./fleet { built_in }
 import ./helpers { blocked_in, loaded, worn_by }
 import ./inspection { inspection_of }
+import ./saved_work { read_deal }
 import ./survey_file { survey_file }
 
 fn after(changes: [Change]) -> Wishes {
@@ -120,5 +121,5 @@ test "no change makes a deal that would be read back as damaged" (
     else => changed(marked, change)
   }
 
-  expect Deal.from_saved(json.encode(deal))?.worn == deal.worn
+  expect read_deal(json.encode(deal))?.worn == deal.worn
 }

@@ -28,15 +28,6 @@ pub const opening_deal = Deal {
   wishes: Brief.three_class.wishes(),
 }
 
-// Returns none if the deal is damaged. An unknown field may be a misspelled one, so it can't be
-// skipped: the real one would take the default that's there for older saves.
-pub fn Deal.from_saved(text: Str) -> Deal? {
-  claim if result is some(deal) { marks_are_on_units(deal) }
-
-  deal = json.decode_strict<Deal>(text) catch _ { return none }
-  if deal.has_stray_mark() { none } else { deal }
-}
-
 pub spec fn marks_are_on_units(deal: Deal) -> Bool {
   every place in deal.worn {
     any unit in deal.airframe.returned_cabin().units {
@@ -49,8 +40,8 @@ pub fn Deal.has_stray_mark(self) -> Bool {
   claim result == not marks_are_on_units(self)
 
   if @worn.is_empty() { return false }
-  units = @airframe.returned_cabin().units
-  @worn.any(place => not units.any(unit => unit.place() == place))
+  cabin = @airframe.returned_cabin()
+  @worn.any(place => not cabin.has_unit_at(place))
 }
 
 pub fn Deal.returned_cabin(self) -> Cabin { @airframe.returned_cabin().marked(@worn) }

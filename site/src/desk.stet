@@ -7,15 +7,12 @@ import ./change { Change, changed }
 import ./deal { Deal, opening_deal }
 import ./inspection { Inspection, inspection_of }
 import ./proposal { Proposal }
+import ./saved_work { read_deal }
 import ./wording { describe_loss }
 
 // Undo mustn't erase another tab's work.
-live saved = storage.slot(
-  "deal",
-  opening_deal,
-  from_text: Deal.from_saved,
-  on.outside_change: forget_history(),
-)
+live saved =
+  storage.slot("deal", opening_deal, from_text: read_deal, on.outside_change: forget_history())
 
 task report_damage {
   if @saved.is_unreadable {

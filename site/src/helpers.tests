@@ -14,6 +14,8 @@ pub fn section(model: SeatModel, pitch: Inches, rows: RowCount) -> Section {
   Section { model, pitch, rows }
 }
 
+pub fn deal_for(customer: Str) -> Deal { Deal { ..opening_deal, customer } }
+
 // Where the seat units on one side stand, from the nose to the tail.
 pub fn stations(cabin: Cabin, side: Side) -> List<Int> {
   cabin.units.filter(unit => unit.side == side and unit.seats() > 0).map(unit => Int(unit.station))

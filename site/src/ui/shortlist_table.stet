@@ -6,10 +6,11 @@ import extra/data_table { column }
 import widgets/toasts
 import ../desk
 import ../proposal { Proposal }
+import ../saved_work { read_shortlist }
 import ../shortlist { Entry, Shortlist }
 import ../wording { describe_blocking, dollars }
 
-live saved = storage.slot("shortlist", Shortlist(), from_text: Shortlist.from_saved)
+live saved = storage.slot("shortlist", Shortlist(), from_text: read_shortlist)
 
 task report_damage {
   left_out = @saved.value.left_out
