@@ -7,9 +7,19 @@ import ./deal { Deal }
 import ./proposal { Problem }
 import ./wishes { RowCount, Wishes }
 
+pub type Remedy = offer(Class) | withdraw(Class) | rows(Class, RowCount)
+
+pub fn Remedy.change(self) -> Change {
+  match self {
+    :offer(class) => :offer(class)
+    :withdraw(class) => :withdraw(class)
+    :rows(class, count) => :rows(class, count)
+  }
+}
+
 // A change that ends the problem, or is a step toward that. The room that it frees may go to a
 // class that had none, which then needs a remedy of its own.
-pub fn remedy(problem: Problem, cabin: Cabin) -> Change {
+pub fn remedy(problem: Problem, cabin: Cabin) -> Remedy {
   match problem {
     :no_seats => :offer(:economy)
     :no_room(shortfall) => cut_to(shortfall.class, cabin.rows_in(shortfall.class))
@@ -38,12 +48,12 @@ spec fn adds_nothing(before: Wishes, after: Wishes) -> Bool {
 // A remedy for a crowded cabin doesn't crowd it with anything else.
 pub proof fn remedy_adds_nothing(deal: Deal, problem: Problem, cabin: Cabin) {
   require problem != :no_seats
-  claim if remedy(problem, cabin) returns change {
-    if changed(deal, change) returns taken { adds_nothing(deal.wishes, taken.wishes) }
+  claim if remedy(problem, cabin) returns offered {
+    if changed(deal, offered.change()) returns taken { adds_nothing(deal.wishes, taken.wishes) }
   }
 }
 
-fn cut_to(class: Class, rows: Int) -> Change {
+fn cut_to(class: Class, rows: Int) -> Remedy {
   if RowCount.of(rows) is some(count) { :rows(class, count) } else { :withdraw(class) }
 }
 

@@ -37,7 +37,7 @@ test "doing without the class that fills the cabin leaves the others as they wer
   sections = [(Class.premium, section(:swift, 28, rows)), (Class.economy, section(:plover, 38, 1))]
   deal = Deal { ..opening_deal, wishes: Wishes(sections, [], fills_cabin: true) }
   proposal = Proposal(deal)
-  taken = Proposal(changed(deal, remedy(proposal.problems[0], proposal.refit.after)))
+  taken = Proposal(changed(deal, remedy(proposal.problems[0], proposal.refit.after).change()))
   expect taken.refit.after.rows_in(:economy) == 0
   expect taken.refit.after.rows_in(:premium) == rows
 }
@@ -69,7 +69,7 @@ test "the remedy for too many seats counts blocked ones, and leaves them blocked
   deal = blocked_in(Deal { ..opening_deal, wishes: Wishes(sections, []) }, [:premium])
   proposal = Proposal(deal)
   expect proposal.problems == [:over_limit(12)]
-  taken = changed(deal, remedy(proposal.problems[0], proposal.refit.after))
+  taken = changed(deal, remedy(proposal.problems[0], proposal.refit.after).change())
   expect Proposal(taken).refit.after.passengers() == 8 + 29 * 6
 
   // Three rows have 18, which leaves room for 28. Counting the 12 that are open would leave 29.

@@ -110,7 +110,7 @@ pub fn remedied(take deal: Deal, pick: fn([Problem]) -> Problem?) -> Deal {
   for _ in 0..=8 {
     proposal = Proposal(deal)
     problem = pick(proposal.problems) else return deal
-    deal = changed(deal, remedy(problem, proposal.refit.after))
+    deal = changed(deal, remedy(problem, proposal.refit.after).change())
   }
 
   panic("the remedies didn't make it quotable")

@@ -2,7 +2,7 @@
 import ./advice { shortage, unserved }
 import ./aircraft { Bay, Side }
 import ./cabin { Cabin, Unit, fitted_count, seat_count }
-import ./catalog { Class, Fixture, Inches, Purpose, models_for }
+import ./catalog { Class, Fixture, Inches, Purpose, SeatModel, models_for }
 import ./change { Change, changed }
 import ./deal { Deal }
 import ./proposal { Proposal }
@@ -12,10 +12,28 @@ import ./wishes { Section }
 const max_pitch_change = 2
 const max_seats_lost = 6
 
+// The changes that can be suggested as savings.
+pub type Concession =
+  | line_up
+  | old_covers
+  | model(Class, SeatModel)
+  | pitch(Class, Inches)
+  | fixture(Bay, Side, Fixture?)
+
+pub fn Concession.change(self) -> Change {
+  match self {
+    :line_up => :align_rows(true)
+    :old_covers => :new_covers(false)
+    :model(class, model) => :model(class, model)
+    :pitch(class, pitch) => :pitch(class, pitch)
+    :fixture(bay, side, fixture) => :fixture(bay, side, fixture)
+  }
+}
+
 pub data SeatChange { class: Class, gained: Int }
 
 // `seats` has each class whose seats change, from the nose to the tail.
-pub data Saving { key change: Change, dollars: Int, days: Int, seats: List<SeatChange> }
+pub data Saving { key concession: Concession, dollars: Int, days: Int, seats: List<SeatChange> }
   where dollars > 0
 
 // Both deals have quotes, they differ by what the saving says, and it's a small concession that
@@ -76,31 +94,32 @@ spec fn keeps_access(before: Cabin, after: Cabin) -> Bool {
 // The largest comes first. A deal that can't be quoted has none.
 pub fn savings(deal: Deal) -> List<Saving> {
   claim every found in result {
-    is_honest(found, Proposal(deal), Proposal(changed(deal, found.change)))
+    is_honest(found, Proposal(deal), Proposal(changed(deal, found.concession.change())))
   }
 
   claim every i in 1..result.size { result[i - 1].dollars >= result[i].dollars }
 
   current = Proposal(deal)
-  found = alternatives(deal).filter_map(changes => {
-    changes.filter_map(change => saving(change, deal, current)).max_by(it => it.dollars)
+  found = alternatives(deal).filter_map(rivals => {
+    rivals.filter_map(concession => saving(concession, deal, current)).max_by(it => it.dollars)
   })
 
   found.sorted_by(it => -it.dollars)
 }
 
-fn saving(change: Change, deal: Deal, current: Proposal) -> Saving? {
+fn saving(concession: Concession, deal: Deal, current: Proposal) -> Saving? {
   claim if result is some(found) {
-    found.change == change and is_honest(found, current, Proposal(changed(deal, change)))
+    found.concession == concession
+      and is_honest(found, current, Proposal(changed(deal, concession.change())))
   }
 
   before = try current.quote
-  other = Proposal(changed(deal, change))
+  other = Proposal(changed(deal, concession.change()))
   after = try other.quote
   dollars = before.total() - after.total()
   if dollars <= 0 or gives_up_too_much(current.refit.after, other.refit.after) { return none }
   seats = seat_changes(current.refit.after, other.refit.after)
-  Saving { change, dollars, days: before.days() - after.days(), seats }
+  Saving { concession, dollars, days: before.days() - after.days(), seats }
 }
 
 fn seat_changes(before: Cabin, after: Cabin) -> List<SeatChange> {
@@ -140,13 +159,13 @@ fn adds_to_shortage(purpose: Purpose, before: Cabin, after: Cabin) -> Bool {
   unserved(purpose, after) > unserved(purpose, before)
 }
 
-// The changes in one list all set the same thing, so only the best that's allowed is worth showing.
-fn alternatives(deal: Deal) -> List<List<Change>> {
+// Those in one list all set the same thing, so only the best that's allowed is worth showing.
+fn alternatives(deal: Deal) -> List<List<Concession>> {
   sound = deal.returned_cabin().units.filter(unit => not unit.is_worn)
-  var lists: List<List<Change>> = [[:align_rows(true)], [:new_covers(false)]]
+  var lists: List<List<Concession>> = [[:line_up], [:old_covers]]
   for (class, section) in deal.wishes.in_order() {
     on_board = models_for(class).filter(model => sound.any(unit => unit.row()?.model == model))
-    lists.push(on_board.map(model => Change.model(class, model)))
+    lists.push(on_board.map(model => Concession.model(class, model)))
     lists.push(nearby_pitches(class, section))
   }
 
@@ -156,7 +175,7 @@ fn alternatives(deal: Deal) -> List<List<Change>> {
     }
   }
 
-  lists.map(changes => changes.filter(change => changed(copy deal, change) != deal))
+  lists.map(rivals => rivals.filter(it => changed(copy deal, it.change()) != deal))
 }
 
 fn fixture_in(bay: Bay, side: Side, units: [Unit]) -> Fixture? {
@@ -167,11 +186,11 @@ fn fixture_in(bay: Bay, side: Side, units: [Unit]) -> Fixture? {
   none
 }
 
-fn nearby_pitches(class: Class, section: Section) -> List<Change> {
-  var changes = List<Change>()
+fn nearby_pitches(class: Class, section: Section) -> List<Concession> {
+  var pitches = List<Concession>()
   for step in -max_pitch_change..=max_pitch_change {
-    if Inches.of(section.pitch + step) is some(pitch) { changes.push(:pitch(class, pitch)) }
+    if Inches.of(section.pitch + step) is some(pitch) { pitches.push(:pitch(class, pitch)) }
   }
 
-  changes
+  pitches
 }

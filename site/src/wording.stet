@@ -1,13 +1,13 @@
 // How the page puts things into words.
-import ./advice { Strain }
+import ./advice { Remedy, Strain }
 import ./aircraft { Bay, Exit, model_name, passenger_limit }
 import ./cabin { Unit }
-import ./catalog { Class }
-import ./change { Change }
+import ./catalog { Class, Fixture }
 import ./deal { Deal }
 import ./inspection { Loss }
 import ./part { part_of }
 import ./proposal { Problem }
+import ./savings { Concession }
 import ./survey { Misfit }
 import ./survey_file { Fault }
 import ./wishes { Wishes }
@@ -102,46 +102,38 @@ fn quoted(cell: Str) -> Text {
   "“{cell.first_bytes(40)}{if cell.size > 40 { "…" } else { "" }}”"
 }
 
-pub fn describe_change(change: Change) -> Text {
-  match change {
-    :customer(_) => "Rename the airline"
-    :airframe(airframe) => "Use {airframe.serial()}"
-    :load(survey, _) => "Load the survey of {survey.serial}"
-    :put_back(inspection) => "Put back {inspection.airframe.serial()}"
-    :mark(_, true) => "Mark a unit worn out"
-    :mark(_, false) => "Mark a unit sound"
-    :start_from(brief) => "Start from {brief.label}"
-    :start_as_returned => "Start from the cabin as returned"
+pub fn describe_remedy(remedy: Remedy) -> Text {
+  match remedy {
     :offer(class) => "Offer {class.label}"
     :withdraw(class) => "Do without {class.label}"
-    :model(class, model) => "Use the {model.label} in {class.label}"
-    :pitch(class, pitch) => "Set {class.label}'s pitch to {pitch} in"
     :rows(class, count) => "Give {class.label} {rows(count)}"
-    :block_middle(class, true) => "Block {class.label}'s middle seats"
-    :block_middle(class, false) => "Unblock {class.label}'s middle seats"
-    :fill_cabin(true) => "Fill the cabin"
-    :fill_cabin(false) => "Stop filling the cabin"
-    :fixture(bay, side, some(fixture)) => "{fixture.label} in the {side.name} {bay.name} bay"
-    :fixture(bay, side, none) => "Leave the {side.name} {bay.name} bay empty"
-    :align_rows(true) => "Line rows up with the old ones"
-    :align_rows(false) => "Pack the rows forward"
-    :new_covers(true) => "Put new covers on reused seats"
-    :new_covers(false) => "Keep the old seat covers"
   }
 }
 
-// Like `describe_change`, but also says what else the airline would be giving up.
-pub fn describe_concession(change: Change, wishes: Wishes) -> Text {
-  if change is :model(class, model) and wishes.sections.get(class) is some(section) {
-    return "{describe_change(change)}, at {section.with_model(model).pitch} in"
+// The wishes are needed to say what else the airline would be giving up.
+pub fn describe_concession(concession: Concession, wishes: Wishes) -> Text {
+  match concession {
+    :line_up => "Line rows up with the old ones"
+    :old_covers => "Keep the old seat covers"
+    :model(class, model) => {
+      pitch = wishes.sections.get(class).map(it => ", at {it.with_model(model).pitch} in") else ""
+      "Use the {model.label} in {class.label}{pitch}"
+    }
+    :pitch(class, pitch) => "Set {class.label}'s pitch to {pitch} in"
+    :fixture(bay, side, fixture) =>
+      describe_swap("{side.name} {bay.name}", wishes.fixtures.get((bay, side)), fixture)
   }
+}
 
-  if change is :fixture(bay, side, fixture) and wishes.fixtures.get((bay, side)) is some(wanted) {
-    current = "the {side.name} {bay.name} {wanted.label.lower_ascii()}"
-    other = fixture else return "Do without {current}"
-    article = if other == :accessible_lavatory { "an" } else { "a" }
-    return "Make {current} {article} {other.label.lower_ascii()}"
+// `place` is a side and a bay, such as "left aft".
+fn describe_swap(place: Str, wanted: Fixture?, offered: Fixture?) -> Text {
+  match (wanted, offered) {
+    (none, none) => "Leave the {place} bay empty"
+    (none, some(other)) => "{other.label} in the {place} bay"
+    (some(current), none) => "Do without the {place} {current.label.lower_ascii()}"
+    (some(current), some(other)) => {
+      article = if other == :accessible_lavatory { "an" } else { "a" }
+      "Make the {place} {current.label.lower_ascii()} {article} {other.label.lower_ascii()}"
+    }
   }
-
-  describe_change(change)
 }

@@ -6,13 +6,17 @@ test signed {
   -1 => "−1"
 }
 
-// These are on the buttons of remedies and savings, so each has to say what its button does.
-test describe_change {
+// These are on the buttons of remedies, so each has to say what its button does.
+test describe_remedy {
   :offer(:economy)   => "Offer Economy"
   :withdraw(:first)  => "Do without First"
   :rows(:premium, 1) => "Give Premium 1 row"
-  :align_rows(true)  => "Line rows up with the old ones"
-  :new_covers(false) => "Keep the old seat covers"
+}
+
+test "a concession about the old seats says what its button does" {
+  wishes = Brief.three_class.wishes()
+  expect describe_concession(:line_up, wishes) == "Line rows up with the old ones"
+  expect describe_concession(:old_covers, wishes) == "Keep the old seat covers"
 }
 
 test "a concession names the fixture that it gives up" {

@@ -5,7 +5,7 @@ import ../aircraft { passenger_limit }
 import ../desk
 import ../quote { reused_value }
 import ../refit { Fate, Refit }
-import ../wording { describe_change, describe_problem, describe_strain, dollars }
+import ../wording { describe_problem, describe_remedy, describe_strain, dollars }
 
 pub view Headline() {
   live refit = desk.proposal.refit
@@ -66,12 +66,12 @@ pub view Notices() {
 
   <div class="notices" role="status">
     for problem in desk.proposal.problems key problem {
-      change = remedy(problem, @cabin)
+      offered = remedy(problem, @cabin)
       <div class="notice problem">
         <Icon name={icons.ban}/>
         <p><b>"Can't be quoted. "</b>{describe_problem(problem)}</p>
-        <button class="small primary" on.click={desk.apply(change)}>
-          {describe_change(change)}
+        <button class="small primary" on.click={desk.apply(offered.change())}>
+          {describe_remedy(offered)}
         </button>
       </div>
     }

@@ -19,13 +19,17 @@ pub view SavingList() {
 }
 
 view SavingCard(saving: Saving) {
-  live title = describe_concession(saving.change, desk.deal.wishes)
+  live title = describe_concession(saving.concession, desk.deal.wishes)
 
   <li class="saving">
     <b>{@title}</b>
     <span class="amount">"Saves {dollars(saving.dollars)}"</span>
     <small class="muted">"{effect_on_days(saving.days)} · {effect_on_seats(saving.seats)}"</small>
-    <button class="small" aria-label="Take: {@title}" on.click={desk.apply(saving.change)}>
+    <button
+      class="small"
+      aria-label="Take: {@title}"
+      on.click={desk.apply(saving.concession.change())}
+    >
       "Take"
     </button>
   </li>
