@@ -3,17 +3,13 @@ import ./aircraft { Bay, Place, Side }
 import ./briefs { Brief }
 import ./catalog { Class, Fixture, Inches, SeatModel }
 import ./deal { Deal }
-import ./fleet { Airframe }
 import ./inspection { Inspection }
 import ./planner { pack }
-import ./survey { Survey }
 import ./wishes { RowCount, Section, Wishes }
 
 pub type Change =
   | customer(Text)
-  | airframe(Airframe)
-  | load(Survey, worn: List<Place>)
-  | put_back(Inspection)
+  | aircraft(Inspection)
   | mark(Place, is_worn: Bool)
   | start_from(Brief)
   | start_as_returned
@@ -55,18 +51,16 @@ pub fn changed(take deal: Deal, change: Change) -> Deal {
     identical(Deal { ..result, blocked: Set() }, Deal { ..old deal, blocked: Set() })
   }
 
-  // Putting an aircraft and its marks back leaves the rest of the deal alone.
-  claim if change is :put_back(found) {
-    result == Deal { ..old deal, airframe: found.airframe, worn: Set.of(found.worn) }
+  // Choosing an aircraft, loading a survey or putting one back leaves the rest of the deal alone.
+  claim if change is :aircraft(found) {
+    result == Deal { ..old deal, airframe: found.airframe, worn: found.worn }
   }
 
   // These are set aside while the wishes change, and only a class that has triples stays blocked.
   var blocked = replace(edit deal.blocked, Set())
   match change {
     :customer(name) => deal.customer = name
-    :airframe(airframe) => (deal.airframe, deal.worn) = (airframe, Set())
-    :load(survey, worn) => (deal.airframe, deal.worn) = (:surveyed(survey), Set.of(worn))
-    :put_back(found) => (deal.airframe, deal.worn) = (found.airframe, Set.of(found.worn))
+    :aircraft(found) => (deal.airframe, deal.worn) = (found.airframe, found.worn)
     :mark(place, true) => if deal.airframe.returned_cabin().has_unit_at(place) {
       _ = deal.worn.add(place)
     }

@@ -1,8 +1,8 @@
 import json
 import ./catalog { models_for }
 import ./deal { opening_deal }
-import ./fleet { built_in }
-import ./helpers { blocked_in, loaded, worn_by }
+import ./fleet { Airframe, built_in }
+import ./helpers { blocked_in, choice_of, loaded, worn_by }
 import ./inspection { inspection_of }
 import ./saved_work { read_deal }
 import ./survey_file { survey_file }
@@ -44,7 +44,7 @@ test "a fixture can be added, replaced and taken out" {
 }
 
 test "starting as returned copies the aircraft that's chosen" {
-  expect after([:airframe(:zest), :start_as_returned]) == Airframe.zest.layout()
+  expect after([choice_of(:zest), :start_as_returned]) == Airframe.zest.layout()
 }
 
 test "filling can be turned off even if it finds no room, and turned on again" {
@@ -73,7 +73,7 @@ test "a mark can be taken back, needs a unit, and ends when an aircraft is chose
   expect marked.returned_cabin().units.filter(it => it.is_worn).map(it => it.place()) == [row_one]
   expect changed(copy marked, :mark(row_one, false)) == opening_deal
   expect changed(copy marked, :mark(gap, true)) == marked
-  expect changed(marked, :airframe(:meridian)) == opening_deal
+  expect changed(marked, choice_of(:meridian)) == opening_deal
 }
 
 fn blocked_after(changes: [Change]) -> List<Class> {
@@ -94,7 +94,7 @@ test "a class stays blocked with another triple, pitch, number of rows or aircra
     :pitch(:premium, 36),
     :rows(:premium, 2),
     :fill_cabin(false),
-    :airframe(:zest),
+    choice_of(:zest),
   )
   expect blocked_after([change]) == [:premium, :economy]
 }
@@ -114,12 +114,15 @@ test "no change makes a deal that would be read back as damaged" (
   change: Change,
 ) {
   marked = Deal { ..start, worn: worn_by(wear, start.airframe.returned_cabin()) }
-  deal = match change {
-    // The page takes these marks from a file or from an earlier deal, and never makes them up.
-    :load(_, _) => loaded(opening_deal, survey_file(marked))
-    :put_back(_) => changed(opening_deal, :put_back(inspection_of(marked)))
-    else => changed(marked, change)
+  deals: List<Deal> = match change {
+    // The page takes an aircraft's marks from a file or an earlier deal, and never makes them up.
+    :aircraft(found) => [
+      changed(copy marked, choice_of(found.airframe)),
+      loaded(opening_deal, survey_file(marked)),
+      changed(opening_deal, :aircraft(inspection_of(marked))),
+    ]
+    else => [changed(marked, change)]
   }
 
-  expect read_deal(json.encode(deal))?.worn == deal.worn
+  for deal in deals { expect read_deal(json.encode(deal))?.worn == deal.worn }
 }

@@ -9,8 +9,9 @@ import ./wishes { Wishes }
 
 pub data Deal {
   customer: Text,
+  // The aircraft, and where its worn-out units stand. They're two fields because that's how they're
+  // saved, and are passed around as an Inspection.
   airframe: Airframe,
-  // Where the aircraft's worn-out units stand.
   worn: Set<Place> = Set(),
   wishes: Wishes,
   // The classes whose middle seats are blocked. This isn't among the wishes, so that the planner

@@ -39,9 +39,17 @@ pub live can_redo = not @is_mid_gesture and @history.can_redo()
 // Makes a change as one step of the history.
 pub fn apply(change: Change) {
   catch_up()
-  before = inspection_of(@deal)
   open(changed(@deal, change))
-  if change is :airframe(_) | :put_back(_) { offer_back(before) }
+}
+
+// Changes the aircraft, and offers back the marks or the survey that this drops. One stray key can
+// do that in the list of aircraft, and Put back can do it to work that's newer than its message.
+// Loading a survey or opening an option doesn't come here, since it's meant to replace them.
+pub fn choose_aircraft(chosen: Inspection) {
+  catch_up()
+  before = inspection_of(@deal)
+  open(changed(@deal, :aircraft(chosen)))
+  offer_back(before)
 }
 
 // Says what a choice of aircraft dropped, until that's dismissed or is back, by whatever means.
@@ -52,7 +60,7 @@ action offer_back(dropped: Inspection) {
   message = describe_loss(loss, dropped.airframe.serial())
   await race(
     () => if await toasts.show_with_button(message, "Put back", kind: :warning, duration: 0s) {
-      apply(:put_back(dropped))
+      choose_aircraft(dropped)
     },
     () => { await until dropped.loss_in(@deal) is none },
   )

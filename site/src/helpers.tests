@@ -2,8 +2,10 @@ import ./advice { remedy }
 import ./aircraft { Place, Side, Station }
 import ./cabin { Cabin }
 import ./catalog { Class, Inches, SeatModel }
-import ./change { changed }
+import ./change { Change, changed }
 import ./deal { Deal, opening_deal }
+import ./fleet { Airframe }
+import ./inspection { Inspection }
 import ./proposal { Problem, Proposal }
 import ./refit { Fate }
 import ./survey { Finding, Survey }
@@ -42,13 +44,16 @@ pub fn survey_of(findings: [Finding]) -> Survey {
 }
 
 pub fn loaded(take deal: Deal, text: Str) -> Deal {
-  (survey, worn) = read_survey(text) catch _ { panic("it was refused") }
-  changed(deal, :load(survey, worn))
+  surveyed = read_survey(text) catch _ { panic("it was refused") }
+  changed(deal, :aircraft(surveyed))
 }
+
+// The change that chooses an aircraft, with nothing marked.
+pub fn choice_of(airframe: Airframe) -> Change { :aircraft(Inspection { airframe }) }
 
 // MSN 1587's survey under other names, with its first 13 rows 5 inches further aft.
 pub fn kestrel_file() -> Text {
-  var text = survey_file(changed(opening_deal, :airframe(:zest)))
+  var text = survey_file(changed(opening_deal, choice_of(:zest)))
   for station in 83..=431 by 29 { text = text.replace("\n{station},", "\n{station + 5},") }
   text.replace("MSN 1587,Zest Air", "MSN 2044,Kestrel Air")
 }
@@ -78,7 +83,7 @@ pub fn blocked_in(take deal: Deal, classes: [Class]) -> Deal {
 // A deal that uses every field that's saved.
 pub fn full_deal() -> Deal {
   survey = survey_of([Finding { station: 83, side: :left, kind: :seats(:swift, :economy) }])
-  deal = changed(opening_deal, :load(survey, [Place { station: 83, side: :left }]))
+  deal = worn_at(changed(opening_deal, choice_of(:surveyed(survey))), :left, [83])
   Deal { ..blocked_in(deal, [:premium]), aligns_rows: true, new_covers: true }
 }
 

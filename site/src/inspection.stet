@@ -1,12 +1,13 @@
-// An aircraft and its marks, as the deal team found them. Choosing another aircraft drops these.
+// An aircraft and its marks, as the deal team found them. A mark is a place in one aircraft's
+// cabin, so the two are always set together.
 import ./aircraft { Place }
 import ./deal { Deal }
 import ./fleet { Airframe }
 
-pub data Inspection { airframe: Airframe, worn: List<Place> }
+pub data Inspection { airframe: Airframe, worn: Set<Place> = Set() }
 
 pub fn inspection_of(deal: Deal) -> Inspection {
-  Inspection { airframe: deal.airframe, worn: deal.worn.keys() }
+  Inspection { airframe: deal.airframe, worn: deal.worn }
 }
 
 // What a deal lacks of an inspection.

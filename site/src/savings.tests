@@ -1,7 +1,7 @@
 import ./briefs { Brief }
 import ./deal { opening_deal }
 import ./fleet { built_in }
-import ./helpers { blocked_in, quotable, section, worn_at, worn_by }
+import ./helpers { blocked_in, choice_of, quotable, section, worn_at, worn_by }
 import ./wishes { Wishes }
 
 test "no saving leaves the passengers short of galleys or lavatories" {
@@ -110,7 +110,7 @@ test "a class may lose six seats, but no more, even if another gains some" {
 
 test "a seat model is suggested only if it's on board" {
   // Zest's cabin is all slimlines. Standard seats in Premium would be cheaper too.
-  found = savings(changed(opening_deal, :airframe(:zest))).map(it => it.concession)
+  found = savings(changed(opening_deal, choice_of(:zest))).map(it => it.concession)
   expect found.filter(it => it is :model(_, _))
     == [:model(:economy, :swift), :model(:premium, :swift)]
 }

@@ -5,6 +5,7 @@ import ./aircraft { Place, Side }
 import ./cabin { Cabin, condition_name }
 import ./catalog { Class, Fixture, SeatModel }
 import ./deal { Deal }
+import ./inspection { Inspection }
 import ./part { part_of }
 import ./survey { Finding, Kind, Misfit, Name, Survey, install }
 
@@ -50,9 +51,8 @@ pub data BadLine { key number: Int, fault: Fault }
 // A refusal that has no bad lines is of a survey that has no seats.
 pub data Refusal { listed: List<BadLine> = [], unlisted: Int = 0 }
 
-// Returns the cabin, and where its worn-out units stand. Lines are numbered as in the file, so a
-// blank one counts.
-pub fn read_survey(text: Str) -> (Survey, List<Place>) {
+// Lines are numbered as in the file, so a blank one counts.
+pub fn read_survey(text: Str) -> Inspection {
   var reading = Reading {}, refusal = Refusal {}
   for index, line in lines_of(text) {
     reading.add(line) catch fault {
@@ -67,7 +67,7 @@ pub fn read_survey(text: Str) -> (Survey, List<Place>) {
   if not refusal.listed.is_empty() { fail refusal }
   (serial, airline) = reading.names else fail refusal
   survey = Survey.of(serial, airline, reading.findings) else fail refusal
-  (survey, reading.worn)
+  Inspection { airframe: :surveyed(survey), worn: reading.worn }
 }
 
 // Each line is parsed by itself, so that a stray quote spoils no other.
@@ -84,7 +84,7 @@ data Reading {
   names: (Name, Name)? = none,
   findings: List<Finding> = [],
   floor: Cabin = Cabin(),
-  worn: List<Place> = [],
+  worn: Set<Place> = Set(),
 }
 
 fn Reading.add(edit self, line: Str) {
@@ -132,7 +132,7 @@ fn Reading.add_unit(edit self, cells: [Text]) {
 
   install(edit @floor, finding) catch misfit { fail Fault.misfit(misfit) }
   @findings.push(finding)
-  if is_worn { @worn.push(Place { station, side }) }
+  if is_worn { _ = @worn.add(Place { station, side }) }
 }
 
 // A spreadsheet may write a whole number as 112.00.

@@ -1,6 +1,6 @@
 import ./change { changed }
 import ./deal { opening_deal }
-import ./helpers { kestrel_file, loaded, outcome, quotable, worn_at, worn_by }
+import ./helpers { choice_of, kestrel_file, loaded, outcome, quotable, worn_at, worn_by }
 import ./proposal { Proposal }
 import ./savings { savings }
 import ./survey { finding_of }
@@ -61,7 +61,7 @@ test "capitals, spaces, empty trailing cells, blank lines and any line ending ar
   ]
   plain = "{top}0,right,Accessible lav,,sound\n83,left,Swift slimline,Economy,worn out"
   expect read_survey(lines.join(each("\n", "\r\n", "\r"))) == read_survey(plain)
-  expect read_survey(plain).1 == [Place { station: 83, side: :left }]
+  expect read_survey(plain).worn == Set.of([Place { station: 83, side: :left }])
 }
 
 test "each kind of bad unit is refused, by its line's number" {
@@ -121,7 +121,7 @@ test "a cabin over the passenger limit, with its rows touching, is still a surve
     for side in Side.all { text.add("{station},{side.name},Swift slimline,Economy\n") }
   }
 
-  expect read_survey(text).0.cabin.passengers() == 40 * 6
+  expect read_survey(text).airframe.returned_cabin().passengers() == 40 * 6
 }
 
 test "a name can't run as a formula, and an accented one is marked for Excel" {
@@ -135,11 +135,11 @@ test "a name can't run as a formula, and an accented one is marked for Excel" {
 }
 
 test "any names are loaded as they were downloaded" (serial: Name, airline: Name) {
-  findings = read_survey(top + one_seat).0.cabin.units.map(finding_of)
+  findings = read_survey(top + one_seat).airframe.returned_cabin().units.map(finding_of)
   survey = Survey.of(serial, airline, findings) else panic("it was refused")
-  again = read_survey(survey_file(changed(opening_deal, :airframe(:surveyed(survey))))).0
-  expect unicode.trim(again.serial) == unicode.trim(serial)
-  expect unicode.trim(again.airline) == unicode.trim(airline)
+  again = read_survey(survey_file(changed(opening_deal, choice_of(:surveyed(survey))))).airframe
+  expect unicode.trim(again.serial()) == unicode.trim(serial)
+  expect unicode.trim(again.airline()) == unicode.trim(airline)
 }
 
 test "downloading a survey and loading it again changes no figure" (start: Deal, wear: List<Bool>) {

@@ -4,6 +4,7 @@ import icons { Icon }
 import uploads
 import ../desk
 import ../fleet { built_in }
+import ../inspection { Inspection }
 import ../survey_file { Refusal, read_survey, survey_file }
 import ../wording { describe_fault }
 
@@ -16,7 +17,9 @@ pub view AircraftPicker() {
     "Returned aircraft"
     <select
       value={@position}
-      on.change={if built_in.get(value) is some(airframe) { desk.apply(:airframe(airframe)) }}
+      on.change={
+        if built_in.get(value) is some(airframe) { desk.choose_aircraft(Inspection { airframe }) }
+      }
     >
       for i, airframe in @choices key i {
         <option value="{i}">
@@ -40,13 +43,13 @@ action load(file: File) {
     return
   }
 
-  (survey, worn) = read_survey(text) catch refusal {
+  surveyed = read_survey(text) catch refusal {
     @reasons = reasons_for(refusal)
     return
   }
 
   @reasons = []
-  desk.apply(:load(survey, worn))
+  desk.apply(:aircraft(surveyed))
 }
 
 fn reasons_for(refusal: Refusal) -> List<Text> {

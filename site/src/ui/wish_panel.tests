@@ -2,7 +2,7 @@ import test_tabs { BrowserTab, css, open_tab }
 import ../change { changed }
 import ../deal { Deal, opening_deal }
 import ../fleet { built_in }
-import ../helpers { kestrel_file }
+import ../helpers { choice_of, kestrel_file }
 import ../survey_file { survey_file }
 import ./page_helpers {
   block, choose, cost, figures, load_survey, mark, nose_lavatory, seats, start_from, tallies, zest,
@@ -133,7 +133,7 @@ test "an unmatched cabin is still called so when it's blocked, reloaded or lined
 }
 
 test "the page says when even rows can't match a survey" {
-  var text = survey_file(changed(opening_deal, :airframe(:zest)))
+  var text = survey_file(changed(opening_deal, choice_of(:zest)))
   text = text.lines().filter(it => not it.starts_with("431,")).join("\n")
   for station in 83..=402 by 29 { text = text.replace("\n{station},", "\n{station + 12},") }
   tab = open_tab("/")
