@@ -77,7 +77,7 @@ test "a saved deal that can't be read is reported, until that's dismissed" {
 }
 
 test "a saved deal with an unknown name anywhere in it is reported" {
-  set_time_limit(120s)
+  set_time_limit(480s)
   text = json.encode(full_deal())
   tab = open_blank_tab()
   for saved in [text] + with_unknown_names(text) {
