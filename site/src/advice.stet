@@ -1,6 +1,6 @@
 // What to do about a layout that can't be quoted, or that passengers wouldn't like.
-import ./aircraft { passenger_limit }
-import ./cabin { Cabin, seat_count }
+import ./aircraft { fitted_seat_limit }
+import ./cabin { Cabin, usable_count }
 import ./catalog { Class, Purpose }
 import ./change { Change, changed }
 import ./deal { Deal }
@@ -24,7 +24,8 @@ pub fn remedy(problem: Problem, cabin: Cabin) -> Remedy {
     :no_seats => :offer(:economy)
     :no_room(shortfall) => cut_to(shortfall.class, cabin.rows_in(shortfall.class))
     :over_limit(_) => {
-      class = Class.all.last_where(it => cabin.seats_in(it) > 0) else panic("it has no seats")
+      class =
+        Class.all.last_where(it => cabin.usable_seats_in(it) > 0) else panic("it has no seats")
       cut_to(class, rows_within_limit(class, cabin))
     }
   }
@@ -59,7 +60,7 @@ fn cut_to(class: Class, rows: Int) -> Remedy {
 
 fn rows_within_limit(class: Class, cabin: Cabin) -> Int {
   cabin.rows()
-    .count(row => row.class == class and fitted_up_to(row.number, cabin) <= passenger_limit)
+    .count(row => row.class == class and fitted_up_to(row.number, cabin) <= fitted_seat_limit)
 }
 
 fn fitted_up_to(number: Int, cabin: Cabin) -> Int {
@@ -80,13 +81,13 @@ pub spec fn shortage(purpose: Purpose, cabin: Cabin) -> Int {
     else => 0
   })
 
-  max(seat_count(cabin) - capacity, 0)
+  max(usable_count(cabin) - capacity, 0)
 }
 
 pub fn unserved(purpose: Purpose, cabin: Cabin) -> Int {
   claim result == shortage(purpose, cabin)
 
-  max(cabin.passengers() - served(purpose, cabin), 0)
+  max(cabin.usable_seats() - served(purpose, cabin), 0)
 }
 
 pub fn strains(cabin: Cabin) -> List<Strain> {
@@ -96,7 +97,7 @@ pub fn strains(cabin: Cabin) -> List<Strain> {
   }
 
   claim every strain in result {
-    strain.served + shortage(strain.purpose, cabin) == seat_count(cabin)
+    strain.served + shortage(strain.purpose, cabin) == usable_count(cabin)
   }
 
   all = [Purpose.galley, Purpose.lavatory].map(purpose => Strain {
@@ -104,7 +105,7 @@ pub fn strains(cabin: Cabin) -> List<Strain> {
     served: served(purpose, cabin),
   })
 
-  all.filter(strain => strain.served < cabin.passengers())
+  all.filter(strain => strain.served < cabin.usable_seats())
 }
 
 fn served(purpose: Purpose, cabin: Cabin) -> Int {

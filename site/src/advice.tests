@@ -70,7 +70,7 @@ test "the remedy for too many seats counts blocked ones, and leaves them blocked
   proposal = Proposal(deal)
   expect proposal.problems == [:over_limit(12)]
   taken = changed(deal, remedy(proposal.problems[0], proposal.refit.after).change())
-  expect Proposal(taken).refit.after.passengers() == 8 + 29 * 6
+  expect Proposal(taken).refit.after.usable_seats() == 8 + 29 * 6
 
   // Three rows have 18, which leaves room for 28. Counting the 12 that are open would leave 29.
   more = Proposal(changed(changed(taken, :rows(:premium, 3)), :rows(:economy, 30)))

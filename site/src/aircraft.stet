@@ -5,9 +5,11 @@
 import json { Json }
 
 pub const model_name = "Halcyon 200"
-pub const passenger_limit = 186
 pub const track_length = 1132
 pub const bay_length = 40
+
+// The model's passenger limit. A blocked seat counts, since its table comes off in minutes.
+pub const fitted_seat_limit = 186
 
 pub type Station = Int where 0 <= it <= track_length
 

@@ -35,7 +35,7 @@ pub fn align(wishes: Wishes, returned: Cabin) -> Cabin {
       candidates = merged(candidates.flat_map(it => with_next_row(it, class, section, returned)))
     }
 
-    candidates.retain(it => it.draft.cabin.seats_in(class) == packed.seats_in(class))
+    candidates.retain(it => it.draft.cabin.usable_seats_in(class) == packed.usable_seats_in(class))
   }
 
   best = candidates.min_by(it => (-it.kept, -it.replaced, it.draft.back))
@@ -85,7 +85,7 @@ fn old_rows_behind(station: Int, model: SeatModel, returned: Cabin) -> Set<Int> 
 fn twins_of_last_row(draft: Draft, returned: Cabin, is_worn: Bool = false) -> Int {
   draft.cabin.units.count(
     unit => unit.end() == draft.back
-      and unit.seats() > 0
+      and unit.usable_seats() > 0
       and returned.units.any(
         it => is_same_place(it, unit) and it.is_worn == is_worn and part_of(it) == part_of(unit)
       )
@@ -99,7 +99,7 @@ fn merged(take candidates: List<Candidate>) -> List<Candidate> {
 
   var best = Map<(Int, Int), Candidate>()
   for candidate in take candidates {
-    future = (Int(candidate.draft.back), candidate.draft.cabin.passengers())
+    future = (Int(candidate.draft.back), candidate.draft.cabin.usable_seats())
     if best.get(future) is some(rival) and rival.score() >= candidate.score() { continue }
     best[future] = candidate
   }

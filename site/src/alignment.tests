@@ -72,7 +72,7 @@ test "where a survey's two sides don't line up, a row can slide onto either" {
 fn expect_no_loss(wishes: Wishes, returned: Cabin) {
   (packed, aligned) = (pack(wishes), align(wishes, returned))
   for class in Class.all {
-    expect aligned.seats_in(class) == packed.seats_in(class)
+    expect aligned.usable_seats_in(class) == packed.usable_seats_in(class)
     expect aligned.rows_in(class) == packed.rows_in(class)
   }
 
@@ -124,7 +124,10 @@ fn best_merit(
   returned: Cabin,
 ) -> (Int, Int)? {
   (class, wished) = rows.first() else {
-    if Class.all.any(it => draft.cabin.seats_in(it) != packed.seats_in(it)) { return none }
+    if Class.all.any(it => draft.cabin.usable_seats_in(it) != packed.usable_seats_in(it)) {
+      return none
+    }
+
     return merit(returned, draft.cabin)
   }
 

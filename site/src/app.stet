@@ -2,7 +2,7 @@ import icons { Icon }
 import widgets/shortcuts { Command }
 import widgets/toasts
 import widgets/tooltips
-import ./aircraft { model_name, passenger_limit }
+import ./aircraft { model_name, fitted_seat_limit }
 import ./desk
 import ./printer { BrowserPrinter, Printer }
 import ./ui/details { Details }
@@ -48,7 +48,7 @@ view Page() {
 view TopBar() {
   <header class="top dark">
     <h1><Icon name={icons.plane}/>"Cabin Refit"</h1>
-    <p class="muted wide-only">"{model_name} · up to {passenger_limit} passengers"</p>
+    <p class="muted wide-only">"{model_name} · up to {fitted_seat_limit} passengers"</p>
     <div class="actions">
       <button
         class="ghost icon"

@@ -1,5 +1,8 @@
 // A cabin is the units that are bolted to the floor. The rules about where a unit may stand are
 // claims on these types, so they hold for any cabin, however it was made.
+//
+// Seats are counted in two ways. The fitted seats are all those that are bolted in, and the usable
+// ones are those of them that aren't blocked.
 import ./aircraft { Bay, Exit, Place, Side, Station, bay_length, is_clear_of_exits, track_length }
 import ./catalog { Class, Fixture, Inches, SeatModel }
 
@@ -82,8 +85,8 @@ pub fn Unit.row(self) -> Row? {
 }
 
 // How many people can sit on a unit. The claims count with this, and not with the catalog or with
-// `seats`, so that a slip in either can't change both the code and the claim.
-pub spec fn seats_on(unit: Unit) -> Int {
+// `usable_seats`, so that a slip in either can't change both the code and the claim.
+pub spec fn usable_seats_on(unit: Unit) -> Int {
   :seats(row) = unit.item else return 0
   match row.model {
     :swift | :linnet | :plover => if unit.is_blocked { 2 } else { 3 }
@@ -92,15 +95,14 @@ pub spec fn seats_on(unit: Unit) -> Int {
   }
 }
 
-pub fn Unit.seats(self) -> Int {
-  claim result == seats_on(self)
+pub fn Unit.usable_seats(self) -> Int {
+  claim result == usable_seats_on(self)
 
   @fitted_seats() - if @is_blocked { 1 } else { 0 }
 }
 
-// The seats on the frame, including one that's blocked.
 pub fn Unit.fitted_seats(self) -> Int {
-  if @item is :seats(row) { row.model.seats } else { 0 }
+  if @item is :seats(row) { row.model.fitted_seats } else { 0 }
 }
 
 pub type Cabin { pub readonly units: List<Unit> }
@@ -170,8 +172,8 @@ pub spec fn has_same_units(a: Cabin, b: Cabin) -> Bool {
 // Blocking adds no seat, never takes the last one, and leaves every fitted seat and every row.
 pub proof fn blocking_keeps_rows(open: Cabin, blocked: Cabin) {
   require has_same_units(open, blocked) and every unit in open.units { not unit.is_blocked }
-  claim seat_count(blocked) <= seat_count(open) <= 2 * seat_count(blocked)
-  claim fitted_count(blocked) == fitted_count(open) == seat_count(open)
+  claim usable_count(blocked) <= usable_count(open) <= 2 * usable_count(blocked)
+  claim fitted_count(blocked) == fitted_count(open) == usable_count(open)
   claim every class: Class { blocked.rows_in(class) == open.rows_in(class) }
 }
 
@@ -182,43 +184,42 @@ pub fn Cabin.from_nose(self) -> List<Unit> {
 
 pub fn Cabin.worn_units(self) -> Int { @units.count(unit => unit.is_worn) }
 
-pub spec fn seat_count(cabin: Cabin) -> Int { cabin.units.sum(seats_on) }
+pub spec fn usable_count(cabin: Cabin) -> Int { cabin.units.sum(usable_seats_on) }
 
-// The seats that are bolted in, whether or not they're blocked. The passenger limit is on these.
 pub spec fn fitted_count(cabin: Cabin) -> Int {
-  cabin.units.sum(unit => seats_on(unit) + if unit.is_blocked { 1 } else { 0 })
+  cabin.units.sum(unit => usable_seats_on(unit) + if unit.is_blocked { 1 } else { 0 })
 }
 
 pub fn Cabin.fitted_seats(self) -> Int {
   claim result == fitted_count(self)
-  claim seat_count(self) <= result <= 2 * seat_count(self)
+  claim usable_count(self) <= result <= 2 * usable_count(self)
 
   @units.sum(unit => unit.fitted_seats())
 }
 
-pub fn Cabin.passengers(self) -> Int {
-  claim result == seat_count(self)
+pub fn Cabin.usable_seats(self) -> Int {
+  claim result == usable_count(self)
 
-  @units.sum(unit => unit.seats())
+  @units.sum(unit => unit.usable_seats())
 }
 
-pub fn Cabin.seats_in(self, class: Class) -> Int {
+pub fn Cabin.usable_seats_in(self, class: Class) -> Int {
   claim result == @units.sum(unit => if unit.item is :seats(row) and row.class == class {
-    seats_on(unit)
+    usable_seats_on(unit)
   } else {
     0
   })
 
-  @units.sum(unit => if unit.row()?.class == class { unit.seats() } else { 0 })
+  @units.sum(unit => if unit.row()?.class == class { unit.usable_seats() } else { 0 })
 }
 
 // The seats of the classes add up to the cabin's, as the proposal's table shows them.
 pub proof fn classes_add_up(cabin: Cabin) {
-  claim cabin.seats_in(:first)
-      + cabin.seats_in(:business)
-      + cabin.seats_in(:premium)
-      + cabin.seats_in(:economy)
-    == seat_count(cabin)
+  claim cabin.usable_seats_in(:first)
+      + cabin.usable_seats_in(:business)
+      + cabin.usable_seats_in(:premium)
+      + cabin.usable_seats_in(:economy)
+    == usable_count(cabin)
 }
 
 // A row that has seats on only one side still counts.

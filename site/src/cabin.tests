@@ -44,7 +44,7 @@ test "seats and rows are counted by class" {
     if cabin.has_room(unit) { cabin.install(unit) }
   }
 
-  expect cabin.passengers() == 7
-  expect Class.all.map(class => cabin.seats_in(class)) == [0, 4, 0, 3]
+  expect cabin.usable_seats() == 7
+  expect Class.all.map(class => cabin.usable_seats_in(class)) == [0, 4, 0, 3]
   expect Class.all.map(class => cabin.rows_in(class)) == [0, 1, 0, 1]
 }

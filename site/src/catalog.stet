@@ -14,7 +14,7 @@ pub type Inches = Int where 1 <= it <= 100
 pub type Abreast = Int where 1 <= it <= 3
 
 // A seat unit is one frame, which carries all of a row's seats on one side of the aisle.
-pub table SeatModel | label: Str | seats: Abreast | depth: Inches | min_pitch: Inches
+pub table SeatModel | label: Str | fitted_seats: Abreast | depth: Inches | min_pitch: Inches
     | max_pitch: Inches | price: Int {
   swift     | "Swift slimline"     | 3 | 22 | 28 | 34 | 9_600
   linnet    | "Linnet standard"    | 3 | 24 | 29 | 36 | 12_900
@@ -28,7 +28,7 @@ pub SeatModel is Json
 
 pub fn SeatModel.is_bed(self) -> Bool { self is :albatross | :condor }
 
-pub fn SeatModel.is_triple(self) -> Bool { @seats == 3 }
+pub fn SeatModel.is_triple(self) -> Bool { @fitted_seats == 3 }
 
 pub type Purpose = galley | lavatory | stowage
 

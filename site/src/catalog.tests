@@ -55,7 +55,7 @@ test "each seat model has its seats, its depth and its range of pitches" {
     (seats, depth, tightest, widest) = sizes_of(model)
     one_row = section(model, tightest, 1)
     cabin = pack(Wishes([(:business, one_row)], []))
-    expect cabin.passengers() == 2 * seats
+    expect cabin.usable_seats() == 2 * seats
     expect cabin.units.map(unit => unit.end() - unit.station) == [depth, depth]
     for pitch in 1..=100 {
       expect (one_row.with_pitch(pitch) is not none) == (tightest <= pitch <= widest)

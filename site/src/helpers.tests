@@ -20,7 +20,9 @@ pub fn deal_for(customer: Str) -> Deal { Deal { ..opening_deal, customer } }
 
 // Where the seat units on one side stand, from the nose to the tail.
 pub fn stations(cabin: Cabin, side: Side) -> List<Int> {
-  cabin.units.filter(unit => unit.side == side and unit.seats() > 0).map(unit => Int(unit.station))
+  cabin.units
+    .filter(unit => unit.side == side and unit.usable_seats() > 0)
+    .map(unit => Int(unit.station))
 }
 
 // Each row is of the model that was asked for, and has at least its pitch to itself.

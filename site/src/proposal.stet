@@ -1,7 +1,7 @@
 // A deal, worked out: the refit, and either its quote or the reasons why it has none.
-import ./aircraft { passenger_limit }
+import ./aircraft { fitted_seat_limit }
 import ./alignment { align }
-import ./cabin { Cabin, blocking_keeps_rows, fitted_count, seat_count }
+import ./cabin { Cabin, blocking_keeps_rows, fitted_count, usable_count }
 import ./deal { Deal }
 import ./draft { grants }
 import ./planner { Shortfall, has_rows, pack, shortfalls }
@@ -9,7 +9,7 @@ import ./quote { Quote, quote_for, same_work_same_quote }
 import ./refit { Refit, has_same_work }
 import ./wishes { Wishes }
 
-pub type Problem = over_limit(seats: Int) | no_room(Shortfall) | no_seats
+pub type Problem = over_limit(excess: Int) | no_room(Shortfall) | no_seats
 
 pub type Proposal {
   pub readonly refit: Refit,
@@ -19,7 +19,7 @@ pub type Proposal {
   // A layout above the passenger limit can't be quoted, whatever is blocked. The limit is written
   // out, so that the claim doesn't take it from the code that it judges.
   claim if fitted_count(@refit.after) > 186 { @quote is none }
-  claim if @quote is some(quote) { quote.passengers == seat_count(@refit.after) }
+  claim if @quote is some(quote) { quote.fitted_seats == fitted_count(@refit.after) }
   // A quote is never withheld without a reason, or given despite one.
   claim (@quote is not none) == @problems.is_empty()
 
@@ -89,7 +89,7 @@ pub proof fn blocking_is_free(deal: Deal) {
 fn find_problems(wishes: Wishes, cabin: Cabin) -> List<Problem> {
   // Each reason is given just when it's true.
   claim result.is_empty() == (has_rows(cabin, wishes) and 1 <= fitted_count(cabin) <= 186)
-  claim result.has(:no_seats) == (seat_count(cabin) == 0)
+  claim result.has(:no_seats) == (usable_count(cabin) == 0)
   claim every excess: Int {
     result.has(:over_limit(excess)) == (excess > 0 and fitted_count(cabin) == 186 + excess)
   }
@@ -100,7 +100,7 @@ fn find_problems(wishes: Wishes, cabin: Cabin) -> List<Problem> {
 
   var problems = shortfalls(wishes, cabin).map(shortfall => Problem.no_room(shortfall))
   fitted = cabin.fitted_seats()
-  if fitted > passenger_limit { problems.push(:over_limit(fitted - passenger_limit)) }
-  if cabin.passengers() == 0 { problems.push(:no_seats) }
+  if fitted > fitted_seat_limit { problems.push(:over_limit(fitted - fitted_seat_limit)) }
+  if cabin.usable_seats() == 0 { problems.push(:no_seats) }
   problems
 }

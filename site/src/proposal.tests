@@ -11,7 +11,7 @@ fn proposal_for(wishes: Wishes) -> Proposal { Proposal(Deal { ..opening_deal, wi
 
 test "the returned cabins have the seats that their layouts say" {
   // Meridian's last row has a lavatory on one side.
-  expect built_in.map(airframe => airframe.returned_cabin().passengers())
+  expect built_in.map(airframe => airframe.returned_cabin().usable_seats())
     == [16 + 135, 180, 12 + 16 + 90]
 }
 
@@ -107,8 +107,9 @@ test "blocking takes one seat from each of a class's triples, and changes no job
   (was, now) = (open.refit.after, blocked.refit.after)
   for class, wished in deal.wishes.sections {
     is_blocked = classes.has(class) and wished.model is :swift | :linnet | :plover
-    expect now.seats_in(class) * 3 == was.seats_in(class) * if is_blocked { 2 } else { 3 }
+    expect now.usable_seats_in(class) * 3
+      == was.usable_seats_in(class) * if is_blocked { 2 } else { 3 }
   }
 
-  expect Class.all.sum(class => now.seats_in(class)) == now.passengers()
+  expect Class.all.sum(class => now.usable_seats_in(class)) == now.usable_seats()
 }

@@ -1,6 +1,6 @@
 // What a refit costs, in whole dollars. Only this file can make a Quote.
-import ./aircraft { passenger_limit }
-import ./cabin { fitted_count, seat_count }
+import ./aircraft { fitted_seat_limit }
+import ./cabin { fitted_count }
 import ./part { Part, part_of }
 import ./refit { Refit, has_same_work, is_unchanged }
 import ./schedule { Phase, follow_one_another }
@@ -24,19 +24,19 @@ pub table Charge   | label: Str {
 pub data Line { charge: Charge, quantity: Int, amount: Int }
 
 pub type Quote {
-  pub readonly passengers: Int,
+  pub readonly fitted_seats: Int,
   pub readonly lines: List<Line>,
   pub readonly phases: List<Phase>,
 }
-  claim @passengers <= passenger_limit
+  claim @fitted_seats <= fitted_seat_limit
   // Nothing earns a credit.
   claim every line in @lines { line.amount > 0 }
   claim follow_one_another(@phases)
 
 // With `new_covers`, every seat that's reused is covered in the new airline's cloth.
 pub fn quote_for(refit: Refit, new_covers: Bool) -> Quote? {
-  claim (result is none) == (fitted_count(refit.after) > passenger_limit)
-  claim if result is some(quote) { quote.passengers == seat_count(refit.after) }
+  claim (result is none) == (fitted_count(refit.after) > fitted_seat_limit)
+  claim if result is some(quote) { quote.fitted_seats == fitted_count(refit.after) }
 
   // An unchanged cabin is free and takes no time, and any other costs both money and days.
   claim if result is some(quote) and is_unchanged(refit) and not new_covers {
@@ -56,10 +56,10 @@ pub fn quote_for(refit: Refit, new_covers: Bool) -> Quote? {
     every line in quote.lines { line.charge != :fixture_approval }
   }
 
-  if refit.after.fitted_seats() > passenger_limit { return none }
+  fitted_seats = refit.after.fitted_seats()
+  if fitted_seats > fitted_seat_limit { return none }
 
-  passengers = refit.after.passengers()
-  covers = if new_covers { schedule.reused_seats(refit) } else { 0 }
+  covers = if new_covers { schedule.reused_fitted_seats(refit) } else { 0 }
   phases = schedule.phases(refit, covers)
   is_new_layout = not refit.has_same_layout()
   engineered = if is_new_layout { schedule.changed_fixtures(refit) } else { 0 }
@@ -72,7 +72,7 @@ pub fn quote_for(refit: Refit, new_covers: Bool) -> Quote? {
     at_rate(:fixture_approval, engineered, fixture_fee),
     at_rate(:hangar, phases.sum(phase => phase.days), hangar_rate),
   ]
-  Quote { passengers, lines: lines.filter(line => line.quantity > 0), phases }
+  Quote { fitted_seats, lines: lines.filter(line => line.quantity > 0), phases }
 }
 
 pub proof fn same_work_same_quote(a: Refit, b: Refit, new_covers: Bool) {

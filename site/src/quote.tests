@@ -47,7 +47,7 @@ test "new covers alone need no certification" {
 
 test "186 seats are quoted, and 187 aren't" {
   full = pack(Wishes([(:economy, section(:swift, 28, 31))], []))
-  expect quote_for(Refit(full, full), false)?.passengers == 186
+  expect quote_for(Refit(full, full), false)?.fitted_seats == 186
 
   over = pack(
     Wishes(
@@ -55,7 +55,7 @@ test "186 seats are quoted, and 187 aren't" {
       [(:middle, :left, :lavatory)],
     )
   )
-  expect over.passengers() == 187
+  expect over.fitted_seats() == 187
   expect quote_for(Refit(full, over), false) is none
   expect quote_for(Refit(over, full), false) is not none
 }

@@ -45,7 +45,7 @@ fn seat_work(before: Cabin, after: Cabin) -> Work {
       })
 
       // A blocked seat is covered like any other.
-      work.add(units[0], units[1], model.price, model.seats)
+      work.add(units[0], units[1], model.price, model.fitted_seats)
     }
   }
 

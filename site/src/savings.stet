@@ -1,7 +1,7 @@
 // Finds small concessions that would make a refit cheaper, by quoting each one in full.
 import ./advice { shortage, unserved }
 import ./aircraft { Bay, Side }
-import ./cabin { Cabin, Unit, fitted_count, seat_count }
+import ./cabin { Cabin, Unit, fitted_count, usable_count }
 import ./catalog { Class, Fixture, Inches, Purpose, SeatModel, models_for }
 import ./change { Change, changed }
 import ./deal { Deal }
@@ -10,7 +10,7 @@ import ./wishes { Section }
 
 // A change that goes further than these is a different cabin, and not a concession.
 const max_pitch_change = 2
-const max_seats_lost = 6
+const max_usable_seats_lost = 6
 
 // The changes that can be suggested as savings.
 pub type Concession =
@@ -32,7 +32,7 @@ pub fn Concession.change(self) -> Change {
 
 pub data SeatChange { class: Class, gained: Int }
 
-// `seats` has each class whose seats change, from the nose to the tail.
+// `seats` has each class whose usable seats change, from the nose to the tail.
 pub data Saving { key concession: Concession, dollars: Int, days: Int, seats: List<SeatChange> }
   where dollars > 0
 
@@ -52,10 +52,11 @@ spec fn is_honest(saving: Saving, current: Proposal, taken: Proposal) -> Bool {
 // Just the classes whose seats change are listed, each once, in order, and with what it gains.
 spec fn lists_changes(changes: [SeatChange], before: Cabin, after: Cabin) -> Bool {
   (every it in changes {
-    it.gained == after.seats_in(it.class) - before.seats_in(it.class)
+    it.gained == after.usable_seats_in(it.class) - before.usable_seats_in(it.class)
   })
     and (every class: Class {
-      changes.any(it => it.class == class) == (after.seats_in(class) != before.seats_in(class))
+      changes.any(it => it.class == class)
+        == (after.usable_seats_in(class) != before.usable_seats_in(class))
     })
     and (every i in 1..changes.size { Int(changes[i - 1].class) < Int(changes[i].class) })
 }
@@ -64,8 +65,10 @@ spec fn lists_changes(changes: [SeatChange], before: Cabin, after: Cabin) -> Boo
 // cabin that had an accessible lavatory still has one, and no more passengers are left without a
 // galley, or without a lavatory.
 spec fn is_small(before: Cabin, after: Cabin) -> Bool {
-  seat_count(before) - seat_count(after) <= 6
-    and (every class: Class { before.seats_in(class) - after.seats_in(class) <= 6 })
+  usable_count(before) - usable_count(after) <= 6
+    and (every class: Class {
+      before.usable_seats_in(class) - after.usable_seats_in(class) <= 6
+    })
     and (every class: Class { keeps_beds(class, before, after) })
     and keeps_access(before, after)
     and shortage(:galley, after) <= shortage(:galley, before)
@@ -126,7 +129,7 @@ fn seat_changes(before: Cabin, after: Cabin) -> List<SeatChange> {
   claim lists_changes(result, before, after)
 
   Class.all.filter_map(class => {
-    gained = after.seats_in(class) - before.seats_in(class)
+    gained = after.usable_seats_in(class) - before.usable_seats_in(class)
     if gained != 0 { SeatChange { class, gained } } else { none }
   })
 }
@@ -134,8 +137,10 @@ fn seat_changes(before: Cabin, after: Cabin) -> List<SeatChange> {
 fn gives_up_too_much(before: Cabin, after: Cabin) -> Bool {
   claim result == not is_small(before, after)
 
-  before.passengers() - after.passengers() > max_seats_lost
-    or Class.all.any(class => before.seats_in(class) - after.seats_in(class) > max_seats_lost)
+  before.usable_seats() - after.usable_seats() > max_usable_seats_lost
+    or Class.all.any(
+      class => before.usable_seats_in(class) - after.usable_seats_in(class) > max_usable_seats_lost
+    )
     or Class.all.any(class => loses_beds(class, before, after))
     or (has_accessible_lavatory(before) and not has_accessible_lavatory(after))
     or adds_to_shortage(:galley, before, after)

@@ -45,7 +45,8 @@ test "a saving may lose six seats, but not seven" {
   use_doubles = Concession.model(:premium, :heron)
   other = changed(copy deal, use_doubles.change())
   expect cost(other) < cost(deal)
-  expect Proposal(deal).refit.after.passengers() - Proposal(other).refit.after.passengers() == lost
+  expect Proposal(deal).refit.after.usable_seats() - Proposal(other).refit.after.usable_seats()
+    == lost
   expect (saving(use_doubles, deal, Proposal(deal)) is not none) == (lost == 6)
 }
 
@@ -103,7 +104,8 @@ test "a class may lose six seats, but no more, even if another gains some" {
   other = changed(copy deal, second_wardrobe.change())
   expect cost(deal) == 467_510 and cost(other) == 467_510 - 48_040
   (before, after) = (Proposal(deal).refit.after, Proposal(other).refit.after)
-  expect Class.all.map(it => after.seats_in(it) - before.seats_in(it)) == [0, 0, 6, -12]
+  expect Class.all.map(it => after.usable_seats_in(it) - before.usable_seats_in(it))
+    == [0, 0, 6, -12]
   expect not savings(deal).any(it => it.concession == second_wardrobe)
   expect savings(deal).any(it => it.concession == :pitch(:premium, 36) and it.dollars == 25_140)
 }
@@ -125,7 +127,7 @@ test "a seat model is on board only while a unit of it is sound" {
   expect offered_models(deal)
     == [(:model(:economy, :swift), 655_000), (:model(:premium, :swift), 129_000)]
 
-  seats = deal.returned_cabin().units.filter(it => it.seats() > 0).map(it => it.place())
+  seats = deal.returned_cabin().units.filter(it => it.usable_seats() > 0).map(it => it.place())
   all_worn = Deal { ..deal, worn: Set.of(seats) }
   expect seats.size == 60 and cost(all_worn) == 1_489_120
   expect offered_models(all_worn).is_empty()
@@ -154,7 +156,7 @@ test "a double may be offered to a blocked class, since it seats as many" {
 
 // The passengers who have no galley, and those who have no lavatory.
 fn plain_shortages(cabin: Cabin) -> (Int, Int) {
-  var hungry = cabin.passengers(), waiting = cabin.passengers()
+  var hungry = cabin.usable_seats(), waiting = cabin.usable_seats()
   for unit in cabin.units {
     match unit.item {
       :fixture(:hot_galley, _) => hungry -= 90
@@ -182,14 +184,15 @@ test "any deal's savings do what they say, and stay within their limits" (
     expect found.dollars == before.total() - after.total()
     expect found.days == before.days() - after.days()
     gained = found.seats.sum(it => it.gained)
-    expect gained == taken.refit.after.passengers() - current.refit.after.passengers()
+    expect gained == taken.refit.after.usable_seats() - current.refit.after.usable_seats()
     expect gained >= -6
     (now, then) = (plain_shortages(current.refit.after), plain_shortages(taken.refit.after))
     expect then.0 <= now.0 and then.1 <= now.1
 
     wishes = changed(copy deal, found.concession.change()).wishes
     for class, wished in deal.wishes.sections {
-      expect current.refit.after.seats_in(class) - taken.refit.after.seats_in(class) <= 6
+      expect current.refit.after.usable_seats_in(class) - taken.refit.after.usable_seats_in(class)
+        <= 6
       if wished.model is :albatross | :condor {
         expect wishes.sections[class].model is :albatross | :condor
       }

@@ -22,10 +22,10 @@ pub table Stage | label: Str {
 // `start` is how many days have passed when the phase begins.
 pub data Phase { key stage: Stage, start: Int, days: Int }
 
-// These are the seats that new covers go on, so a blocked one counts.
-pub fn reused_seats(refit: Refit) -> Int {
+// These are the seats that new covers go on.
+pub fn reused_fitted_seats(refit: Refit) -> Int {
   claim result == refit.jobs.sum(job => match (job, item_of(job, refit)) {
-    (:keep(_, _) | :move(_, _), some(:seats(row))) => row.model.seats
+    (:keep(_, _) | :move(_, _), some(:seats(row))) => row.model.fitted_seats
     else => 0
   })
 
@@ -98,7 +98,8 @@ pub fn phases(refit: Refit, covers: Size) -> List<Phase> {
 
 pub proof fn same_work_same_schedule(a: Refit, b: Refit, covers: Size) {
   require has_same_work(a, b)
-  claim reused_seats(a) == reused_seats(b) and changed_fixtures(a) == changed_fixtures(b)
+  claim reused_fitted_seats(a) == reused_fitted_seats(b)
+    and changed_fixtures(a) == changed_fixtures(b)
   claim labor_hours(a, covers) == labor_hours(b, covers)
   claim phases(a, covers) == phases(b, covers)
 

@@ -3,7 +3,7 @@
 import json { Json }
 import unicode
 import ./aircraft { Bay, Exit, Side }
-import ./cabin { Cabin, Item, Row, Unit, seat_count }
+import ./cabin { Cabin, Item, Row, Unit, usable_count }
 import ./catalog { Class, Fixture, SeatModel, models_for }
 import ./wishes { Section, Wishes, max_rows }
 
@@ -104,7 +104,7 @@ fn item_for(finding: Finding, number: Int) -> Item {
 // Which of its units are worn out is kept in the deal, as it is for a built-in aircraft.
 pub type Survey { pub readonly serial: Name, pub readonly airline: Name, pub readonly cabin: Cabin }
   claim every unit in @cabin.units { is_allowed(unit) and not unit.is_blocked }
-  claim seat_count(@cabin) > 0
+  claim usable_count(@cabin) > 0
 
 // Returns none if a unit can't stand where it was found, or if there are no seats.
 pub fn Survey.of(serial: Name, airline: Name, findings: [Finding]) -> Survey? {
@@ -123,7 +123,7 @@ pub fn Survey.of(serial: Name, airline: Name, findings: [Finding]) -> Survey? {
     install(edit cabin, finding, row_number: rows.size) catch _ { return none }
   }
 
-  if cabin.passengers() == 0 { return none }
+  if cabin.usable_seats() == 0 { return none }
   Survey { serial, airline, cabin }
 }
 

@@ -121,7 +121,7 @@ test "a cabin over the passenger limit, with its rows touching, is still a surve
     for side in Side.all { text.add("{station},{side.name},Swift slimline,Economy\n") }
   }
 
-  expect read_survey(text).airframe.returned_cabin().passengers() == 40 * 6
+  expect read_survey(text).airframe.returned_cabin().usable_seats() == 40 * 6
 }
 
 test "a name can't run as a formula, and an accented one is marked for Excel" {

@@ -1,6 +1,6 @@
 // How the page puts things into words.
 import ./advice { Remedy, Strain }
-import ./aircraft { Bay, Exit, model_name, passenger_limit }
+import ./aircraft { Bay, Exit, model_name, fitted_seat_limit }
 import ./cabin { Unit }
 import ./catalog { Class, Fixture }
 import ./deal { Deal }
@@ -59,17 +59,17 @@ pub fn describe_passage(exit: Exit) -> Text {
 pub fn describe_problem(problem: Problem) -> Text {
   match problem {
     :over_limit(excess) => {
-      fitted = passenger_limit + excess
-      "{fitted} seats are fitted, {excess} over the {model_name}'s limit of {passenger_limit}."
+      fitted = fitted_seat_limit + excess
+      "{fitted} seats are fitted, {excess} over the {model_name}'s limit of {fitted_seat_limit}."
     }
     :no_room(shortfall) => "There's no room for {rows(shortfall.rows)} of {shortfall.class.label}."
     :no_seats => "This cabin has no seats."
   }
 }
 
-pub fn describe_strain(strain: Strain, passengers: Int) -> Text {
+pub fn describe_strain(strain: Strain, usable: Int) -> Text {
   if strain.served == 0 { return "There's no {strain.purpose.name} on board." }
-  "There's {strain.purpose.name} capacity for only {strain.served} of the {passengers} passengers."
+  "There's {strain.purpose.name} capacity for only {strain.served} of the {usable} passengers."
 }
 
 pub fn describe_fault(fault: Fault) -> Text {

@@ -40,7 +40,7 @@ pub view CabinPlan(plan: Plan, refit: Refit, airline: Str, coloring: Coloring) {
     <ClassBands cabin={cabin} outward={plan.outward}/>
     <text class="caption" x="-108" y={plan.outward * 138}>
       <tspan class="name">{plan.label}</tspan>
-      " {airline} · {wording.seats(cabin.passengers())}"
+      " {airline} · {wording.seats(cabin.usable_seats())}"
     </text>
   </g>
 }
@@ -97,7 +97,8 @@ fn bands(cabin: Cabin) -> List<Band> {
   extents = Class.all.filter_map(class => (class, try cabin.extent_of(class)))
   var drawn = List<Band>()
   for (class, (start, end)) in extents.sorted_by(((_, it)) => (Int(it.0), -Int(it.1))) {
-    label = "{class.label.first_bytes(letters_that_fit(end - start))} {cabin.seats_in(class)}"
+    label =
+      "{class.label.first_bytes(letters_that_fit(end - start))} {cabin.usable_seats_in(class)}"
     var label_start = Int(start)
     for other in drawn.filter(it => start < it.end) {
       label_start = max(label_start, other.label_start + other.label.size * letter_width)

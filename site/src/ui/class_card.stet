@@ -7,12 +7,12 @@ import ../wording
 
 pub view ClassCard(cabin_class: Class, section: Section) {
   live name = cabin_class.label
-  live seats = desk.proposal.refit.after.seats_in(cabin_class)
+  live usable = desk.proposal.refit.after.usable_seats_in(cabin_class)
 
   <div class="class-card" data-tone={cabin_class.name}>
     <header>
       <h3><span class="swatch"></span>{@name}</h3>
-      <span class="muted seat-count">{wording.seats(@seats)}</span>
+      <span class="muted seat-count">{wording.seats(@usable)}</span>
       <button
         class="ghost icon small"
         aria-label="Remove {@name}"
@@ -28,7 +28,9 @@ pub view ClassCard(cabin_class: Class, section: Section) {
       on.change={desk.apply(:model(cabin_class, value))}
     >
       for model in models_for(cabin_class) {
-        <option value={model.name}>"{model.label}, {model.seats}+{model.seats}"</option>
+        <option value={model.name}>
+          "{model.label}, {model.fitted_seats}+{model.fitted_seats}"
+        </option>
       }
     </select>
     <span>"Pitch"</span>

@@ -1,7 +1,7 @@
 // The figures that a deal turns on, and whatever stands in the way of its quote.
 import icons { Icon }
 import ../advice { remedy, strains }
-import ../aircraft { passenger_limit }
+import ../aircraft { fitted_seat_limit }
 import ../desk
 import ../quote { reused_value }
 import ../refit { Fate, Refit }
@@ -36,16 +36,18 @@ view Figure(label: Str, figure: Str, children: view()) {
 }
 
 view SeatFigure(refit: Refit) {
-  passengers = refit.after.passengers()
+  usable = refit.after.usable_seats()
 
-  <Figure label="Seats" figure="{passengers}">
-    "Was {refit.before.passengers()}, limit {passenger_limit}"
+  <Figure label="Seats" figure="{usable}">
+    "Was {refit.before.usable_seats()}, limit {fitted_seat_limit}"
     <div class="bar seat-bar">
       <span
-        data-tone={if refit.after.fitted_seats() > passenger_limit { "removed" } else { "bought" }}
-        style.flex-grow="{passengers}"
+        data-tone={
+          if refit.after.fitted_seats() > fitted_seat_limit { "removed" } else { "bought" }
+        }
+        style.flex-grow="{usable}"
       ></span>
-      <span style.flex-grow="{max(passenger_limit - passengers, 0)}"></span>
+      <span style.flex-grow="{max(fitted_seat_limit - usable, 0)}"></span>
     </div>
   </Figure>
 }
@@ -78,7 +80,7 @@ pub view Notices() {
     for strain in strains(@cabin) {
       <div class="notice strain">
         <Icon name={icons.triangle_alert}/>
-        <p>{describe_strain(strain, @cabin.passengers())}</p>
+        <p>{describe_strain(strain, @cabin.usable_seats())}</p>
       </div>
     }
   </div>

@@ -92,12 +92,12 @@ test "a saved deal shows its own figures, and a price only if it has a quote" {
     reload_with(tab, "deal", json.encode(deal))
     proposal = Proposal(deal)
     expect figures(tab) == [
-      "{proposal.refit.after.passengers()}",
+      "{proposal.refit.after.usable_seats()}",
       "{proposal.refit.percent_reused()}%",
       proposal.quote.map(it => dollars(it.total())) else "No quote",
       proposal.quote.map(it => "{it.days()} days") else "No quote",
     ]
-    expect tab.count(css(".plan-proposed .seat")) == proposal.refit.after.passengers()
+    expect tab.count(css(".plan-proposed .seat")) == proposal.refit.after.usable_seats()
     expect tab.count(css(".problem")) == proposal.problems.size
     expect tab.is_disabled("Print proposal") == (proposal.quote is none)
   }

@@ -45,15 +45,17 @@ fn seat_lines() -> List<SeatLine> {
   var lines = List<SeatLine>()
   for class in Class.all {
     section = desk.deal.wishes.sections.get(class)
-    if section is none and before.seats_in(class) == 0 { continue }
+    if section is none and before.usable_seats_in(class) == 0 { continue }
     rows = wording.rows(after.rows_in(class))
     blocking = describe_blocking(desk.deal, class)
     seat = section.map(it => "{rows} of {it.model.label} at {it.pitch} in{slack}{blocking}")
       else "Not offered"
-    lines.push(seat_line(class.label, seat, before.seats_in(class), after.seats_in(class)))
+    lines.push(
+      seat_line(class.label, seat, before.usable_seats_in(class), after.usable_seats_in(class))
+    )
   }
 
-  lines + [seat_line("Total", "", before.passengers(), after.passengers())]
+  lines + [seat_line("Total", "", before.usable_seats(), after.usable_seats())]
 }
 
 view SeatTable() {

@@ -85,7 +85,11 @@ view Legend(refit: Refit, coloring: Coloring) {
       :by_class => {
         <li class="muted">"Proposed seats"</li>
         for class in Class.all {
-          <LegendKey tone={class.name} label={class.label} count={refit.after.seats_in(class)}/>
+          <LegendKey
+            tone={class.name}
+            label={class.label}
+            count={refit.after.usable_seats_in(class)}
+          />
         }
       }
     }

@@ -73,7 +73,7 @@ fn summarize(entry: Entry) -> Summary {
   var features = List<Text>()
   for (class, section) in entry.deal.wishes.in_order() {
     blocking = describe_blocking(entry.deal, class)
-    features.push("{cabin.seats_in(class)} {class.label} at {section.pitch} in{blocking}")
+    features.push("{cabin.usable_seats_in(class)} {class.label} at {section.pitch} in{blocking}")
   }
 
   if entry.deal.aligns_rows { features.push("rows lined up") }
@@ -83,7 +83,7 @@ fn summarize(entry: Entry) -> Summary {
     number: entry.number,
     parties: "{entry.deal.airframe.serial()} for {entry.deal.customer_name()}",
     layout: features.join(", "),
-    seats: cabin.passengers(),
+    seats: cabin.usable_seats(),
     cost: proposal.quote?.total(),
     days: proposal.quote?.days(),
     worn: proposal.refit.before.worn_units(),

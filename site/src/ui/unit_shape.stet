@@ -40,9 +40,9 @@ view Cross(width: Int) {
 }
 
 view Seats(model: SeatModel, is_blocked: Bool) {
-  width = unit_width / model.seats
+  width = unit_width / model.fitted_seats
 
-  for seat in 0..model.seats {
+  for seat in 0..model.fitted_seats {
     y = seat * width
     if is_blocked and seat == 1 {
       <g class="blocked" transform="translate(0 {y})"><BlockedSeat depth={model.depth}/></g>
