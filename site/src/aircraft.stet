@@ -20,6 +20,10 @@ pub Side is Json
 pub data Place { station: Station, side: Side }
 pub Place is Json
 
+// The key that sorts from the nose to the tail, left first. A survey's station may be off the
+// track, so this doesn't take a Place.
+pub fn nose_to_tail(station: Int, side: Side) -> (Int, Int) { (station, Int(side)) }
+
 // Each exit has a passage, which crosses the whole cabin.
 pub table Exit | label: Str        | start: Station | end: Station {
   front_door   | "Door 1"          | 40             | 76

@@ -6,7 +6,7 @@
 import ./cabin { Cabin }
 import ./catalog { Class, SeatModel }
 import ./draft { Draft, grants }
-import ./part { is_same_place, part_of }
+import ./part { are_twins }
 import ./planner { pack }
 import ./wishes { Section, Wishes }
 
@@ -85,10 +85,8 @@ fn old_rows_behind(station: Int, model: SeatModel, returned: Cabin) -> Set<Int> 
 fn twins_of_last_row(draft: Draft, returned: Cabin, is_worn: Bool = false) -> Int {
   draft.cabin.units.count(
     unit => unit.end() == draft.back
-      and unit.usable_seats() > 0
-      and returned.units.any(
-        it => is_same_place(it, unit) and it.is_worn == is_worn and part_of(it) == part_of(unit)
-      )
+      and unit.is_seat_unit()
+      and returned.units.any(it => it.is_worn == is_worn and are_twins(it, unit))
   )
 }
 

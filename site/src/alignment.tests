@@ -2,6 +2,7 @@ import ./aircraft { Bay, Place, Side }
 import ./catalog { Fixture }
 import ./fleet { Airframe }
 import ./helpers { expect_legroom, section, stations, survey_of, worn_by }
+import ./part { part_of }
 import ./refit { Refit }
 import ./survey { Finding }
 

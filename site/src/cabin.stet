@@ -3,7 +3,9 @@
 //
 // Seats are counted in two ways. The fitted seats are all those that are bolted in, and the usable
 // ones are those of them that aren't blocked.
-import ./aircraft { Bay, Exit, Place, Side, Station, bay_length, is_clear_of_exits, track_length }
+import ./aircraft {
+  Bay, Exit, Place, Side, Station, bay_length, is_clear_of_exits, nose_to_tail, track_length,
+}
 import ./catalog { Class, Fixture, Inches, SeatModel }
 
 pub data Row { number: Int, class: Class, model: SeatModel }
@@ -76,9 +78,19 @@ pub fn condition_name(is_worn: Bool) -> Text {
 
 pub fn Unit.place(self) -> Place { Place { station: @station, side: @side } }
 
+// Places are compared by this, and not by `place`, since pairing and lining up would then build two
+// Places for each pair of units.
+pub fn Unit.stands_at(self, station: Station, side: Side) -> Bool {
+  @side == side and @station == station
+}
+
+pub fn Unit.order(self) -> (Int, Int) { nose_to_tail(@station, @side) }
+
 pub fn Unit.overlaps(self, other: Unit) -> Bool {
   @side == other.side and @station < other.end() and other.station < @end()
 }
+
+pub fn Unit.is_seat_unit(self) -> Bool { @item is :seats(_) }
 
 pub fn Unit.row(self) -> Row? {
   if @item is :seats(row) { row } else { none }
@@ -124,7 +136,9 @@ pub fn Cabin.has_room(self, unit: Unit, legroom: Size = 0) -> Bool {
   )
 }
 
-pub fn Cabin.has_unit_at(self, place: Place) -> Bool { @units.any(unit => unit.place() == place) }
+pub fn Cabin.has_unit_at(self, place: Place) -> Bool {
+  @units.any(unit => unit.stands_at(place.station, place.side))
+}
 
 pub fn Cabin.install(edit self, unit: Unit) {
   proved require @has_room(unit)
@@ -178,9 +192,7 @@ pub proof fn blocking_keeps_rows(open: Cabin, blocked: Cabin) {
 }
 
 // The units from the nose to the tail, left first.
-pub fn Cabin.from_nose(self) -> List<Unit> {
-  @units.sorted_by(unit => (unit.station, Int(unit.side)))
-}
+pub fn Cabin.from_nose(self) -> List<Unit> { @units.sorted_by(unit => unit.order()) }
 
 pub fn Cabin.worn_units(self) -> Int { @units.count(unit => unit.is_worn) }
 

@@ -21,7 +21,7 @@ pub fn deal_for(customer: Str) -> Deal { Deal { ..opening_deal, customer } }
 // Where the seat units on one side stand, from the nose to the tail.
 pub fn stations(cabin: Cabin, side: Side) -> List<Int> {
   cabin.units
-    .filter(unit => unit.side == side and unit.usable_seats() > 0)
+    .filter(unit => unit.side == side and unit.is_seat_unit())
     .map(unit => Int(unit.station))
 }
 

@@ -1,6 +1,6 @@
 // Decides which old unit serves as which new one. Units are known by their positions in two lists.
 import ./cabin { Unit }
-import ./part { is_same_place, part_of }
+import ./part { are_twins, is_same_place, part_of }
 
 pub type Pairing {
   // For each old unit, the new one that it becomes.
@@ -60,9 +60,8 @@ pub fn pair_up(before: [Unit], after: [Unit]) -> Pairing {
 }
 
 fn can_become(old_unit: Unit, new_unit: Unit, may_move: Bool) -> Bool {
-  not old_unit.is_worn
-    and (may_move or is_same_place(old_unit, new_unit))
-    and part_of(old_unit) == part_of(new_unit)
+  if old_unit.is_worn { return false }
+  if may_move { part_of(old_unit) == part_of(new_unit) } else { are_twins(old_unit, new_unit) }
 }
 
 fn Pairing.pair_spare_units(edit self, before: [Unit], after: [Unit], may_move: Bool) {

@@ -14,9 +14,12 @@ pub fn part_of(unit: Unit) -> Part {
   }
 }
 
-pub fn is_same_place(a: Unit, b: Unit) -> Bool { a.side == b.side and a.station == b.station }
+pub fn is_same_place(a: Unit, b: Unit) -> Bool { a.stands_at(b.station, b.side) }
 
-// The claims about a refit rest on those two functions, so this says what they mean.
+// Twins are the same part in the same place, whatever their condition.
+pub fn are_twins(a: Unit, b: Unit) -> Bool { is_same_place(a, b) and part_of(a) == part_of(b) }
+
+// The claims about a refit rest on `part_of` and `is_same_place`, so this says what they mean.
 pub proof fn same_part_and_place(a: Unit, b: Unit) {
   claim (part_of(a) == part_of(b)) == match (a.item, b.item) {
     (:seats(one), :seats(other)) => one.model == other.model and a.side == b.side

@@ -51,7 +51,7 @@ test "rows that don't fit are reported, and so is a filling class that gets none
 
 test "any wishes get their fixtures, and at least the pitch that they ask for" (wishes: Wishes) {
   cabin = pack(wishes)
-  expect cabin.units.count(unit => unit.usable_seats() == 0) == wishes.fixtures.size
+  expect cabin.units.count(unit => not unit.is_seat_unit()) == wishes.fixtures.size
   for (bay, side), fixture in wishes.fixtures {
     expect cabin.units.any(unit => unit.item == :fixture(fixture, bay) and unit.side == side)
   }

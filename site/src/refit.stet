@@ -2,7 +2,7 @@
 import ./cabin { Cabin, Item, Unit, has_same_units }
 import ./catalog { Class }
 import ./pairing { Pairing, pair_up }
-import ./part { is_same_place, part_of }
+import ./part { are_twins, is_same_place, part_of }
 
 pub table Fate | label: Str {
   kept         | "Kept"
@@ -169,9 +169,7 @@ pub fn Refit.has_same_layout(self) -> Bool {
     and @after.units.all(unit => has_twin(unit, @before))
 }
 
-fn has_twin(unit: Unit, cabin: Cabin) -> Bool {
-  cabin.units.any(other => is_same_place(unit, other) and part_of(unit) == part_of(other))
-}
+fn has_twin(unit: Unit, cabin: Cabin) -> Bool { cabin.units.any(other => are_twins(unit, other)) }
 
 pub fn Refit.old_unit(self, job: Job) -> Unit? { @before.units[try job.origin()] }
 
@@ -197,7 +195,7 @@ pub fn Refit.seat_units(self, fate: Fate) -> Int {
   claim result == @jobs.count(job => job.fate() == fate and item_of(job, self) is some(:seats(_)))
   claim if is_unchanged(self) and fate != :kept { result == 0 }
 
-  @jobs.count(job => job.fate() == fate and @unit(job).item is :seats(_))
+  @jobs.count(job => job.fate() == fate and @unit(job).is_seat_unit())
 }
 
 pub fn Refit.fixtures(self, fate: Fate) -> Int {

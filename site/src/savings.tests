@@ -127,7 +127,7 @@ test "a seat model is on board only while a unit of it is sound" {
   expect offered_models(deal)
     == [(:model(:economy, :swift), 655_000), (:model(:premium, :swift), 129_000)]
 
-  seats = deal.returned_cabin().units.filter(it => it.usable_seats() > 0).map(it => it.place())
+  seats = deal.returned_cabin().units.filter(it => it.is_seat_unit()).map(it => it.place())
   all_worn = Deal { ..deal, worn: Set.of(seats) }
   expect seats.size == 60 and cost(all_worn) == 1_489_120
   expect offered_models(all_worn).is_empty()

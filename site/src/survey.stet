@@ -2,7 +2,7 @@
 // a file or from the browser's storage, it's built here, by the same rules.
 import json { Json }
 import unicode
-import ./aircraft { Bay, Exit, Side }
+import ./aircraft { Bay, Exit, Side, nose_to_tail }
 import ./cabin { Cabin, Item, Row, Unit, usable_count }
 import ./catalog { Class, Fixture, SeatModel, models_for }
 import ./wishes { Section, Wishes, max_rows }
@@ -115,7 +115,7 @@ pub fn Survey.of(serial: Name, airline: Name, findings: [Finding]) -> Survey? {
   }
 
   var cabin = Cabin(), rows = Set<Int>()
-  from_nose = findings.sorted_by(it => (it.station, Int(it.side)))
+  from_nose = findings.sorted_by(it => nose_to_tail(it.station, it.side))
   for at, finding in from_nose {
     invariant cabin.units.map(finding_of) == from_nose[..at]
 

@@ -21,7 +21,7 @@ pub WorkOrder is fields.Fields
 
 // The jobs are numbered from the nose to the tail.
 pub fn work_orders(refit: Refit) -> List<WorkOrder> {
-  jobs = refit.jobs.sorted_by(job => (refit.unit(job).station, Int(refit.unit(job).side)))
+  jobs = refit.jobs.sorted_by(job => refit.unit(job).order())
   List.filled_by(jobs.size, i => order_for(jobs[i], i + 1, refit))
 }
 

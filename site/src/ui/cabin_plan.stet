@@ -23,7 +23,7 @@ pub view CabinPlan(plan: Plan, refit: Refit, airline: Str, coloring: Coloring) {
   cabin = if plan == :returned { refit.before } else { refit.after }
   shown = refit.jobs
     .filter_map(job => (job, try unit_in(plan, refit, job)))
-    .sorted_by(((_, unit)) => (unit.station, Int(unit.side)))
+    .sorted_by(((_, unit)) => unit.order())
 
   <g class="plan-{plan.name}" transform="translate(0 {plan.y})">
     <Fuselage/>
