@@ -1,34 +1,21 @@
-// The shortlist, which is saved in the browser, and the views that show and change it.
+// The button that adds to the shortlist, and the table that compares its options.
 import fields
 import icons { Icon }
-import storage
 import extra/data_table { column }
-import widgets/toasts
 import ../desk
 import ../proposal { Proposal }
-import ../saved_work { read_shortlist }
-import ../shortlist { Entry, Shortlist }
+import ../shelf
+import ../shortlist { Entry }
 import ../wording { describe_blocking, dollars }
 
-live saved = storage.slot("shortlist", Shortlist(), from_text: read_shortlist)
-
-task report_damage {
-  left_out = @saved.value.left_out
-  message = if @saved.is_unreadable {
-    "The saved shortlist couldn't be read, so it has started afresh."
-  } else if left_out > 0 {
-    "{left_out.with_noun("option", "options")} couldn't be read from the saved shortlist."
-  } else {
-    return
-  }
-
-  toasts.show(message, kind: :warning, duration: 0s)
-}
-
 pub view ShortlistButton() {
-  live is_listed = @saved.value.has(desk.deal)
+  live is_listed = shelf.list.has(desk.deal)
 
-  <button class="ghost" disabled={@is_listed or desk.proposal.quote is none} on.click={add_deal()}>
+  <button
+    class="ghost"
+    disabled={@is_listed or desk.proposal.quote is none}
+    on.click={shelf.add(desk.deal)}
+  >
     if @is_listed {
       <Icon name={icons.bookmark_check}/>
     } else {
@@ -38,21 +25,6 @@ pub view ShortlistButton() {
       if @is_listed { "On the shortlist" } else { "Add to shortlist" }
     </span>
   </button>
-}
-
-fn add_deal() {
-  deal = desk.deal
-  @saved.change(it => it.add(deal))
-  toasts.show("Added to the shortlist", kind: :success)
-}
-
-action remove(entry: Entry) {
-  overlap if running
-
-  @saved.change(it => it.remove(entry.number))
-  if await toasts.show_with_button("Removed option {entry.number}", "Put back") {
-    @saved.change(it => it.put_back(entry))
-  }
 }
 
 data Summary {
@@ -91,7 +63,7 @@ fn summarize(entry: Entry) -> Summary {
 }
 
 pub view ShortlistTable() {
-  live entries = @saved.value.entries
+  live entries = shelf.list.entries
   live columns = [
     column("number", "Option"),
     column("parties", "Deal", cell_class: "wrap"),
@@ -136,7 +108,7 @@ view EntryButtons(entry: Entry) {
   <button
     class="ghost icon small"
     aria-label="Remove option {entry.number}"
-    on.click={remove(entry)}
+    on.click={shelf.remove(entry)}
   >
     <Icon name={icons.x}/>
   </button>

@@ -4,6 +4,7 @@ import ../aircraft { Side }
 import ../briefs { Brief }
 import ../change { changed }
 import ../deal { Deal, opening_deal }
+import ../shortlist { Shortlist }
 import ./page_helpers {
   block, cost, is_blocked, mark, nose_galley, nose_lavatory, reload_with, shortlisted, spoil,
   start_from, table_rows, warnings,
