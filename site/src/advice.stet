@@ -1,10 +1,12 @@
-// What to do about a layout that can't be quoted, or that passengers wouldn't like.
+// What to say about a layout that can't be quoted, that passengers wouldn't like, or that doesn't
+// match the cabin that it started from.
 import ./aircraft { fitted_seat_limit }
 import ./cabin { Cabin, usable_count }
 import ./catalog { Class, Purpose }
 import ./change { Change, changed }
 import ./deal { Deal }
 import ./proposal { Problem }
+import ./refit { Refit }
 import ./wishes { RowCount, Wishes }
 
 pub type Remedy = offer(Class) | withdraw(Class) | rows(Class, RowCount)
@@ -114,4 +116,9 @@ fn served(purpose: Purpose, cabin: Cabin) -> Int {
   } else {
     0
   })
+}
+
+// The wishes are those of the cabin as returned, and yet the refit changes some part or place.
+pub fn is_unmatched(deal: Deal, refit: Refit) -> Bool {
+  deal.wishes == deal.airframe.layout() and not refit.has_same_layout()
 }

@@ -3,6 +3,7 @@ import json { Json }
 import ./cabin { Cabin }
 import ./planner { pack }
 import ./survey { Survey }
+import ./survey_wishes { wishes_like }
 import ./wishes { Section, Wishes }
 
 pub type Airframe = meridian | zest | aurelia | surveyed(Survey)
@@ -78,7 +79,7 @@ pub fn Airframe.layout(self) -> Wishes {
     :meridian => meridian_layout
     :zest => zest_layout
     :aurelia => aurelia_layout
-    :surveyed(survey) => survey.layout()
+    :surveyed(survey) => wishes_like(survey.cabin)
   }
 }
 

@@ -41,6 +41,19 @@ pub fn expect_legroom(wishes: Wishes, cabin: Cabin) {
   }
 }
 
+pub fn seat(
+  station: Int,
+  side: Side,
+  model: SeatModel = :swift,
+  class: Class = :economy,
+) -> Finding {
+  Finding { station, side, kind: :seats(model, class) }
+}
+
+pub fn wardrobe(station: Int, side: Side) -> Finding {
+  Finding { station, side, kind: :fixture(:wardrobe) }
+}
+
 pub fn survey_of(findings: [Finding]) -> Survey {
   Survey.of("MSN 2044", "Kestrel Air", findings) else panic("it was refused")
 }

@@ -5,7 +5,6 @@ import unicode
 import ./aircraft { Bay, Exit, Side, nose_to_tail }
 import ./cabin { Cabin, Item, Row, Unit, usable_count }
 import ./catalog { Class, Fixture, SeatModel, models_for }
-import ./wishes { Section, Wishes, max_rows }
 
 // A serial or an airline, which has to fit on one line of a file.
 pub type Name = Text where not unicode.trim(it).is_empty() and not it.has('\n') and not it.has('\r')
@@ -137,39 +136,4 @@ pub Survey is StandIn {
   fn from_stand_in(take saved: SavedSurvey) -> Survey? {
     Survey.of(saved.serial, saved.airline, saved.units)
   }
-}
-
-// Wishes for a cabin like this one. They can't describe every survey, so it may differ.
-pub fn Survey.layout(self) -> Wishes {
-  var fixtures = List<(Bay, Side, Fixture)>()
-  for unit in @cabin.units {
-    if unit.item is :fixture(fixture, bay) { fixtures.push((bay, unit.side, fixture)) }
-  }
-
-  Wishes(Class.all.filter_map(class => (class, try section_like(class, @cabin))), fixtures)
-}
-
-fn section_like(class: Class, cabin: Cabin) -> Section? {
-  units = cabin.from_nose().filter(unit => unit.row()?.class == class)
-  model = (try (try units.first()).row()).model
-  stations = row_stations(units)
-  gaps = List.filled_by(stations.size - 1, i => stations[i + 1] - stations[i])
-  commonest = gaps.min_by(gap => (-gaps.count(other => other == gap), gap))
-  pitch = (commonest else model.min_pitch).clamp(model.min_pitch, model.max_pitch)
-  Section { model, pitch, rows: min(stations.size, max_rows) }
-}
-
-// The units run from the nose. Two that are at least partly side by side are one row, at the front
-// one's station. No unit is in two rows, even where the sides are staggered.
-fn row_stations(units: [Unit]) -> List<Int> {
-  var stations = List<Int>(), at = 0
-  while units.get(at) is some(front) {
-    stations.push(front.station)
-
-    // Units don't overlap, so one that starts before this one ends is across the aisle.
-    has_partner = units.get(at + 1) is some(next) and next.station < front.end()
-    at += if has_partner { 2 } else { 1 }
-  }
-
-  stations
 }

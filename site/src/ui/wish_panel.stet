@@ -1,6 +1,7 @@
 // Everything that the deal team can choose.
 import icons { Icon }
 import widgets/menus
+import ../advice { is_unmatched }
 import ../alignment { max_slide }
 import ../briefs { Brief }
 import ../catalog { Class }
@@ -55,10 +56,8 @@ view BriefMenu() {
 
 // This is beside the menu, so that it's in sight at once on any screen.
 view Mismatch() {
-  live is_as_returned = desk.deal.wishes == desk.deal.airframe.layout()
-
   <div class="mismatch" role="status">
-    if @is_as_returned and not desk.proposal.refit.has_same_layout() {
+    if is_unmatched(desk.deal, desk.proposal.refit) {
       <p>"The returned cabin couldn't be matched exactly. The map shows what differs."</p>
     }
   </div>
