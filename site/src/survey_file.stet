@@ -48,25 +48,27 @@ pub type Fault =
 
 pub data BadLine { key number: Int, fault: Fault }
 
-// A refusal that has no bad lines is of a survey that has no seats.
-pub data Refusal { listed: List<BadLine> = [], unlisted: Int = 0 }
+// The first few bad lines are listed, and the rest are counted.
+pub type Refusal = bad_lines(listed: List<BadLine>, unlisted: Int) | no_seats
 
 // Lines are numbered as in the file, so a blank one counts.
 pub fn read_survey(text: Str) -> Inspection {
-  var reading = Reading {}, refusal = Refusal {}
+  var reading = Reading {}, listed = List<BadLine>(), unlisted = 0
   for index, line in lines_of(text) {
     reading.add(line) catch fault {
-      if refusal.listed.size < max_lines_listed {
-        refusal.listed.push(BadLine { number: index + 1, fault })
+      if listed.size < max_lines_listed {
+        listed.push(BadLine { number: index + 1, fault })
       } else {
-        refusal.unlisted += 1
+        unlisted += 1
       }
     }
   }
 
-  if not refusal.listed.is_empty() { fail refusal }
-  (serial, airline) = reading.names else fail refusal
-  survey = Survey.of(serial, airline, reading.findings) else fail refusal
+  if not listed.is_empty() { fail Refusal.bad_lines(listed, unlisted) }
+
+  // Every line was good, so a file with no names is blank, and every unit can stand.
+  (serial, airline) = reading.names else fail Refusal.no_seats
+  survey = Survey.of(serial, airline, reading.findings) else fail Refusal.no_seats
   Inspection { airframe: :surveyed(survey), worn: reading.worn }
 }
 

@@ -15,7 +15,8 @@ fn refusal_of(text: Str) -> Refusal {
 }
 
 fn faults(text: Str) -> List<(Int, Fault)> {
-  refusal_of(text).listed.map(it => (it.number, it.fault))
+  :bad_lines(listed, _) = refusal_of(text) else panic("no line was bad")
+  listed.map(it => (it.number, it.fault))
 }
 
 test "the first deal's survey runs from nose to tail, and loads in either order" {
@@ -96,7 +97,7 @@ test "the aircraft and the headings come first, and are whole" {
 }
 
 test "a survey with no seats is refused" {
-  expect refusal_of(each("", "Aircraft,MSN 1,Kite", top, "{top}0,left,Wardrobe")) == Refusal {}
+  expect refusal_of(each("", "Aircraft,MSN 1,Kite", top, "{top}0,left,Wardrobe")) == :no_seats
 }
 
 test "only a good line's unit can be overlapped" {
@@ -109,9 +110,10 @@ test "only a good line's unit can be overlapped" {
 
 test "the first ten bad lines are listed, and the rest are counted" {
   bad = each(10, 11, 500)
-  refusal = refusal_of(top + one_seat.repeat(1 + bad))
-  expect refusal.listed.map(it => it.number) == List.filled_by(10, i => i + 4)
-  expect refusal.unlisted == bad - 10
+  :bad_lines(listed, unlisted) =
+    refusal_of(top + one_seat.repeat(1 + bad)) else panic("no line was bad")
+  expect listed.map(it => it.number) == List.filled_by(10, i => i + 4)
+  expect unlisted == bad - 10
 }
 
 test "a cabin over the passenger limit, with its rows touching, is still a survey" {

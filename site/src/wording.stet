@@ -9,7 +9,7 @@ import ./part { part_of }
 import ./proposal { Problem }
 import ./savings { Concession }
 import ./survey { Misfit }
-import ./survey_file { Fault }
+import ./survey_file { Fault, Refusal }
 import ./wishes { Wishes }
 
 pub fn dollars(amount: Int) -> Text { "${amount.with_commas()}" }
@@ -72,7 +72,21 @@ pub fn describe_strain(strain: Strain, usable: Int) -> Text {
   "There's {strain.purpose.name} capacity for only {strain.served} of the {usable} passengers."
 }
 
-pub fn describe_fault(fault: Fault) -> Text {
+pub fn describe_refusal(refusal: Refusal) -> List<Text> {
+  match refusal {
+    :no_seats => ["It has no seats."]
+    :bad_lines(listed, unlisted) => {
+      var lines = listed.map(bad => "Line {bad.number}: {describe_fault(bad.fault)}")
+      if unlisted > 0 {
+        lines.push("{unlisted.with_noun("more line is", "more lines are")} bad.")
+      }
+
+      lines
+    }
+  }
+}
+
+fn describe_fault(fault: Fault) -> Text {
   match fault {
     :bad_quotes => "Its quotation marks don't pair up."
     :not_aircraft => "A survey starts with “Aircraft”, the serial and the last airline."

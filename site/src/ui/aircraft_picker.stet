@@ -5,8 +5,8 @@ import uploads
 import ../desk
 import ../fleet { built_in }
 import ../inspection { Inspection }
-import ../survey_file { Refusal, read_survey, survey_file }
-import ../wording { describe_fault }
+import ../survey_file { read_survey, survey_file }
+import ../wording { describe_refusal }
 
 pub view AircraftPicker() {
   live chosen = desk.deal.airframe
@@ -44,22 +44,12 @@ action load(file: File) {
   }
 
   surveyed = read_survey(text) catch refusal {
-    @reasons = reasons_for(refusal)
+    @reasons = describe_refusal(refusal)
     return
   }
 
   @reasons = []
   desk.apply(:aircraft(surveyed))
-}
-
-fn reasons_for(refusal: Refusal) -> List<Text> {
-  if refusal.listed.is_empty() { return ["It has no seats."] }
-  var lines = refusal.listed.map(bad => "Line {bad.number}: {describe_fault(bad.fault)}")
-  if refusal.unlisted > 0 {
-    lines.push("{refusal.unlisted.with_noun("more line is", "more lines are")} bad.")
-  }
-
-  lines
 }
 
 pub view SurveyButtons() {
