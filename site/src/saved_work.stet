@@ -42,11 +42,11 @@ pub fn read_shortlist(text: Str) -> Shortlist? {
   salvage(try json.try_decode<SavedParts>(text))
 }
 
-// A list with no options is left to `salvage`, since a text that has lost its `entries` decodes as
-// one too.
+// This takes only a text that starts as the page writes it. Strict decoding alone would also take
+// one that has lost its `entries`, or has gained a byte-order mark.
 fn read_whole(text: Str) -> Shortlist? {
-  list = try read_undamaged<Shortlist>(text, it => it.entries.any(one => one.deal.has_stray_mark()))
-  if list.entries.is_empty() { none } else { list }
+  if not text.starts_with(`{"entries":[`) { return none }
+  read_undamaged<Shortlist>(text, list => list.entries.any(entry => entry.deal.has_stray_mark()))
 }
 
 // A saved Shortlist whose parts haven't been read yet, so that damage to one spoils no other. Every

@@ -6,8 +6,8 @@ import ../change { changed }
 import ../deal { Deal, opening_deal }
 import ../shortlist { Shortlist }
 import ./page_helpers {
-  block, cost, is_blocked, mark, nose_galley, nose_lavatory, reload_with, shortlisted, spoil,
-  start_from, table_rows, warnings,
+  block, cost, is_blocked, mark, nose_galley, nose_lavatory, reload_with, saved_text, shortlisted,
+  spoil, start_from, table_rows, warnings,
 }
 
 with test_tabs
@@ -221,6 +221,12 @@ fn open_with_marked_options() -> BrowserTab {
   block(tab, "Premium")
   tab.click("Add to shortlist")
   tab
+}
+
+test "a shortlist with a byte-order mark ahead of it isn't JSON, and can't be read" {
+  tab = open_with_two_options()
+  reload_with(tab, "shortlist", "\u{feff}" + saved_text(tab, "shortlist"))
+  expect warnings(tab) == ["The saved shortlist couldn't be read, so it has started afresh."]
 }
 
 test "a shortlist whose options are under another name can't be read" {
