@@ -38,9 +38,10 @@ pub data Saving { key concession: Concession, dollars: Int, days: Int, seats: Li
 
 // Both deals have quotes, they differ by what the saving says, and it's a small concession that
 // stays within the passenger limit.
-spec fn is_honest(saving: Saving, current: Proposal, taken: Proposal) -> Bool {
+spec fn is_honest(saving: Saving, deal: Deal, current: Proposal) -> Bool {
   opaque
 
+  taken = Proposal(changed(deal, saving.concession.change()))
   (some(before), some(after)) = (current.quote, taken.quote) else return false
   saving.dollars == before.total() - after.total()
     and saving.days == before.days() - after.days()
@@ -96,10 +97,7 @@ spec fn keeps_access(before: Cabin, after: Cabin) -> Bool {
 
 // The largest comes first. A deal that can't be quoted has none.
 pub fn savings(deal: Deal) -> List<Saving> {
-  claim every found in result {
-    is_honest(found, Proposal(deal), Proposal(changed(deal, found.concession.change())))
-  }
-
+  claim every found in result { is_honest(found, deal, Proposal(deal)) }
   claim every i in 1..result.size { result[i - 1].dollars >= result[i].dollars }
 
   current = Proposal(deal)
@@ -112,8 +110,7 @@ pub fn savings(deal: Deal) -> List<Saving> {
 
 fn saving(concession: Concession, deal: Deal, current: Proposal) -> Saving? {
   claim if result is some(found) {
-    found.concession == concession
-      and is_honest(found, current, Proposal(changed(deal, concession.change())))
+    found.concession == concession and is_honest(found, deal, current)
   }
 
   before = try current.quote
