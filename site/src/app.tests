@@ -1,11 +1,30 @@
 import test_tabs { css, open_tab, role }
-import ./ui/page_helpers { open_on_phone }
+import ./ui/page_helpers { figures, mark, nose_galley, open_on_phone, seats, shortlisted }
 
 with test_tabs
 
 test "the page names the aircraft and its limit" {
   tab = open_tab("/")
   expect tab.texts(css(".top p")) == ["Halcyon 200 · up to 186 passengers"]
+}
+
+test "the example in README.md goes as it says" {
+  tab = open_tab("/")
+  expect seats(tab) == "158" and figures(tab)[2..] == ["$431,950", "16 days"]
+  tab.click("Add to shortlist")
+  mark(tab, nose_galley)
+  expect figures(tab)[2..] == ["$643,650", "17 days"]
+
+  tab.click(role(:tab, "Ways to save"))
+  expect tab.texts(css(".saving:has([aria-label*='Line rows up']) .amount")) == ["Saves $32,060"]
+  tab.click("Take: Line rows up with the old ones")
+  expect seats(tab) == "158" and figures(tab)[2..] == ["$611,590", "14 days"]
+  tab.click("Add to shortlist")
+  expect shortlisted(tab, "Cost") == ["$431,950", "$611,590"]
+
+  tab.click(role(:tab, "Work list"))
+  tab.click("Download all")
+  expect tab.downloads().size == 1 and tab.is_enabled("Print proposal")
 }
 
 test "a phone shows the map before the wishes, and a tap traces a unit" {
