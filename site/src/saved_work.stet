@@ -22,31 +22,31 @@ fn read_option(text: Str) -> Entry? {
   read_undamaged<Entry>(text, entry => entry.deal.has_stray_mark())
 }
 
+fn read_whole(text: Str) -> Shortlist? {
+  read_undamaged<Shortlist>(text, list => list.entries.any(entry => entry.deal.has_stray_mark()))
+}
+
 // Leaves out the options that can't be read, and returns none if the text isn't a list at all.
-//
-// `salvage` could read a sound list too, but it goes over the text three times. And it's only by
-// seeing a Shortlist decoded whole that Stet checks a change to that type against older saves.
 pub fn read_shortlist(text: Str) -> Shortlist? {
   claim if result is some(list) { is_well_numbered(list) }
   claim if result is some(list) {
     every entry in list.entries { marks_are_on_units(entry.deal) }
   }
 
-  claim match (read_whole(text), json.try_decode<SavedParts>(text)) {
-    (some(saved), _) => result == Shortlist.restored(saved.entries, saved.last_number)
-    (none, some(parts)) => result is some(list) and recovers(list, parts)
-    (none, none) => result is none
+  claim match (json.try_decode<SavedParts>(text), read_whole(text)) {
+    (none, _) => result is none
+    (_, some(saved)) => result == Shortlist.restored(saved.entries, saved.last_number)
+    (some(parts), none) => result is some(list) and recovers(list, parts)
   }
 
-  if read_whole(text) is some(saved) { return Shortlist.restored(saved.entries, saved.last_number) }
-  salvage(try json.try_decode<SavedParts>(text))
-}
+  // This alone decides whether it's a list. A text that has lost its `entries` would decode as an
+  // empty Shortlist.
+  parts = try json.try_decode<SavedParts>(text)
 
-// This takes only a text that starts as the page writes it. Strict decoding alone would also take
-// one that has lost its `entries`, or has gained a byte-order mark.
-fn read_whole(text: Str) -> Shortlist? {
-  if not text.starts_with(`{"entries":[`) { return none }
-  read_undamaged<Shortlist>(text, list => list.entries.any(entry => entry.deal.has_stray_mark()))
+  // `salvage` could read a sound list too, but it decodes each option twice. And Stet checks a
+  // change to Shortlist against older saves only while the program decodes one whole.
+  saved = read_whole(text) else return salvage(parts)
+  Shortlist.restored(saved.entries, saved.last_number)
 }
 
 // A saved Shortlist whose parts haven't been read yet, so that damage to one spoils no other. Every
