@@ -86,7 +86,7 @@ fn twins_of_last_row(draft: Draft, returned: Cabin, is_worn: Bool = false) -> In
   draft.cabin.units.count(
     unit => unit.end() == draft.back
       and unit.is_seat_unit()
-      and returned.units.any(it => it.is_worn == is_worn and are_twins(it, unit))
+      and returned.units.any(it => are_twins(it, unit) and it.is_worn == is_worn)
   )
 }
 

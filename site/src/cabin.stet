@@ -80,7 +80,7 @@ pub fn Unit.place(self) -> Place { Place { station: @station, side: @side } }
 
 // Places are compared by this, and not by `place`, since pairing and lining up would then build two
 // Places for each pair of units.
-pub fn Unit.stands_at(self, station: Station, side: Side) -> Bool {
+pub inline fn Unit.stands_at(self, station: Station, side: Side) -> Bool {
   @side == side and @station == station
 }
 

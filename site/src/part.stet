@@ -17,7 +17,9 @@ pub fn part_of(unit: Unit) -> Part {
 pub fn is_same_place(a: Unit, b: Unit) -> Bool { a.stands_at(b.station, b.side) }
 
 // Twins are the same part in the same place, whatever their condition.
-pub fn are_twins(a: Unit, b: Unit) -> Bool { is_same_place(a, b) and part_of(a) == part_of(b) }
+pub inline fn are_twins(a: Unit, b: Unit) -> Bool {
+  is_same_place(a, b) and part_of(a) == part_of(b)
+}
 
 // The claims about a refit rest on `part_of` and `is_same_place`, so this says what they mean.
 pub proof fn same_part_and_place(a: Unit, b: Unit) {

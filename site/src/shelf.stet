@@ -20,7 +20,10 @@ task report_damage {
   toasts.show(message, kind: :warning, duration: 0s)
 }
 
-pub live list = @saved.value
+pub fn has(deal: Deal) -> Bool { @saved.value.has(deal) }
+
+// As a live value, this made the page slower to open on a long list.
+pub fn entries() -> List<Entry> { @saved.value.entries }
 
 pub fn add(deal: Deal) {
   @saved.change(it => it.add(deal))

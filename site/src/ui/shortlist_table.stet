@@ -9,7 +9,7 @@ import ../shortlist { Entry }
 import ../wording { describe_blocking, dollars }
 
 pub view ShortlistButton() {
-  live is_listed = shelf.list.has(desk.deal)
+  live is_listed = shelf.has(desk.deal)
 
   <button
     class="ghost"
@@ -63,7 +63,7 @@ fn summarize(entry: Entry) -> Summary {
 }
 
 pub view ShortlistTable() {
-  live entries = shelf.list.entries
+  live entries = shelf.entries()
   live columns = [
     column("number", "Option"),
     column("parties", "Deal", cell_class: "wrap"),
